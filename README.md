@@ -1,0 +1,3 @@
+# Protocol Grammar Browser
+
+Explores the ABNF rules in a draft standard, in the terminal.

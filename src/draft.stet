@@ -1,0 +1,172 @@
+// Finds the definitions of rules among a draft's prose and page breaks. It only decides which lines
+// belong to which rule, and doesn't parse them.
+
+pub data Line { number: Int, text: Text }
+
+pub data Definition {
+  name: Text,
+  is_extension: Bool,  // It's written with `=/`, and so adds alternatives to the rule.
+  lines: List<Line>,
+}
+
+pub const name_bytes = ascii_set_where(byte => byte.is_letter() or byte.is_digit() or byte == '-')
+
+// A definition that the next line may still belong to.
+type OpenDefinition {
+  definition: Definition,
+  open_brackets: Int = 0,
+  ends_in_operator: Bool = false,
+  is_after_blank: Bool = false,
+}
+
+pub fn definitions(draft: Str) -> List<Definition> {
+  lines = without_page_breaks(numbered_lines(draft))
+  var found = List<Definition>(), open: OpenDefinition? = none
+  for at, line in lines {
+    if definition_at(lines[at..]) is some(definition) {
+      if open.take() is some(previous) { found.push(previous.definition) }
+      var started = OpenDefinition { definition }
+      started.add(line)
+      open = started
+    } else if edit open is some(current) and not current.offer(line) {
+      found.push(current.definition)
+      open = none
+    }
+  }
+
+  if open is some(last) { found.push(last.definition) }
+  found
+}
+
+fn numbered_lines(draft: Str) -> List<Line> {
+  var lines = List<Line>()
+  for at, text in draft.lines() { lines.push(Line { number: at + 1, text: expand_tabs(text) }) }
+  lines
+}
+
+// Tabs in the indent become spaces, so that indents can be compared.
+fn expand_tabs(text: Str) -> Text {
+  var column = 0
+  for at, byte in text.bytes {
+    match byte {
+      ' ' => column += 1
+      '\t' => column = (column + 1).round_up(8)
+      else => return " ".repeat(column) + text[at..]
+    }
+  }
+
+  ""
+}
+
+// Drops each page's footer and header, with the blank lines around them, since a page can end in
+// the middle of a rule.
+fn without_page_breaks(lines: [Line]) -> List<Line> {
+  var kept = List<Line>(), is_in_break = false
+  for line in lines {
+    text = line.text.replace("\x0c", "")
+    if is_footer(text) or line.text.has('\x0c') {
+      while kept.last() is some(last) and last.text.is_blank() { _ = kept.pop() }
+      is_in_break = true
+    }
+
+    if is_in_break and (text.is_blank() or is_footer(text) or is_header(text)) { continue }
+    is_in_break = false
+    kept.push(Line { number: line.number, text })
+  }
+
+  kept
+}
+
+fn is_footer(text: Str) -> Bool {
+  (_, some(page)) = text.trim().cut_text("[Page ") else return false
+  not text.has('=') and page.strip_suffix("]") is some(number) and number.to_u64() is not none
+}
+
+fn is_header(text: Str) -> Bool {
+  start = text.lower_ascii()
+  not text.has('=') and ["rfc ", "internet-draft", "internet draft", "draft-"].any(word => {
+    start.starts_with(word)
+  })
+}
+
+// Returns the definition that the first of these lines begins, with no lines yet. Its `=` may be on
+// the line after its name.
+fn definition_at(lines: [Line]) -> Definition? {
+  first = try lines.first()
+  code = without_comment(first.text)
+  name = code[..code.skip(0, name_bytes)]
+  if not (try name.get(0)).is_letter() { return none }
+
+  var operator = code[name.size..].trim()
+  if operator.is_empty() and lines.get(1) is some(next) and indent(next) > indent(first) {
+    operator = next.text.trim()
+  }
+
+  if not operator.starts_with("=") or operator.starts_with("==") { return none }
+  Definition { name, is_extension: operator.starts_with("=/"), lines: [] }
+}
+
+// Adds the line if it's part of the definition. Returns false if the definition ended before it.
+fn OpenDefinition.offer(edit self, line: Line) -> Bool {
+  if line.text.is_blank() {
+    @is_after_blank = true
+  } else if without_comment(line.text).is_empty() {
+    // A comment never ends a rule, but one that stands apart is about something else.
+    if not @is_after_blank and indent(line) > indent(@definition.lines[0]) { @add(line) }
+  } else if @is_continued_by(line) {
+    @add(line)
+  } else {
+    return false
+  }
+
+  true
+}
+
+// ABNF continues a rule on lines that are indented further. Drafts also indent their prose, so
+// after a blank line it takes more evidence than that.
+fn OpenDefinition.is_continued_by(self, line: Line) -> Bool {
+  first = @definition.lines[0]
+  code = line.text.trim()
+  needs_previous = code[0] is '/' | ')' | ']'
+  if indent(line) < indent(first) { return false }
+  if indent(line) == indent(first) { return needs_previous and not @is_after_blank }
+
+  is_unfinished = @ends_in_operator or @open_brackets > 0
+  is_under_elements = first.text.find('=') is some(column) and indent(line) > column + 1
+  not @is_after_blank or needs_previous or is_unfinished or is_under_elements
+}
+
+fn OpenDefinition.add(edit self, line: Line) {
+  @definition.lines.push(line)
+  @is_after_blank = false
+  _ = visit_code(line.text, byte => {
+    if byte is '(' | '[' { @open_brackets += 1 }
+    if byte is ')' | ']' { @open_brackets -= 1 }
+    if not byte.is_space() { @ends_in_operator = byte is '/' | '=' }
+  })
+}
+
+fn indent(line: Line) -> Size { line.text.skip(0, " ") }
+
+fn without_comment(text: Str) -> Str {
+  text[..visit_code(text, _ => {})].trim()
+}
+
+// Visits each byte of a line that's outside its strings, prose and comment, and each opening quote.
+// Returns where the comment begins, or the line's size if it has none.
+fn visit_code(text: Str, visit: fn(u8)) -> Size {
+  var closer: u8? = none
+  for at, byte in text.bytes {
+    if closer is not none {
+      if closer == byte { closer = none }
+      continue
+    }
+
+    if byte == ';' { return at }
+    if byte == '"' { closer = '"' }
+    if byte == '<' { closer = '>' }
+    visit(byte)
+  }
+
+  text.size
+}

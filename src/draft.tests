@@ -1,0 +1,60 @@
+// Returns each definition's name and the numbers of its lines.
+fn found_in(draft: Str) -> Text {
+  definitions(draft).map(found => "{found.name} {found.lines.map(line => line.number)}").join(", ")
+}
+
+test "rules are found among prose" {
+  draft = """
+    3.  Syntax
+
+       A greeting is written like this, where x == y:
+
+          greeting = "HELLO" SP name  ; the first message
+                     CRLF
+          name     = 1*ALPHA
+
+       The name is only a hint.
+    """
+  expect found_in(draft) == "greeting [5, 6], name [7]"
+}
+
+test "a rule carries on over a page break" {
+  draft =
+    "   a = b\n\n\nSmith   Expires May   [Page 4]\n\x0c\nInternet-Draft  Tea  2027\n\n     c\n"
+  expect found_in(draft) == "a [1, 8]"
+  expect found_in("a = b\n\x0cRFC 9999   Tea   2027\n\n  c\n\x0cd = e") == "a [1, 4], d [5]"
+}
+
+test "an option named Page isn't a footer" { expect found_in("a = b [Page 4]") == "a [1]" }
+
+test "after a blank line, only what plainly belongs to the rule is taken" {
+  expect found_in("rule = b\n\n   Note that this is prose") == "rule [1]"
+  expect found_in("rule = b /\n\n   c") == "rule [1, 3]"
+  expect found_in("rule = b\n\n   / c") == "rule [1, 3]"
+  expect found_in("rule = ( b\n\n   c )") == "rule [1, 3]"
+  expect found_in("rule = b\n\n       c") == "rule [1, 3]"
+}
+
+test "brackets and semicolons in strings, prose and comments don't count" {
+  expect found_in("rule = \"(\" <(> ; ( /\n\n   Some prose") == "rule [1]"
+  expect found_in("rule = \";\" /\n\n   b") == "rule [1, 3]"
+}
+
+test "a comment doesn't end a rule" {
+  expect found_in("a = b\n  ; about b\n; c = d\n  / e\n\n  ; about f\nf = g")
+    == "a [1, 2, 4], f [7]"
+}
+
+test "the equals sign can be on the next line" {
+  expect found_in("a = b\n  long-name\n    =/ c\n") == "a [1], long-name [2, 3]"
+  expect definitions("a = b\nlong-name\n  =/ c").map(found => found.is_extension) == [false, true]
+  expect found_in("Heading\n=======") == ""
+}
+
+test "tabs, CR LF and a byte order mark are allowed" {
+  expect found_in("\u{feff}    a\t= b\r\n\tc\r\n    d = e\r\n") == "a [1, 2], d [3]"
+}
+
+test "any text can be searched" (draft: Text) {
+  for found in definitions(draft) { expect found.lines[0].text.trim().starts_with(found.name) }
+}

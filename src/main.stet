@@ -1,0 +1,53 @@
+// grammar-browser DRAFT
+//
+// Reads the ABNF rules in a draft, and shows them on the terminal until the user quits.
+import cli
+import io
+import screen_io { ScreenIo }
+import terminal
+import extra/term_ui as ui
+import ./draft { Definition }
+import ./view
+
+// Explores the ABNF grammar in a draft standard.
+data Options { file: cli.File }
+
+Options is cli.Cli { file as "DRAFT" }
+
+// How long the program has to finish after a signal such as SIGTERM.
+const time_to_stop = 5s
+
+// Takes over the terminal, runs the view until it ends, and then puts the terminal back.
+fn browse(definitions: [Definition]) -> ui.Ending {
+  var selected: Size = 0
+  (ending, received) = terminal.full_screen(time_to_stop, screen => with ScreenIo = screen.io() {
+    ui.run(edit selected, (edit next, edit provider) => with ui.View = edit provider {
+      view.show(definitions, edit next)
+    })
+  })
+
+  // If a signal stopped the program, it exits by that signal once main has returned.
+  if received is some(signal) { Signals.exit_with_signal(signal) }
+  ending
+}
+
+fn main() -> u8 {
+  options = cli.read<Options>("grammar-browser") catch e { return cli.report(e) }
+  bytes = io.read(options.file.path()) catch e { return io.report(1, "grammar-browser: {e}") }
+
+  // Older drafts have Latin-1 in their authors' names, which shouldn't keep the rules from being
+  // read.
+  definitions = draft.definitions(bytes.utf8_lossy())
+  if definitions.is_empty() {
+    return io.report(1, "grammar-browser: the draft has no ABNF rules, such as: name = 1*ALPHA")
+  }
+
+  ending = browse(definitions) catch e {
+    return io.report(1, "grammar-browser: can't use the terminal: {e}")
+  }
+
+  match ending {
+    :quit => 0
+    :interrupted => 130  // as a shell reports Ctrl-C
+  }
+}
