@@ -38,6 +38,25 @@ pub fn definitions(draft: Str) -> List<Definition> {
   found
 }
 
+// Returns what look like names on the right side, without parsing it.
+pub fn Definition.words(self) -> List<Text> {
+  var words: List<Text> = [""]
+  for line in @lines {
+    _ = visit_code(line.text, byte => {
+      edit word = words[words.size - 1]
+      if byte.is_letter() or (name_bytes.has(byte) and not word.is_empty()) {
+        word.push_char(Char(byte))
+      } else {
+        words.push("")
+      }
+    })
+
+    words.push("")
+  }
+
+  words.filter(word => not word.is_empty()).split_off(1)
+}
+
 fn numbered_lines(draft: Str) -> List<Line> {
   var lines = List<Line>()
   for at, text in draft.lines() { lines.push(Line { number: at + 1, text: expand_tabs(text) }) }

@@ -1,0 +1,138 @@
+// Gathers definitions into rules, and links each rule to those that it uses and that use it.
+import ./abnf
+import ./draft { Definition }
+import ./expression { Expression }
+
+// The rules of RFC 5234's appendix B, which any draft may use without defining them.
+const core_source: Str = embed "core.abnf"
+
+// A rule's position in `Grammar.rules`.
+pub type RuleId = Size
+
+pub type Origin =
+  | draft
+  | core
+  | undefined  // It's used, or extended with `=/`, but never defined with `=`.
+
+pub data Problem { line: Int, message: Text }
+
+pub data Rule {
+  name: Text,
+  origin: Origin = :undefined,
+  definitions: List<Definition> = [],
+  alternatives: List<Expression> = [],  // from all of the definitions that could be read
+  base: List<Expression> = [],          // those of its first definition with `=`
+  is_unreadable: Bool = false,          // Some definition couldn't be read.
+  problems: List<Problem> = [],
+  uses: List<RuleId> = [],
+  used_by: List<RuleId> = [],
+}
+
+// The draft's rules come first, in its order, and then the other names that they use.
+pub type Grammar { pub readonly rules: List<Rule> = [], ids: Map<Text, RuleId> = Map() }
+
+pub fn read(text: Str) -> Grammar {
+  core = Map.of(draft.definitions(core_source), rule => (rule.name.lower_ascii(), rule))
+  var grammar = Grammar {}
+  for definition in draft.definitions(text) {
+    id = grammar.find_or_add(definition.name)
+    grammar.rules[id].define(definition, core.has(definition.name.lower_ascii()))
+  }
+
+  // Linking a rule adds the names that it uses to the end of the list.
+  var id: RuleId = 0
+  while id < grammar.rules.size {
+    edit rule = grammar.rules[id]
+    if rule.origin is :undefined and core.get(rule.name.lower_ascii()) is some(definition) {
+      rule.start_from_core(definition)
+    }
+
+    grammar.link(id)
+    id += 1
+  }
+
+  grammar
+}
+
+// Names are the same whatever their case.
+pub fn Grammar.find(self, name: Str) -> RuleId? { @ids.get(name.lower_ascii()) }
+
+// A rule that only uses itself is still unused.
+pub fn Grammar.is_unused(self, id: RuleId) -> Bool { @rules[id].used_by.all(user => user == id) }
+
+// Whether the rule may have alternatives that aren't known.
+pub fn Rule.is_incomplete(self) -> Bool { @origin is :undefined or @is_unreadable }
+
+fn Grammar.find_or_add(edit self, name: Str) -> RuleId {
+  if @find(name) is some(id) { return id }
+  @ids[name.lower_ascii()] = @rules.size
+  @rules.push(Rule { name })
+  @rules.size - 1
+}
+
+fn Rule.define(edit self, definition: Definition, is_core_name: Bool) {
+  @definitions.push(definition)
+  body = abnf.parse(definition) catch e {
+    @problems.push(Problem { line: e.line, message: e.message })
+    @is_unreadable = true
+    if not definition.is_extension { @origin = :draft }
+    return
+  }
+
+  // Drafts import a core rule by writing DIGIT = <see RFC 5234>.
+  if is_core_name and body is :prose(text) and text.contains("5234") { return }
+
+  // Drafts often repeat their rules in an appendix, which adds nothing.
+  alternatives = body.alternatives()
+  if not definition.is_extension {
+    if @origin is :draft and not @is_repeated_by(alternatives) {
+      message = "it's defined again differently, and is read as allowing both"
+      @problems.push(Problem { line: definition.lines[0].number, message })
+    }
+
+    if @origin is not :draft { @base = alternatives }
+    @origin = :draft
+  }
+
+  @alternatives.extend(alternatives.filter(alternative => not @alternatives.has(alternative)))
+}
+
+// Whether these are the alternatives that the rule was first given, perhaps with its extensions.
+fn Rule.is_repeated_by(self, alternatives: [Expression]) -> Bool {
+  @base.all(each => alternatives.has(each)) and alternatives.all(each => @alternatives.has(each))
+}
+
+fn Rule.start_from_core(edit self, definition: Definition) {
+  body = abnf.parse(definition) catch _ { panic("the core rules are valid ABNF") }
+  @name = definition.name
+  @origin = :core
+  @alternatives = body.alternatives() + @alternatives
+}
+
+fn Grammar.link(edit self, id: RuleId) {
+  var used = Set<RuleId>()
+  for name in @names_in(@rules[id]) { used.add(@find_or_add(name)) }
+  for other in used {
+    @rules[id].uses.push(other)
+    @rules[other].used_by.push(id)
+  }
+}
+
+fn Grammar.names_in(self, rule: Rule) -> List<Text> {
+  var names = List<Text>()
+  for alternative in rule.alternatives {
+    alternative.walk(part => if part is :name(name) { names.push(name) })
+  }
+
+  // One typo shouldn't make all that a rule mentions look unused. But an unreadable rule may really
+  // be prose, so its other words aren't reported as undefined.
+  if rule.is_unreadable {
+    for definition in rule.definitions {
+      for word in definition.words() {
+        if @find(word) is some(id) and not @rules[id].definitions.is_empty() { names.push(word) }
+      }
+    }
+  }
+
+  names
+}

@@ -1,0 +1,78 @@
+fn Grammar.rule(self, name: Str) -> Rule { @rules[@find(name) else panic("no rule {name}")] }
+
+fn Grammar.names(self, ids: [RuleId]) -> Text { ids.map(id => @rules[id].name).join(" ") }
+
+fn Rule.notation(self) -> Text { @alternatives.map(each => each.notation()).join(" / ") }
+
+test "links go both ways, once each, whatever the case of a name" {
+  grammar = read("a = B c b\nb = [c]\nc = \"x\" / a")
+  expect grammar.names(grammar.rule("a").uses) == "b c"
+  expect grammar.names(grammar.rule("c").used_by) == "a b"
+}
+
+test "a name that's never defined with = is undefined" {
+  grammar = read("a = b c\nc =/ \"x\"")
+  expect grammar.rules.map(rule => rule.origin) == [:draft, :undefined, :undefined]
+  expect grammar.rule("c").notation() == `"x"` and grammar.rule("c").is_incomplete()
+}
+
+test "a rule that only uses itself is unused" {
+  grammar = read("a = b\nb = \"x\"\nc = \"x\" [c]")
+  expect [0, 1, 2].map(id => grammar.is_unused(id)) == [true, false, true]
+}
+
+test "=/ adds alternatives, even before the rule is defined" {
+  rule = read("a =/ b\na = c / d\na =/ e").rule("a")
+  expect rule.notation() == "b / c / d / e" and rule.origin is :draft and rule.problems.is_empty()
+}
+
+test "core rules are added as they're needed" {
+  grammar = read("a = crlf")
+  expect grammar.rules.map(rule => rule.name) == ["a", "CRLF", "CR", "LF"]
+  expect grammar.rule("LF").origin is :core and grammar.names(grammar.rule("LF").used_by) == "CRLF"
+}
+
+test "every core rule is complete" {
+  names = draft.definitions(core_source).map(definition => definition.name)
+  grammar = read("a = {names.join(" ")}")
+  expect names.size == 16 and grammar.rules[1..].all(rule => rule.origin is :core)
+}
+
+test "a draft can replace, extend or import a core rule" {
+  expect read("char = \"x\"").rule("CHAR").notation() == `"x"`
+  expect read("BIT =/ \"2\"").rule("BIT").notation() == `"0" / "1" / "2"`
+  expect read("DIGIT = <see [RFC5234]>").rule("DIGIT").notation() == "%x30-39"
+  expect read("other = <see [RFC5234]>").rule("other").notation() == "<see [RFC5234]>"
+}
+
+test "a rule may be repeated, but a different definition is a problem" {
+  expect read("a = b / c\na = b\n  / c").rule("a").problems.is_empty()
+  rule = read("a = b\n\na = c").rule("a")
+  expect rule.notation() == "b / c" and rule.problems.map(problem => problem.line) == [3]
+}
+
+test "a second definition that leaves out an alternative is a problem too" {
+  expect read("a = b / c\na = b").rule("a").problems.map(problem => problem.line) == [2]
+  expect read("a = b\na =/ c\na = b / c").rule("a").problems.is_empty()
+}
+
+test "an unreadable rule is reported, and the others are still read" {
+  grammar = read("a = b,\n  nonsense\nb = \"x\"")
+  expect grammar.rules.size == 2 and grammar.rule("a").problems[0].line == 1
+  expect grammar.rule("a").is_incomplete() and not grammar.rule("b").is_incomplete()
+  expect grammar.names(grammar.rule("b").used_by) == "a"
+}
+
+type Name = a | b | c | d
+
+test "a rule uses just the names in it, and they say so" (written: List<(Name, Name)>) {
+  grammar = read(written.map(((user, used)) => "{user.name} =/ *{used.name}").join("\n"))
+  for user in Name.all {
+    for used in Name.all {
+      (some(from), some(to)) = (grammar.find(user.name), grammar.find(used.name)) else continue
+      times = if written.has((user, used)) { 1 } else { 0 }
+      expect grammar.rules[from].uses.count(id => id == to) == times
+      expect grammar.rules[to].used_by.count(id => id == from) == times
+    }
+  }
+}
