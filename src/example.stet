@@ -1,6 +1,6 @@
 // A text that may be far too long to hold. Thirty rules that each double the last are enough for
 // that, so an example keeps its size and only its start.
-import ./network { Range, Symbol }
+import ./network { Range, Symbol, copies }
 
 pub const max_shown = 1000
 
@@ -63,14 +63,11 @@ pub fn Example.followed_by(self, next: Example) -> Example {
   }
 }
 
-pub spec fn copies(text: [Symbol], count: Int) -> [Symbol] {
-  if count <= 0 { [] } else { text + copies(text, count - 1) }
-}
-
 // This goes by doubling, since a count can be in the billions.
 pub fn Example.repeated(self, count: Int) -> Example {
   require count >= 0
   claim result.whole == copies(@whole, count)
+  claim result.size == min(count * @size, huge)
 
   if count == 0 { return empty() }
   half = @repeated(count / 2)

@@ -1,5 +1,7 @@
 // A grammar as a list of small nodes, and what it means for a text to follow one. The claims about
 // examples and first characters are all in terms of `follows`.
+part proofs/network
+
 import ./expression { Count }
 
 pub type NodeId = Size
@@ -44,9 +46,8 @@ pub spec fn is_valid_step(nodes: [Node], expansion: Expansion) -> Bool {
     :empty => text.size == 0
     :one_of(range) => text.size == 1 and range.low <= text[0] <= range.high
     :named(body) => parts.size == 1 and parts[0].id == body and text == parts[0].text
-    :either(first, second) => parts.size == 1
-      and (parts[0].id == first or parts[0].id == second)
-      and text == parts[0].text
+    :either(first, second) =>
+      parts.size == 1 and (parts[0].id == first or parts[0].id == second) and text == parts[0].text
     :both(first, second) => parts.size == 2
       and parts[0].id == first
       and parts[1].id == second
@@ -62,8 +63,14 @@ pub spec fn joined(parts: [Expansion]) -> [Symbol] {
   if parts.size == 0 { [] } else { parts[0].text + joined(parts[1..]) }
 }
 
+pub spec fn copies(text: [Symbol], count: Int) -> [Symbol] {
+  if count <= 0 { [] } else { text + copies(text, count - 1) }
+}
+
 pub spec fn follows(nodes: [Node], id: Int, text: [Symbol]) -> Bool {
-  any expansion: Expansion {
-    is_valid(nodes, expansion) and expansion.id == id and expansion.text == text
-  }
+  any expansion: Expansion { expands(nodes, expansion, id, text) }
+}
+
+pub spec fn expands(nodes: [Node], expansion: Expansion, id: Int, text: [Symbol]) -> Bool {
+  is_valid(nodes, expansion) and expansion.id == id and expansion.text == text
 }

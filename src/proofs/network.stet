@@ -1,0 +1,78 @@
+part of network
+
+// Each lemma builds an expansion of a node from those of its parts.
+
+proof fn is_witness(nodes: [Node], expansion: Expansion) {
+  require is_valid(nodes, expansion)
+  claim follows(nodes, expansion.id, expansion.text)
+}
+
+pub proof fn follows_leaf(nodes: [Node], id: Int, text: [Symbol]) {
+  require 0 <= id < nodes.size
+  require (nodes[id] is :empty and text.size == 0)
+    or (nodes[id] is :one_of(range) and text.size == 1 and range.low <= text[0] <= range.high)
+  claim follows(nodes, id, text)
+
+  is_witness(nodes, Expansion { id, text, parts: [] })
+}
+
+pub proof fn follows_part(nodes: [Node], id: Int, inner: Int, text: [Symbol]) {
+  require 0 <= id < nodes.size
+  require (nodes[id] is :named(body) and inner == body)
+    or (nodes[id] is :either(first, second) and (inner == first or inner == second))
+  claim if follows(nodes, inner, text) { follows(nodes, id, text) }
+
+  prove every part: Expansion {
+    if expands(nodes, part, inner, text) { follows(nodes, id, text) }
+  } by {
+    is_witness(nodes, Expansion { id, text, parts: [part] })
+  }
+}
+
+pub proof fn follows_both(nodes: [Node], id: Int, start: [Symbol], end: [Symbol]) {
+  require 0 <= id < nodes.size
+  claim if nodes[id] is :both(first, second)
+      and follows(nodes, first, start)
+      and follows(nodes, second, end) {
+    follows(nodes, id, start + end)
+  }
+
+  if nodes[id] is :both(first, second) {
+    prove every left: Expansion {
+      if expands(nodes, left, first, start) and follows(nodes, second, end) {
+        follows(nodes, id, start + end)
+      }
+    } by {
+      prove every right: Expansion {
+        if expands(nodes, right, second, end) { follows(nodes, id, start + end) }
+      } by {
+        is_witness(nodes, Expansion { id, text: start + end, parts: [left, right] })
+      }
+    }
+  }
+}
+
+pub proof fn follows_repeat(nodes: [Node], id: Int, text: [Symbol], times: Int) {
+  require 0 <= id < nodes.size
+  require nodes[id] is :repeat(count, _) and count.least <= times <= (count.most else times)
+  claim if nodes[id] is :repeat(_, item) and (times == 0 or follows(nodes, item, text)) {
+    follows(nodes, id, copies(text, times))
+  }
+
+  if times == 0 {
+    is_witness(nodes, Expansion { id, text: [], parts: [] })
+  } else if nodes[id] is :repeat(_, item) {
+    prove every part: Expansion {
+      if expands(nodes, part, item, text) { follows(nodes, id, copies(text, times)) }
+    } by {
+      is_witness(nodes, Expansion { id, text: copies(text, times), parts: clones(part, times) })
+    }
+  }
+}
+
+spec fn clones(part: Expansion, times: Int) -> [Expansion] {
+  claim result.size == max(times, 0) and every each in result { each == part }
+  claim joined(result) == copies(part.text, times)
+
+  if times <= 0 { [] } else { [part] + clones(part, times - 1) }
+}

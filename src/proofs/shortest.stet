@@ -1,0 +1,83 @@
+part of shortest
+
+spec fn refers_to(node: Node, id: Int) -> Bool {
+  match node {
+    :nothing | :empty | :one_of(_) => false
+    :named(part) | :repeat(_, part) => part == id
+    :either(first, second) | :both(first, second) => first == id or second == id
+  }
+}
+
+spec fn is_waiting(waiting: Heap<Waiting>, id: Int) -> Bool {
+  any entry in waiting.items() { entry.id == id }
+}
+
+spec fn size_at(found: [Example?], id: Int) -> Int? {
+  if 0 <= id < found.size and found[id] is some(example) { example.size } else { none }
+}
+
+// The least size that the examples of a node's parts allow.
+spec fn size_from_parts(node: Node, found: [Example?]) -> Int? {
+  match node {
+    :nothing => none
+    :empty => 0
+    :one_of(_) => 1
+    :named(body) => size_at(found, body)
+    :either(first, second) => {
+      left = size_at(found, first) else return size_at(found, second)
+      right = size_at(found, second) else return left
+      min(left, right)
+    }
+    :both(first, second) => min((try size_at(found, first)) + (try size_at(found, second)), huge)
+    :repeat(count, _) if count.least == 0 => 0
+    :repeat(count, item) => min(count.least * (try size_at(found, item)), huge)
+  }
+}
+
+// The node's parts offer nothing shorter than its example.
+spec fn is_settled(nodes: [Node], found: [Example?], id: Int) -> Bool {
+  if 0 <= id < nodes.size and size_from_parts(nodes[id], found) is some(offered) {
+    size_at(found, id) is some(size) and size <= offered
+  }
+}
+
+proof fn settled_is_shortest(net: Network, found: [Example?]) {
+  require every id in 0..net.nodes.size { is_settled(net.nodes, found, id) }
+  claim are_shortest(net.nodes, found)
+
+  prove every expansion: Expansion {
+    if is_valid(net.nodes, expansion) { is_no_shorter(found, expansion) }
+  } by {
+    none_is_shorter(net.nodes, found, expansion)
+  }
+}
+
+spec fn is_no_shorter(found: [Example?], expansion: Expansion) -> Bool {
+  size_at(found, expansion.id) is some(size) and size <= expansion.text.size
+}
+
+// By induction on the expansion: its parts are no shorter than their examples, and its node is
+// settled.
+proof fn none_is_shorter(nodes: [Node], found: [Example?], expansion: Expansion) {
+  require every id in 0..nodes.size { is_settled(nodes, found, id) }
+  require is_valid(nodes, expansion)
+  claim is_no_shorter(found, expansion)
+
+  prove every part in expansion.parts { is_no_shorter(found, part) } by {
+    none_is_shorter(nodes, found, part)
+  }
+
+  prove is_settled(nodes, found, expansion.id)
+
+  if nodes[expansion.id] is :repeat(count, item) and count.least > 0 {
+    prove is_no_shorter(found, expansion.parts[0])
+    if size_at(found, item) is some(size) { joined_size(expansion.parts, count.least, size) }
+  }
+}
+
+proof fn joined_size(parts: [Expansion], count: Int, size: Int) {
+  require 0 <= count <= parts.size and every part in parts { size <= part.text.size }
+  claim count * size <= joined(parts).size
+
+  if count > 0 { joined_size(parts[1..], count - 1, size) }
+}
