@@ -1,0 +1,75 @@
+// All that's known about a draft's rules. The draft may leave gaps, such as undefined names, so
+// each question is put to the reading of those that makes its answer safe.
+import ./example { Example }
+import ./first
+import ./grammar { Grammar, RuleId }
+import ./network { NodeId, Range }
+import ./shortest { Solved }
+import ./translation { Translation }
+
+pub type Catalog {
+  pub readonly grammar: Grammar,
+  pub readonly translation: Translation,
+  without_gaps: Solved,
+  with_placeholders: Solved,
+  with_empty_gaps: Solved,
+}
+
+// What there is to show for a rule or an alternative.
+pub type Finding =
+  | shortest(Example)
+  | shortest_known(Example)  // A gap might allow a shorter one.
+  | outline(Example)         // It can't avoid a gap, so this has placeholders and isn't an example.
+  | too_long                 // It can finish, but takes at least `example.huge` characters.
+  | endless
+
+pub data FirstCharacters {
+  ranges: List<Range>,
+  gaps: List<Text>,  // the labels of the gaps that it can begin with
+  ranges_if_gaps_are_empty: List<Range>,
+}
+
+pub fn read(draft: Str) -> Catalog {
+  rules = grammar.read(draft)
+  translated = translation.translate(rules)
+  Catalog {
+    without_gaps: shortest.solve(translated.network(:impossible)),
+    with_placeholders: shortest.solve(translated.network(:placeholder)),
+    with_empty_gaps: shortest.solve(translated.network(:empty)),
+    grammar: rules,
+    translation: translated,
+  }
+}
+
+pub fn Catalog.finding(self, node: NodeId) -> Finding {
+  least = @with_empty_gaps.examples[node] else return :endless
+  if least.size == example.huge { return :too_long }
+  if @without_gaps.examples[node] is some(found) and found.size < example.huge {
+    return if found.size == least.size { :shortest(found) } else { :shortest_known(found) }
+  }
+
+  :outline(@with_placeholders.examples[node] else panic("a placeholder fills a gap as well"))
+}
+
+pub fn Catalog.is_endless(self, id: RuleId) -> Bool { @with_empty_gaps.examples[id] is none }
+
+pub fn Catalog.first_characters(self, id: RuleId) -> FirstCharacters {
+  var ranges = List<Range>(), gaps = Set<Text>()
+  for range in first.characters(@with_placeholders, id) {
+    // Placeholders are the negative symbols, and one range can hold both kinds.
+    if range.high >= 0 {
+      ranges.push(Range { low: max(range.low, 0), high: range.high })
+    }
+
+    for symbol in range.low..min(range.high + 1, 0) {
+      gap = @translation.gap_for(symbol) else panic("each placeholder has a gap")
+      gaps.add(gap.label)
+    }
+  }
+
+  FirstCharacters {
+    ranges,
+    gaps: gaps.keys().sorted(),
+    ranges_if_gaps_are_empty: first.characters(@with_empty_gaps, id),
+  }
+}
