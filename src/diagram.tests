@@ -1,6 +1,6 @@
 fn picture(body: Str, width: Int = 60) -> Text {
   rows = draw(grammar.read("a = {body}"), 0, width)
-  rows.map(row => row.map(span => span.text).join("")).join("\n")
+  rows.map(row => span.text_of(row)).join("\n")
 }
 
 test "a sequence is one track" {

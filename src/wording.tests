@@ -1,0 +1,57 @@
+fn example_of(body: Str) -> Text {
+  found = catalog.read("a = {body}")
+  span.text_of(finding(found, found.finding(0)))
+}
+
+test "an example is quoted, and what can't be seen is escaped" {
+  expect example_of(`"a b" HTAB CRLF DQUOTE "\"`) == `"a b\t\r\n\"\\"`
+  expect example_of("%x00.1B.7F.E9.100.FFFFFFFF") == `"\x00\x1B\x7F\xE9\u{100}\u{FFFFFFFF}"`
+  expect example_of(`["x"]`) == `"" (empty)`
+}
+
+test "what isn't a certain example says so" {
+  expect example_of(`"xy" / b`) == `"xy" (shortest known)`
+  expect example_of(`"x" b <c d> "y"`) == `none, but in outline: "x" <b> <c d> "y"`
+  expect example_of("a") == "none, since it never finishes expanding"
+  expect example_of(`1000000000000000000"x"`).starts_with("too long")
+}
+
+test "a long example says how much is left out" {
+  expect example_of(`1000"x"`) == "\"{"x".repeat(1000)}\""
+  expect example_of(`5000"x"`) == "\"{"x".repeat(1000)}\" and 4,000 more"
+}
+
+test "first characters are written as ranges" {
+  found = catalog.read(`a = DIGIT / "-" / "." / HTAB`).first_characters(0)
+  expect span.text_of(ranges(found.ranges)) == `"\t" "-" "." "0"-"9"`
+}
+
+// Reads a quoted example back.
+fn unquoted(text: Str) -> List<Int> {
+  var values = List<Int>(), rest = text[1..text.size - 1]
+  while not rest.is_empty() {
+    (digits, size) = match rest.bytes {
+      ['\\', 'x', ..] => (rest[2..4], 4)
+      ['\\', 'u', ..] => (rest[3..rest.find_or_end('}')], rest.find_or_end('}') + 1)
+      ['\\', ..] => ("", 2)
+      else => ("", 1)
+    }
+
+    values.push(match (size, rest[size - 1]) {
+      (1, byte) | (2, byte) if size == 1 or not byte.is_letter() => byte
+      (2, 't') => 9
+      (2, 'n') => 10
+      (2, 'r') => 13
+      else => Int(digits.parse_digits(16) else panic("bad escape in {text}"))
+    })
+
+    rest = rest[size..]
+  }
+
+  values
+}
+
+test "the quoted text stands for just the example's characters" (bytes: List<u8>, last: u32) {
+  symbols = bytes.map(byte => Int(byte)) + [Int(last)]
+  expect unquoted(span.text_of(string(symbols))) == symbols
+}
