@@ -53,6 +53,11 @@ pub fn Catalog.finding(self, node: NodeId) -> Finding {
 
 pub fn Catalog.is_endless(self, id: RuleId) -> Bool { @with_empty_gaps.examples[id] is none }
 
+// Returns the endless rules that this one uses, which may include itself.
+pub fn Catalog.endless_parts(self, id: RuleId) -> List<RuleId> {
+  @grammar.rules[id].uses.filter(used => @is_endless(used))
+}
+
 pub fn Catalog.first_characters(self, id: RuleId) -> FirstCharacters {
   var ranges = List<Range>(), gaps = Set<Text>()
   for range in first.characters(@with_placeholders, id) {

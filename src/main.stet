@@ -6,7 +6,7 @@ import io
 import screen_io { ScreenIo }
 import terminal
 import extra/term_ui as ui
-import ./draft { Definition }
+import ./catalog { Catalog }
 import ./view
 
 // Explores the ABNF grammar in a draft standard.
@@ -18,11 +18,14 @@ Options is cli.Cli { file as "DRAFT" }
 const time_to_stop = 5s
 
 // Takes over the terminal, runs the view until it ends, and then puts the terminal back.
-fn browse(definitions: [Definition]) -> ui.Ending {
-  var selected: Size = 0
+fn browse(rules: Catalog) -> ui.Ending {
+  var state = view.State(rules)
+
+  // The mouse is left to the terminal, so that an example can be selected and copied.
+  options = ui.Options { uses_mouse: false, uses_alt: false }
   (ending, received) = terminal.full_screen(time_to_stop, screen => with ScreenIo = screen.io() {
-    ui.run(edit selected, (edit next, edit provider) => with ui.View = edit provider {
-      view.show(definitions, edit next)
+    ui.run(edit state, options, (edit next, edit provider) => with ui.View = edit provider {
+      view.show(rules, edit next)
     })
   })
 
@@ -37,12 +40,12 @@ fn main() -> u8 {
 
   // Older drafts have Latin-1 in their authors' names, which shouldn't keep the rules from being
   // read.
-  definitions = draft.definitions(bytes.utf8_lossy())
-  if definitions.is_empty() {
+  rules = catalog.read(bytes.utf8_lossy())
+  if rules.grammar.rules.is_empty() {
     return io.report(1, "grammar-browser: the draft has no ABNF rules, such as: name = 1*ALPHA")
   }
 
-  ending = browse(definitions) catch e {
+  ending = browse(rules) catch e {
     return io.report(1, "grammar-browser: can't use the terminal: {e}")
   }
 

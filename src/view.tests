@@ -1,10 +1,66 @@
-test "the rules are listed" {
-  definitions = draft.definitions("first = second\nsecond = \"x\"")
-  var selected: Size = 0, session = ui.Session.new((40, 10))
-  session.send_keys("\x1b[B")
-  frame = session.render((edit provider) => with ui.View = edit provider {
-    show(definitions, edit selected)
-  })
+// A Session runs the view with no terminal.
+import ./catalog
 
-  expect frame.text().contains("first") and ui.highlighted_text(frame).trim() == "second"
+const sample = """
+  request = verb SP target CRLF
+  verb    = "GET" / "DELETE" / loop
+  target  = "/" *DIGIT / host  ; a comment
+  loop    = "(" loop ")"
+  broken  = "a" | "b"
+  """
+
+const down = "\x1b[B"
+const right = "\x1b[C"
+const left = "\x1b[D"
+
+type Screen { text: Text, highlighted: Text, has_quit: Bool }
+
+fn screen_after(keys: Str, draft: Str = sample, size: (Int, Int) = (72, 24)) -> Screen {
+  rules = catalog.read(draft)
+  var state = State(rules), session = ui.Session.new(size)
+  session.send_keys(keys, uses_alt: false)
+  frame =
+    session.render((edit provider) => with ui.View = edit provider { show(rules, edit state) })
+  Screen {
+    text: frame.text().lines().map(line => line.trim_end()).join("\n"),
+    highlighted: ui.highlighted_text(frame),
+    has_quit: session.has_quit(),
+  }
+}
+
+test "the first screen lists the rules with their examples" {
+  expect screen_after("").text.starts_with("""
+      Rules (10)  Undefined (1)  Unused (2)  Endless (1)  Problems (1)
+     ──────────────────────────────────────────────────────────────────────
+     Rule    Line Shortest example
+     request    1 "GET /\\r\\n" (shortest known)
+     verb       2 "GET"
+     target     3 "/" (shortest known)
+     loop       4 none, since it never finishes expanding
+     broken     5 none, since it can't be read
+     SP      core " "
+    """)
+}
+
+test "arrows, Tab and digits choose a list" {
+  expect screen_after(each(right, "\t", "2")).text.contains("host         target")
+  expect screen_after(each(left, "\x1b[Z", "5")).text.contains("line 5: ABNF separates")
+  expect screen_after("4").text.contains("loop       4 loop")
+  expect screen_after("4", "a = SP").text.contains("Every rule can finish expanding.")
+}
+
+test "typing filters the lists, and Esc clears the filter" {
+  expect screen_after("/ER").text.contains("Rules (1)  Undefined (0)")
+  expect screen_after("/ER").highlighted.contains("verb")
+  expect screen_after("\"del").highlighted.contains("verb")
+  expect screen_after("/zz").text.contains("Nothing in this list passes the filter.")
+  expect screen_after("/zz\x1b").text == screen_after("").text
+}
+
+test "the selection moves while a filter is typed" {
+  expect screen_after("/r{down}{down}").highlighted.contains("target")
+}
+
+test "q quits, except in a filter" {
+  expect screen_after("q").has_quit and not screen_after("/q").has_quit
 }

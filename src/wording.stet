@@ -3,7 +3,7 @@
 import ./catalog { Catalog, Finding }
 import ./example { Example }
 import ./expression { hex }
-import ./grammar { RuleId }
+import ./grammar { Problem, RuleId }
 import ./network { Range, Symbol }
 import ./span { Row, Span, words }
 
@@ -95,3 +95,5 @@ pub fn links(catalog: Catalog, ids: [RuleId]) -> Row {
     link: id,
   }))
 }
+
+pub fn problem(found: Problem) -> Text { "line {found.line}: {found.message}" }
