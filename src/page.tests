@@ -1,0 +1,84 @@
+fn page_for(draft: Str, id: RuleId = 0, width: Int = 70) -> Text {
+  Page(catalog.read(draft), id, width).rows.map(row => copy span.text_of(row).trim_end()).join("\n")
+}
+
+test "a page has the facts, the diagram, each alternative and the draft's own words" {
+  draft = """
+      number = ["-"] 1*DIGIT ; whole
+             / "0" ("x" / "b") loop
+      loop   = "(" loop
+      sum    = number
+    """
+  expect page_for(draft) == """
+    Shortest example  "0"
+    Its length        1 character
+    First characters  "-" "0"-"9"
+    Used by           sum
+    Uses              DIGIT loop
+
+                   ╭─── ◂ ───╮
+    ●─┬─┬───────┬──┴─ DIGIT ─┴───┬─●
+      │ ╰─ "-" ─╯                │
+      ╰─ "0" ──┬─ "x" ─┬── loop ─╯
+               ╰─ "b" ─╯
+
+    Alternatives
+      1  [ "-" ] 1*DIGIT
+         → "0"
+      2  "0" ( "x" / "b" ) loop
+         → none, since it never finishes expanding
+
+    Alternatives in ( "x" / "b" )
+      1  "x"
+         → "x"
+      2  "b"
+         → "b"
+
+    In the draft
+      1  number = ["-"] 1*DIGIT ; whole
+      2         / "0" ("x" / "b") loop
+    """
+}
+
+test "an endless rule is reported, with no example" {
+  expect page_for(`a = "(" a ")"`).starts_with("""
+    Shortest example  none, since it never finishes expanding
+    Is held up by     a
+    First characters  none
+    Used by           a only
+    """)
+}
+
+test "a page says what depends on a gap" {
+  expect page_for(`a = b "1" / "22"`).starts_with("""
+    Shortest example  "22" (shortest known)
+    Its length        2 characters
+                      What the draft doesn't spell out may be shorter.
+    First characters  "2"
+                      and those of <b>
+                      if what's in < > can be empty: "1" "2"
+    Used by           no rule
+    """)
+}
+
+test "an undefined name has a page that leads back to its users" {
+  expect page_for("a = b", 1).starts_with("""
+    Undefined         The draft uses this name, but never defines it.
+    Used by           a
+    """)
+}
+
+test "an unreadable rule shows its problem and its text" {
+  page = page_for("\na = b,")
+  expect page.starts_with("Problem           line 2: expected a name")
+    and page.ends_with("2  a = b,")
+}
+
+test "each link is at a name of its target" {
+  rules = catalog.read("a = b *(c / a)\nb = c\nc = SP a")
+  page = Page(rules, each(0..4), each(40, 80))
+  expect not page.links.is_empty()
+  for link in page.links {
+    expect page.rows[link.row][link.position].text == rules.grammar.rules[link.target].name
+  }
+}
