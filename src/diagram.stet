@@ -64,8 +64,8 @@ fn repeat(grammar: Grammar, count: Count, item: Expression, separator: Str, room
     inner_room = room - 2 * margin
 
     // An optional choice needs only one pair of rails.
-    taken: List<Piece> = if count.most == 1 {
-      item.alternatives().map(part => piece_for(grammar, part, inner_room))
+    taken: List<Piece> = if count.most == 1 and item is :choice(parts) {
+      parts.map(part => piece_for(grammar, part, inner_room))
     } else {
       [repeat(grammar, Count { least: 1, most: count.most }, item, separator, inner_room)]
     }

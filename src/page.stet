@@ -9,7 +9,12 @@ import ./wording
 // A name that can be followed, by its row and its position among that row's spans.
 pub data Link { row: Size, position: Size, target: RuleId }
 
-pub type Page { width: Int, pub readonly rows: List<Row> = [], pub readonly links: List<Link> = [] }
+pub type Page {
+  width: Int,
+  pub readonly rows: List<Row> = [],
+  pub readonly links: List<Link> = [],
+  pub readonly widest: Int = 0,  // A deeply nested diagram may not fit in `width`.
+}
 
 const label_width = 18
 
@@ -146,5 +151,6 @@ fn Page.add(edit self, take row: Row) {
     if span.link is some(target) { @links.push(Link { row: @rows.size, position, target }) }
   }
 
+  @widest = max(@widest, span.width_of(row))
   @rows.push(row)
 }

@@ -4,9 +4,12 @@ import extra/tui { Run, Style }
 import ./catalog { Catalog }
 import ./grammar { Rule }
 import ./listing { Filter, FilterKind, Listing, Tab }
+import ./reader { Reader }
 import ./span { Span, Tone }
 
-pub type State { listing: Listing, is_typing: Bool = false }
+const sideways_step = 8
+
+pub type State { listing: Listing, is_typing: Bool = false, reader: Reader? = none }
 
 pub fn State.new(catalog: Catalog) -> State { State { listing: Listing(catalog) } }
 
@@ -22,7 +25,14 @@ table style_for(tone: Tone) -> Style {
 }
 
 pub fn show(catalog: Catalog, edit state: State) {
-  ui.column(padding: (1, 0), () => list_screen(catalog, edit state))
+  ui.column(padding: (1, 0), () => {
+    if edit state.reader is some(open) {
+      if not rule_screen(catalog, edit open) { state.reader = none }
+    } else {
+      list_screen(catalog, edit state)
+    }
+  })
+
   if ui.is_pressed(:char('q')) { ui.quit() }
 }
 
@@ -32,12 +42,13 @@ fn list_screen(catalog: Catalog, edit state: State) {
   rule_table(catalog, edit state.listing)
   hints(
     if state.is_typing {
-      "↑↓ select  Enter done  Tab next list  Esc clear"
+      "↑↓ select  Enter open  Tab next list  Esc clear"
     } else {
-      "↑↓ select  ←→ lists  / name  \" literal  q quit"
+      "↑↓ select  Enter open  ←→ lists  / name  \" literal  q quit"
     }
   )
 
+  if ui.is_pressed(:enter) { open_selected(catalog, edit state) }
   if ui.is_pressed(:right) or ui.is_pressed(:tab) { state.listing.turn(1) }
   if ui.is_pressed(:left) or ui.is_pressed(:tab, mods: :shift) { state.listing.turn(-1) }
   for at, tab in Tab.all {
@@ -50,6 +61,11 @@ fn list_screen(catalog: Catalog, edit state: State) {
     state.is_typing = false
     state.listing.set_filter(catalog, Filter {})
   }
+}
+
+fn open_selected(catalog: Catalog, edit state: State) {
+  state.is_typing = false
+  if state.listing.selected_rule() is some(id) { state.reader = Reader(catalog, id) }
 }
 
 fn tab_bar(listing: Listing) {
@@ -81,7 +97,7 @@ fn filter_line(catalog: Catalog, edit state: State) {
       ui.label(filter.text)
       ui.label(" (Esc clears)", style: style_for(:muted))
     } else if ui.text_input("filter", edit filter.text) {
-      state.is_typing = false
+      open_selected(catalog, edit state)
     }
   })
 
@@ -126,6 +142,63 @@ fn rule_table(catalog: Catalog, edit listing: Listing) {
 fn place_of(rule: Rule) -> Text {
   if rule.definitions.first() is some(definition) { return "{definition.lines[0].number}" }
   if rule.origin is :core { "core" } else { "" }
+}
+
+// Returns false when the user leaves it for the lists.
+fn rule_screen(catalog: Catalog, edit reader: Reader) -> Bool {
+  ui.with_size((columns, rows) => {
+    // The title, the separator and the hints take a row each.
+    reader.resize(catalog, columns, max(rows - 3, 0))
+    title_line(catalog, reader)
+    ui.separator()
+    ui.column(height: :fill, () => page_rows(reader))
+    sideways = if reader.hidden_columns() > 0 { "<> sideways  " } else { "" }
+    hints("{sideways}↑↓ scroll  ←→ links  Enter follow  Esc back  l lists  q quit")
+  })
+
+  if ui.is_pressed(:down) { reader.scroll_by(1) }
+  if ui.is_pressed(:up) { reader.scroll_by(-1) }
+  if ui.is_pressed(:page_down) or ui.is_pressed(:char(' ')) { reader.scroll_by_screens(1) }
+  if ui.is_pressed(:page_up) { reader.scroll_by_screens(-1) }
+  if ui.is_pressed(:end) { reader.scroll_by(reader.page.rows.size) }
+  if ui.is_pressed(:home) { reader.scroll_by(-reader.page.rows.size) }
+  if ui.is_pressed(:char('>')) { reader.scroll_sideways(sideways_step) }
+  if ui.is_pressed(:char('<')) { reader.scroll_sideways(-sideways_step) }
+  if ui.is_pressed(:right) or ui.is_pressed(:tab) { reader.step_link(1) }
+  if ui.is_pressed(:left) or ui.is_pressed(:tab, mods: :shift) { reader.step_link(-1) }
+  if ui.is_pressed(:enter) { reader.follow(catalog) }
+  if ui.is_pressed(:escape) or ui.is_pressed(:backspace) { return reader.go_back(catalog) }
+  not ui.is_pressed(:char('l'))
+}
+
+// The rule's name, then the rules that led to it, and how much of the page is in sight.
+fn title_line(catalog: Catalog, reader: Reader) {
+  rules = catalog.grammar.rules
+  rule = rules[reader.current.rule]
+  var title: List<Span> = [Span { text: rule.name, tone: :heading }]
+  if rule.origin is :core { title.push(Span { text: " (core rule of RFC 5234)" }) }
+  for visit in reverse reader.earlier {
+    title.push(Span { text: " ‹ {rules[visit.rule].name}", tone: :muted })
+  }
+
+  ui.row(gap: 2, () => {
+    ui.styled_text(runs_for(title), wraps: false, width: :fill)
+    (top, end) = reader.visible_rows()
+    total = reader.page.rows.size
+    if end - top < total { hints("rows {top + 1}-{end} of {total}") }
+  })
+}
+
+fn page_rows(reader: Reader) {
+  (top, end) = reader.visible_rows()
+  for row in top..end {
+    var runs = runs_for(reader.page.rows[row])
+    if reader.selected_link() is some(link) and link.row == row {
+      runs[link.position].style.reverse = true
+    }
+
+    ui.styled_text(runs, wraps: false, first_column: reader.current.left)
+  }
 }
 
 fn runs_for(row: [Span]) -> List<Run> {

@@ -64,3 +64,51 @@ test "the selection moves while a filter is typed" {
 test "q quits, except in a filter" {
   expect screen_after("q").has_quit and not screen_after("/q").has_quit
 }
+
+fn title_after(keys: Str) -> Text { copy screen_after(keys).text.lines()[0].trim() }
+
+test "Enter opens the selected rule, even from a filter" {
+  expect screen_after("\r").text.contains("●─ verb ── SP ── target ── CRLF ─●")
+  expect title_after("{down}\r") == "verb" and title_after("/target\r") == "target"
+  expect screen_after("/zz\r\r").text.contains("Nothing in this list")
+}
+
+test "links lead to the rules that a rule uses, and to those that use it" {
+  expect screen_after("\r{right}{right}").highlighted == "target"
+  expect title_after("\r\t\t\r") == "target ‹ request"
+  expect title_after("2\r\r\r") == "request ‹ target ‹ host"
+}
+
+test "Esc goes back a step, and l goes back to the list as it was" {
+  expect screen_after("\r\t\r\x1b").text == screen_after("\r\t").text
+  expect screen_after("\r\x7f").text == screen_after("").text
+  expect screen_after("/r{down}\r\r\rl").highlighted.contains("verb")
+  expect screen_after("/r\rl").text.contains("Name has: r  (Esc clears)")
+}
+
+test "a long page scrolls" {
+  size = (72, 10)
+  expect screen_after("{down}\r", size: size).text.contains("rows 1-7 of 20")
+  expect screen_after("{down}\r{down}", size: size).text.contains("rows 2-8 of 20")
+  expect screen_after("{down}\r ", size: size).text.contains("rows 7-13 of 20")
+  expect screen_after("{down}\r\x1b[F", size: size).text.contains(`2  verb    = "GET"`)
+}
+
+test "a diagram that can't be wrapped scrolls sideways" {
+  draft = "a = {"[".repeat(20)}deepest{"]".repeat(20)}\ndeepest = SP"
+  size = (40, 40)
+  expect screen_after("\r", draft, size).text.contains("<> sideways")
+  expect not screen_after("\r", draft, size).text.contains("─ deepest ─")
+  expect screen_after("\r>>>", draft, size).text.contains("─ deepest ─")
+}
+
+test "any keys can be pressed on a screen of any size" (choices: List<u8>, columns: u8, rows: u8) {
+  rules = catalog.read(sample)
+  var state = State(rules), session = ui.Session.new((columns % 100, rows % 30))
+  for choice in choices {
+    _ = session.render((edit provider) => with ui.View = edit provider { show(rules, edit state) })
+    expect state.listing.shown().is_empty() or state.listing.selected_rule() is not none
+    events = session.active_events()
+    session.send_event(events[choice % events.size])
+  }
+}

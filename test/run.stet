@@ -31,6 +31,10 @@ fn main() {
   terminal = Exec.stream(child, :input) else panic("it has no terminal")
   var screen = tui.Pane.new(80, 24, 0)
   wait_for(terminal, edit screen, "greeting")
+  terminal.add("\r".bytes)
+  wait_for(terminal, edit screen, `●─ "HELLO" ── CRLF ─●`)
+  terminal.add("\r".bytes)
+  wait_for(terminal, edit screen, "CRLF (core rule of RFC 5234) ‹ greeting")
   terminal.add("q".bytes)
 
   // Read to the end, since it can't end while the terminal's buffer is full.
