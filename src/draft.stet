@@ -1,5 +1,6 @@
 // Finds the definitions of rules among a draft's prose and page breaks. It only decides which lines
 // belong to which rule, and doesn't parse them.
+import ./markup
 
 pub data Line { number: Int, text: Text }
 
@@ -20,7 +21,7 @@ type OpenDefinition {
 }
 
 pub fn definitions(draft: Str) -> List<Definition> {
-  lines = without_page_breaks(numbered_lines(draft))
+  lines = without_page_breaks(numbered_lines(markup.plain_text(draft)))
   var found = List<Definition>(), open: OpenDefinition? = none
   for at, line in lines {
     if definition_at(lines[at..]) is some(definition) {
