@@ -21,22 +21,25 @@ pub data Rule {
   origin: Origin = :undefined,
   definitions: List<Definition> = [],
   alternatives: List<Expression> = [],  // from all of the definitions that could be read
-  base: List<Expression> = [],          // those of its first definition with `=`
   is_unreadable: Bool = false,          // Some definition couldn't be read.
   problems: List<Problem> = [],
   uses: List<RuleId> = [],
   used_by: List<RuleId> = [],
 }
 
+// The notation of a rule's alternatives so far, and of those in its first definition with `=`.
+type Written { all: Set<Text> = Set(), base: Set<Text> = Set() }
+
 // The draft's rules come first, in its order, and then the other names that they use.
 pub type Grammar { pub readonly rules: List<Rule> = [], ids: Map<Text, RuleId> = Map() }
 
 pub fn read(text: Str) -> Grammar {
   core = Map.of(draft.definitions(core_source), rule => (rule.name.lower_ascii(), rule))
-  var grammar = Grammar {}
+  var grammar = Grammar {}, written = Map<RuleId, Written>()
   for definition in draft.definitions(text) {
     id = grammar.find_or_add(definition.name)
-    grammar.rules[id].define(definition, core.has(definition.name.lower_ascii()))
+    is_core_name = core.has(definition.name.lower_ascii())
+    grammar.rules[id].define(definition, is_core_name, edit written.get_or_insert(id, Written {}))
   }
 
   // Linking a rule adds the names that it uses to the end of the list.
@@ -70,7 +73,7 @@ fn Grammar.find_or_add(edit self, name: Str) -> RuleId {
   @rules.size - 1
 }
 
-fn Rule.define(edit self, definition: Definition, is_core_name: Bool) {
+fn Rule.define(edit self, definition: Definition, is_core_name: Bool, edit written: Written) {
   @definitions.push(definition)
   body = abnf.parse(definition) catch e {
     @problems.push(Problem { line: e.line, message: e.message })
@@ -84,22 +87,19 @@ fn Rule.define(edit self, definition: Definition, is_core_name: Bool) {
 
   // Drafts often repeat their rules in an appendix, which adds nothing.
   alternatives = body.alternatives()
+  notations = Set.of(alternatives.map(alternative => alternative.notation()))
   if not definition.is_extension {
-    if @origin is :draft and not @is_repeated_by(alternatives) {
+    if @origin is not :draft {
+      @origin = :draft
+      written.base = notations
+    } else if not (notations.has_all(written.base) and written.all.has_all(notations)) {
       message = "it's defined again differently, and is read as allowing both"
       @problems.push(Problem { line: definition.lines[0].number, message })
     }
-
-    if @origin is not :draft { @base = alternatives }
-    @origin = :draft
   }
 
-  @alternatives.extend(alternatives.filter(alternative => not @alternatives.has(alternative)))
-}
-
-// Whether these are the alternatives that the rule was first given, perhaps with its extensions.
-fn Rule.is_repeated_by(self, alternatives: [Expression]) -> Bool {
-  @base.all(each => alternatives.has(each)) and alternatives.all(each => @alternatives.has(each))
+  @alternatives.extend(alternatives.filter(each => not written.all.has(each.notation())))
+  written.all.add_all(notations)
 }
 
 fn Rule.start_from_core(edit self, definition: Definition) {

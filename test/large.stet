@@ -1,0 +1,30 @@
+// Gives the built program drafts that are far larger than real ones, each in a different way.
+import ./running
+
+const size = 50_000
+
+fn lines(line: fn(Int) -> Text) -> Text { List.filled_by(size, at => line(at)).join("\n") + "\n" }
+
+// Opens the draft's first rule, and expects some text at the top and at the bottom of its page.
+fn open_first(title: Str, draft: Str, top: Str, bottom: Str) {
+  start = Clock.monotonic()
+  running.browse(draft, [("", "Rules ("), ("\r", top), ("\x1b[F", bottom)])
+  Console.print("{title}: {Clock.monotonic() - start}")
+}
+
+fn main() {
+  chain = lines(at => "r{at} = r{at + 1} \"x\"")
+  open_first("a chain of rules", chain + "r{size} = \"y\"", "and 49,001 more", "1  r0 =")
+  open_first("an endless cycle", chain + "r{size} = r0", "never finishes", "1  r0 =")
+
+  doubling = lines(at => "r{at} = r{at + 1} r{at + 1}")
+  open_first("rules that double", doubling + "r{size} = \"y\"", "too long to show", "1  r0 =")
+
+  first = "a = \"x\"\n"
+  open_first("many alternatives", first + lines(at => "  / \"{at}\""), `"0"-"9"`, "50001  ")
+  open_first("many extensions", first + lines(at => "a =/ \"{at}\""), `"0"-"9"`, "50001  ")
+  open_first("many users", first + lines(at => "r{at} = a"), "r0 r1 r2", "1  a =")
+  open_first("many undefined names", first + lines(at => "  / n{at}"), "those of <n0>", "50001  ")
+  open_first("a long sequence", first + lines(_ => "  [SP] DIGIT"), "and 49,001 more", "50001  ")
+  open_first("deep brackets", "a = {"*(SP / ".repeat(99)}SP{")".repeat(99)}", "(empty)", ")))")
+}
