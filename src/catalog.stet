@@ -3,7 +3,7 @@
 import ./example { Example }
 import ./first
 import ./grammar { Grammar, RuleId }
-import ./network { NodeId, Range }
+import ./network { Expansion, Node, NodeId, Range, follows, is_valid }
 import ./shortest { Solved }
 import ./translation { Translation }
 
@@ -42,6 +42,21 @@ pub fn read(draft: Str) -> Catalog {
 }
 
 pub fn Catalog.finding(self, node: NodeId) -> Finding {
+  claim if result is :shortest(found) | :shortest_known(found) {
+    follows(@without_gaps.net.nodes, node, found.whole)
+      and has_none_below(@without_gaps.net.nodes, node, found.whole.size)
+  }
+
+  claim if result is :shortest(found) {
+    has_none_below(@with_empty_gaps.net.nodes, node, found.whole.size)
+  }
+
+  claim if result is :too_long {
+    has_none_below(@with_empty_gaps.net.nodes, node, example.huge)
+  }
+
+  claim (result is :endless) == not can_finish(@with_empty_gaps.net.nodes, node)
+
   least = @with_empty_gaps.examples[node] else return :endless
   if least.size == example.huge { return :too_long }
   if @without_gaps.examples[node] is some(found) and found.size < example.huge {
@@ -51,7 +66,22 @@ pub fn Catalog.finding(self, node: NodeId) -> Finding {
   :outline(@with_placeholders.examples[node] else panic("a placeholder fills a gap as well"))
 }
 
-pub fn Catalog.is_endless(self, id: RuleId) -> Bool { @with_empty_gaps.examples[id] is none }
+pub fn Catalog.is_endless(self, id: RuleId) -> Bool {
+  claim result == not can_finish(@with_empty_gaps.net.nodes, id)
+
+  @with_empty_gaps.examples[id] is none
+}
+
+pub spec fn can_finish(nodes: [Node], id: Int) -> Bool {
+  any expansion: Expansion { is_valid(nodes, expansion) and expansion.id == id }
+}
+
+// No text that follows the node is shorter than `size`.
+pub spec fn has_none_below(nodes: [Node], id: Int, size: Int) -> Bool {
+  every expansion: Expansion {
+    if is_valid(nodes, expansion) and expansion.id == id { expansion.text.size >= size }
+  }
+}
 
 // Returns the endless rules that this one uses, which may include itself.
 pub fn Catalog.endless_parts(self, id: RuleId) -> List<RuleId> {
