@@ -79,3 +79,36 @@ test "first characters name the gaps that a rule can begin with" {
   expect bounds(found.ranges_if_gaps_are_empty) == [(0, 0), ('1', '2')]
   expect first_of(`a = %x00 / <prose>`) == [(0, 0)]
 }
+
+// The rules for hosts in RFC 3986, whose shortest texts are easy to work out by hand.
+const hosts = """
+  host        = IP-literal / IPv4address / reg-name
+  IP-literal  = "[" ( IPv6address / IPvFuture  ) "]"
+  IPvFuture   = "v" 1*HEXDIG "." 1*( unreserved / ":" )
+  IPv6address =                            6( h16 ":" ) ls32
+              /                       "::" 5( h16 ":" ) ls32
+              / [ *4( h16 ":" ) h16 ] "::"              ls32
+              / [ *6( h16 ":" ) h16 ] "::"
+
+  h16         = 1*4HEXDIG
+  ls32        = ( h16 ":" h16 ) / IPv4address
+  IPv4address = dec-octet "." dec-octet "." dec-octet "." dec-octet
+  dec-octet   = DIGIT                 ; 0-9
+              / %x31-39 DIGIT         ; 10-99
+              / "1" 2DIGIT            ; 100-199
+              / "2" %x30-34 DIGIT     ; 200-249
+              / "25" %x30-35          ; 250-255
+
+  reg-name    = *( unreserved / "%" HEXDIG HEXDIG )
+  unreserved  = ALPHA / DIGIT / "-" / "." / "_" / "~"
+  """
+
+test "part of a real grammar" {
+  catalog = read(hosts)
+  examples =
+    catalog.translation.choices.map(rule => rule.top.map(each => catalog.describe(each.node)))
+  expect examples[0] == ["[::]", "0.0.0.0", ""]
+  expect examples[3].map(text => text.size) == [15, 15, 5, 2]
+  expect examples[7] == ["0", "10", "100", "200", "250"]
+  expect bounds(catalog.first_characters(3).ranges) == [('0', ':'), ('A', 'F'), ('a', 'f')]
+}
