@@ -53,7 +53,6 @@ fn leading_nodes(solved: Solved, root: NodeId) -> List<Bool> {
   var is_leading = List.filled(solved.net.nodes.size, false), pending: List<NodeId> = [root]
   is_leading[root] = true
   loop {
-    invariant is_leading.size == solved.net.nodes.size and is_leading[root]
     invariant every id in pending { id < is_leading.size and is_leading[id] }
     invariant every id in 0..is_leading.size {
       if is_leading[id] {

@@ -39,6 +39,7 @@ fn find_examples(net: Network) -> List<Example?> {
 
   // The cheapest goes first, so each node is given an example only once.
   loop {
+    // Every example so far is real, and any node that could do better is waiting for its turn.
     invariant found.size == nodes.size and are_real(nodes, found)
     invariant every id in 0..nodes.size { is_settled(nodes, found, id) or is_waiting(waiting, id) }
 
@@ -91,13 +92,6 @@ fn users_of(net: Network) -> List<List<NodeId>> {
 
   var users = List.filled(net.nodes.size, List<NodeId>())
   for user, node in net.nodes {
-    invariant users.size == net.nodes.size
-    invariant every id in 0..users.size {
-      every earlier in 0..user {
-        if refers_to(net.nodes[earlier], id) { users[id].has(earlier) }
-      }
-    }
-
     match node {
       :nothing | :empty | :one_of(_) => {}
       :named(part) | :repeat(_, part) => users[part].push(user)
@@ -151,16 +145,8 @@ fn from_parts(net: Network, found: [Example?], id: NodeId) -> Example? {
       proof network.follows_leaf(nodes, id, [])
       example.empty()
     }
-    :one_of(range) => {
-      single = example.one_of(range)
-      proof network.follows_leaf(nodes, id, single.whole)
-      single
-    }
-    :named(body) => {
-      inner = try found[body]
-      proof network.follows_part(nodes, id, body, inner.whole)
-      inner
-    }
+    :one_of(range) => example.one_of(range)
+    :named(body) => found[body]
     :either(first, second) => {
       chosen = if is_better(found[second], found[first]) { second } else { first }
       inner = try found[chosen]

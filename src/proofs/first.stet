@@ -121,7 +121,6 @@ proof fn part_is_completed(solved: Solved, id: NodeId, part: Expansion) {
   claim can_begin(solved.net.nodes, id, part.text[0])
 
   nodes = solved.net.nodes
-  prove follows(nodes, part.id, part.text)
   match nodes[id] {
     :nothing | :empty | :one_of(_) => {}
     :named(_) | :either(_, _) => network.follows_part(nodes, id, part.id, part.text)

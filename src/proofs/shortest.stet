@@ -67,10 +67,7 @@ proof fn none_is_shorter(nodes: [Node], found: [Example?], expansion: Expansion)
     none_is_shorter(nodes, found, part)
   }
 
-  prove is_settled(nodes, found, expansion.id)
-
   if nodes[expansion.id] is :repeat(count, item) and count.least > 0 {
-    prove is_no_shorter(found, expansion.parts[0])
     if size_at(found, item) is some(size) { joined_size(expansion.parts, count.least, size) }
   }
 }
