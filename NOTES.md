@@ -1,11 +1,13 @@
 # Notes
 
 ## Open questions
-- The spec doesn't name a notation. Drafts of protocols use ABNF, so that's what is read.
+- The spec doesn't name a notation. Drafts of protocols use ABNF, so that's what is read: RFC
+  5234, with `%s` and `%i` from RFC 7405 and `#` lists from RFC 9110.
 - What should an undefined name, or prose such as `<see RFC 3986>`, stand for? Nothing is guessed.
   No example goes through one, and a rule isn't called endless because of one.
 - Is a draft's top rule unused? A draft doesn't say which rule is its top, so it's listed with the
-  other rules that no other rule mentions.
+  other rules that no other rule mentions. Rules that only use each other aren't listed.
+- Which of two different `=` definitions counts? Both do, and the second is listed as a problem.
 
 ## Rules that must always hold
 1. Every example really follows its rule or alternative.
@@ -17,3 +19,35 @@
 5. Links go both ways: a rule is shown as using another exactly when that one is shown as used by it.
 6. A rule that can't be read is reported with its line, and the rest of the draft can still be
    browsed.
+
+## Other rules
+Reading a draft:
+- Any line that begins `name =` or `name =/` starts a rule, so prose or a sample message of that shape
+  is taken for one. In XML only `<sourcecode>` and `<artwork>` are read. There and in Markdown, code
+  that's marked as another language is left out.
+- A rule goes on over lines that are indented further, and over page breaks. After a blank line it
+  goes on only if it's unfinished, or the next line begins with `/`, `)` or `]`, or is indented as
+  far as the rule's right side.
+- Names ignore case. The core rules, such as DIGIT, are supplied where they're used and not defined,
+  or are defined as prose that cites RFC 5234.
+- A rule that's only extended with `=/` is undefined. One that's repeated unchanged is no problem.
+- A rule is unreadable if it has a count above 2^63 - 1, a value above 32 bits, or brackets 100 deep.
+  The defined names in an unreadable rule still count as used.
+- A `#` list is read as a sender must write it, with a comma between items and optional blanks.
+- A draft that can't be read, or has no rules, gives a message and exit code 1.
+
+Examples and first characters:
+- Undefined names, prose and unreadable rules are *gaps*. An example is marked "shortest known" if a
+  gap might allow a shorter one. A rule that can't avoid a gap gets an outline in place of an example.
+- First characters take each gap for some text that isn't empty, and name the gaps that can come
+  first. If empty gaps would allow more characters, those are shown too.
+- A rule is endless if it couldn't finish whatever its gaps stood for. That includes a rule that
+  isn't recursive itself, but needs an endless one.
+- Length counts characters, and not the bytes of an encoding. Among the shortest texts, one with
+  letters and digits is preferred, and a string keeps the case that it's written in.
+- Only the first 1,000 characters of an example are shown, with its whole length. If that would be
+  10^18 or more, the rule is only said to be too long.
+
+Filters:
+- A filter ignores case, finds any part of a name or a literal, and applies to all of the lists.
+- The literal filter looks at a rule's own strings and values. It finds `%x47.45.54` by `get` or by `%x47`.
