@@ -9,7 +9,9 @@ fn Catalog.describe(self, node: NodeId) -> Text {
 }
 
 fn Catalog.spell(self, found: Example) -> Text {
-  found.start.map(symbol => @translation.gap_for(symbol)?.label else "{Char(u8(symbol))}").join("")
+  found.start()
+    .map(symbol => @translation.gap_for(symbol)?.label else "{Char(u8(symbol))}")
+    .join("")
 }
 
 // These go by the draft's first rule.

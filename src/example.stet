@@ -11,18 +11,25 @@ pub type Amount = Int where 0 <= it <= huge
 
 pub type Example {
   pub readonly size: Amount,
-  pub readonly start: List<Symbol>,
+  // It's shared, since most nodes start just as one of their parts does.
+  shown: Frozen<List<Symbol>>,
   // How hard it is to read, which decides between examples of the same size.
   pub readonly awkwardness: Amount,
   pub readonly whole: ProofOnly<List<Symbol>>,
 }
   claim @size == min(@whole.size, huge)
-  claim @start == @whole[..min(@whole.size, max_shown)]
+  claim @shown.value == @whole[..min(@whole.size, max_shown)]
+
+pub fn Example.start(self) -> [Symbol] {
+  claim result == @whole[..min(@whole.size, max_shown)]
+
+  @shown.value
+}
 
 pub fn empty() -> Example {
   claim result.whole.size == 0
 
-  Example { size: 0, start: [], awkwardness: 0, whole: proof_only([]) }
+  Example { size: 0, shown: Frozen.of([]), awkwardness: 0, whole: proof_only([]) }
 }
 
 // The kinds of character, from the easiest to read.
@@ -49,15 +56,16 @@ pub fn one_of(range: Range) -> Example {
 }
 
 fn single(symbol: Symbol, awkwardness: Amount) -> Example {
-  Example { size: 1, start: [symbol], awkwardness, whole: proof_only([symbol]) }
+  Example { size: 1, shown: Frozen.of([symbol]), awkwardness, whole: proof_only([symbol]) }
 }
 
 pub fn Example.followed_by(self, next: Example) -> Example {
   claim result.whole == @whole + next.whole
 
+  room = max_shown - @start().size
   Example {
     size: min(@size + next.size, huge),
-    start: @start + next.start.first_items(max_shown - @start.size),
+    shown: if room == 0 { @shown } else { Frozen.of(@start() + next.start().first_items(room)) },
     awkwardness: min(@awkwardness + next.awkwardness, huge),
     whole: proof_only(@whole + next.whole),
   }

@@ -1,4 +1,4 @@
-fn chosen(low: Symbol, high: Symbol) -> Symbol { one_of(Range { low, high }).start[0] }
+fn chosen(low: Symbol, high: Symbol) -> Symbol { one_of(Range { low, high }).start()[0] }
 
 test "the character that stands for a range is easy to read" {
   expect chosen(0, 255) == 'a' and chosen('B', '^') == 'B' and chosen('!', '9') == '0'
@@ -8,8 +8,8 @@ test "the character that stands for a range is easy to read" {
 test "a long example keeps its exact size and its start" {
   pair = single('a', 0).followed_by(single('b', 0))
   long = pair.repeated(1_000_000_007)
-  expect long.size == 2_000_000_014 and long.start.size == max_shown
-  expect long.start[..3] == ['a', 'b', 'a'] and pair.repeated(3).start.size == 6
+  expect long.size == 2_000_000_014 and long.start().size == max_shown
+  expect long.start()[..3] == ['a', 'b', 'a'] and pair.repeated(3).start().size == 6
 }
 
 test "a size stops at huge" {

@@ -117,7 +117,7 @@ fn check_finding(finding: Finding, expected: Texts) {
   }
 
   :shortest(example) = finding else panic("there should be an example")
-  start = example.start.first_items(kept).map(symbol => "{Char(u8(symbol))}").join("")
+  start = example.start().first_items(kept).map(symbol => "{Char(u8(symbol))}").join("")
   expect expected.has(start) and min(example.size, kept) == least
 }
 

@@ -7,7 +7,7 @@ fn only(char: Char) -> Node { :one_of(Range { low: Int(char), high: Int(char) })
 fn examples_of(take nodes: List<Node>) -> List<Text> {
   solve(Network { nodes }).examples.map(found => {
     example = found else return "-"
-    example.start.map(symbol => "{Char(u8(symbol))}").join("")
+    example.start().map(symbol => "{Char(u8(symbol))}").join("")
   })
 }
 

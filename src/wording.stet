@@ -25,13 +25,13 @@ fn quoted(catalog: Catalog, example: Example) -> Row {
   }
 
   var row = Row()
-  for run in example.start.chunks_by(symbol => symbol < 0) {
+  for run in example.start().chunks_by(symbol => symbol < 0) {
     if not row.is_empty() { row.push(Span { text: " " }) }
     gaps = run.filter_map(symbol => catalog.translation.gap_for(symbol)?.label)
     row.append(if gaps.is_empty() { string(run) } else { words(gaps.join(" "), :gap) })
   }
 
-  left_out = example.size - example.start.size
+  left_out = example.size - example.start().size
   if left_out > 0 {
     row.append(words(" and {left_out.with_commas()} more", :muted))
   }
