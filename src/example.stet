@@ -1,5 +1,6 @@
 // A text that may be far too long to hold. Thirty rules that each double the last are enough for
 // that, so an example keeps its size and only its start.
+import cost
 import ./network { Range, Symbol, copies }
 
 pub const max_shown = 1000
@@ -9,27 +10,56 @@ pub const huge = 1_000_000_000_000_000_000
 
 pub type Amount = Int where 0 <= it <= huge
 
+// A text as a tree that shares its parts, so that joining two texts copies neither.
+type Rope = empty | symbol(Symbol) | joined(Frozen<(Rope, Rope)>)
+
+spec fn text_of(rope: Rope) -> [Symbol] {
+  match rope {
+    :empty => []
+    :symbol(symbol) => [symbol]
+    :joined((first, second)) => text_of(first) + text_of(second)
+  }
+}
+
+pub spec fn start_of(text: [Symbol]) -> [Symbol] { text[..min(text.size, max_shown)] }
+
 pub type Example {
   pub readonly size: Amount,
-  // It's shared, since most nodes start just as one of their parts does.
-  shown: Frozen<List<Symbol>>,
+  shown: Rope,
   // How hard it is to read, which decides between examples of the same size.
   pub readonly awkwardness: Amount,
   pub readonly whole: ProofOnly<List<Symbol>>,
 }
   claim @size == min(@whole.size, huge)
-  claim @shown.value == @whole[..min(@whole.size, max_shown)]
+  claim start_of(text_of(@shown)) == start_of(@whole)
 
-pub fn Example.start(self) -> [Symbol] {
-  claim result == @whole[..min(@whole.size, max_shown)]
+pub fn Example.start(self) -> List<Symbol> {
+  claim result == start_of(@whole)
 
-  @shown.value
+  var symbols = List<Symbol>()
+  @shown.add_to(edit symbols)
+  symbols
+}
+
+fn Rope.add_to(self, edit symbols: List<Symbol>) {
+  require symbols.size <= max_shown
+  claim symbols == start_of(old symbols + text_of(self))
+
+  if symbols.size == max_shown { return }
+  match self {
+    :empty => {}
+    :symbol(symbol) => symbols.push(symbol)
+    :joined((first, second)) => {
+      first.add_to(edit symbols)
+      second.add_to(edit symbols)
+    }
+  }
 }
 
 pub fn empty() -> Example {
   claim result.whole.size == 0
 
-  Example { size: 0, shown: Frozen.of([]), awkwardness: 0, whole: proof_only([]) }
+  Example { size: 0, shown: :empty, awkwardness: 0, whole: proof_only([]) }
 }
 
 // The kinds of character, from the easiest to read.
@@ -56,16 +86,25 @@ pub fn one_of(range: Range) -> Example {
 }
 
 fn single(symbol: Symbol, awkwardness: Amount) -> Example {
-  Example { size: 1, shown: Frozen.of([symbol]), awkwardness, whole: proof_only([symbol]) }
+  Example { size: 1, shown: :symbol(symbol), awkwardness, whole: proof_only([symbol]) }
 }
 
 pub fn Example.followed_by(self, next: Example) -> Example {
   claim result.whole == @whole + next.whole
+  claim cost.steps() <= 20  // A large draft has millions of joins, so none may copy a text.
 
-  room = max_shown - @start().size
+  // No join has an empty side or a full first side, so `start` never goes deeper than `max_shown`.
+  shown: Rope = if @size == 0 {
+    next.shown
+  } else if next.size == 0 or @size >= max_shown {
+    @shown
+  } else {
+    :joined(Frozen.of((@shown, next.shown)))
+  }
+
   Example {
     size: min(@size + next.size, huge),
-    shown: if room == 0 { @shown } else { Frozen.of(@start() + next.start().first_items(room)) },
+    shown,
     awkwardness: min(@awkwardness + next.awkwardness, huge),
     whole: proof_only(@whole + next.whole),
   }

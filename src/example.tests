@@ -16,3 +16,17 @@ test "a size stops at huge" {
   expect single('a', 3).repeated(Int.max_value()).size == huge
   expect empty().repeated(Int.max_value()).size == 0
 }
+
+test "the start is kept however a long example was put together" {
+  is_built_from_the_end = each(false, true)
+  var whole = empty()
+  for at in 0..100_000 {
+    whole = if is_built_from_the_end {
+      empty().followed_by(single(99_999 - at, 0)).followed_by(whole)
+    } else {
+      whole.followed_by(single(at, 0)).followed_by(empty())
+    }
+  }
+
+  expect whole.size == 100_000 and whole.start() == List.filled_by(max_shown, at => at)
+}

@@ -17,6 +17,9 @@ fn main() {
   open_first("a chain of rules", chain + "r{size} = \"y\"", "and 49,001 more", "1  r0 =")
   open_first("an endless cycle", chain + "r{size} = r0", "never finishes", "1  r0 =")
 
+  choices = lines(at => "r{at} = \"a\" r{at + 1} / \"b\" r{at + 1}")
+  open_first("a chain of choices", choices + "r{size} = \"y\"", "and 49,001 more", "1  r0 =")
+
   doubling = lines(at => "r{at} = r{at + 1} r{at + 1}")
   open_first("rules that double", doubling + "r{size} = \"y\"", "too long to show", "1  r0 =")
 
