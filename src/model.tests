@@ -2,52 +2,43 @@
 // texts that follow each rule. It cuts each text to its first few characters, so that the lists are
 // finite.
 import random { Rng }
-import ./catalog { Finding }
+import ./catalog { Catalog }
+import ./drawn
+import ./expression { Expression }
+import ./network { Range }
+import ./translation { Alternative }
 
 const kept = 4
 const rule_count = 4
 
-type Form =
-  | any_case(Text)
-  | exact(Text)
-  | digits
-  | rule(Size)
-  | both(Form, Form)
-  | either(Form, Form)
-  | option(Form)
-  | repeat(Int, Int?, Form)
-  | list(Int, Int?, Form)
+const literals: List<Expression> = [
+  :string("", :any_case),
+  :string("a", :any_case),
+  :string("1A", :any_case),
+  :string("a", :exact_case),
+  :values(['A', '1']),
+  :range('1', '2'),
+]
+
+// A rule that's incomplete is undefined or unreadable, so it has a gap beside its alternatives.
+type Rule { alternatives: List<Expression> = [], is_incomplete: Bool = false }
 
 type Texts = Set<Text>
 
-fn random_form(edit rng: Rng, depth: Int) -> Form {
-  least = rng.below(3)
-  most: Int? = if rng.below(2) == 0 { none } else { least + rng.below(2) }
-  match rng.below(if depth == 0 { 6 } else { 16 }) {
-    0 => :any_case(["", "a", "1A"][rng.below(3)])
-    1 => :exact(["a", "A1"][rng.below(2)])
-    2 => :digits
-    3..=5 => :rule(rng.below(rule_count))
-    6..=9 => :both(random_form(edit rng, depth - 1), random_form(edit rng, depth - 1))
-    10..=11 => :either(random_form(edit rng, depth - 1), random_form(edit rng, depth - 1))
-    12 => :option(random_form(edit rng, depth - 1))
-    13..=14 => :repeat(least, most, random_form(edit rng, depth - 1))
-    else => :list(least, most, random_form(edit rng, depth - 1))
-  }
-}
+// What a gap stands for. In a placeholder, the rules' gaps are P to S, and prose is Y or Z.
+type Gaps = impossible | placeholder | empty
 
-fn written(form: Form) -> Text {
-  match form {
-    :any_case(text) => "\"{text}\""
-    :exact(text) => "%d{text.bytes.map(byte => "{Int(byte)}").join(".")}"
-    :digits => "%x31-32"
-    :rule(id) => "R{id}"
-    :both(first, second) => "{written(first)} {written(second)}"
-    :either(first, second) => "({written(first)} / {written(second)})"
-    :option(item) => "[{written(item)}]"
-    :repeat(least, most, item) => "{least}*{most.map(n => "{n}") else ""}({written(item)})"
-    :list(least, most, item) => "{least}#{most.map(n => "{n}") else ""}({written(item)})"
-  }
+// The texts of each rule.
+type Model { gaps: Gaps, rules: List<Texts> }
+
+table label_for(placeholder: u8) -> Str {
+  'P'  => "<r0>"
+  'Q'  => "<r1>"
+  'R'  => "<r2>"
+  'S'  => "<r3>"
+  'Y'  => "<Y>"
+  'Z'  => "<Z>"
+  else => ""
 }
 
 fn texts(items: [Str]) -> Texts { Set.of(items.map(item => "{item}")) }
@@ -76,80 +67,183 @@ fn runs(first: Texts, next: Texts, least: Int, most: Int?) -> Texts {
   all
 }
 
-fn texts_of(form: Form, rules: [Texts]) -> Texts {
+fn Model.gap(self, placeholder: Str) -> Texts {
+  match @gaps {
+    :impossible => Texts()
+    :placeholder => texts([placeholder])
+    :empty => texts([""])
+  }
+}
+
+fn Model.texts_of(self, form: Expression) -> Texts {
   match form {
-    :any_case(text) => texts([text.lower_ascii(), text.upper_ascii()])
-    :exact(text) => texts([text])
-    :digits => texts(["1", "2"])
-    :rule(id) => rules[id]
-    :both(first, second) => product(texts_of(first, rules), texts_of(second, rules))
-    :either(first, second) => texts_of(first, rules).union(texts_of(second, rules))
-    :option(item) => texts_of(item, rules).union(texts([""]))
-    :repeat(least, most, item) => {
-      items = texts_of(item, rules)
-      runs(items, items, least, most)
+    :string(text, :any_case) => texts([text.lower_ascii(), text.upper_ascii()])
+    :string(text, :exact_case) => texts([text])
+    :values(values) => texts([values.map(value => "{Char(u8(value))}").join("")])
+    :range(low, high) => Set.of(List.filled_by(high - low + 1, at => "{Char(u8(low + at))}"))
+    :name(name) => @rules[name[1] - '0']
+    :prose(text) => @gap(text)
+    :sequence(parts) => {
+      var all = texts([""])
+      for part in parts { all = product(all, @texts_of(part)) }
+      all
     }
-    :list(least, most, item) => {
-      items = texts_of(item, rules)
+    :choice(parts) => Set.of(parts.flat_map(part => @texts_of(part).keys()))
+    :repeat(count, item) => {
+      items = @texts_of(item)
+      runs(items, items, count.least, count.most)
+    }
+    :list(count, item) => {
+      items = @texts_of(item)
       blanks = runs(texts([" ", "\t"]), texts([" ", "\t"]), 0, none)
-      runs(items, product(product(product(blanks, texts([","])), blanks), items), least, most)
+      another = product(product(product(blanks, texts([","])), blanks), items)
+      runs(items, another, count.least, count.most)
     }
   }
 }
 
-fn texts_of_rules(rules: [List<Form>]) -> List<Texts> {
-  var known = rules.map(_ => Texts())
+fn Model.new(rules: [Rule], gaps: Gaps) -> Model {
+  var known = Model { gaps, rules: rules.map(_ => Texts()) }
   loop {
-    var next = rules.map(_ => Texts())
-    for id, forms in rules {
-      for form in forms { next[id].add_all(texts_of(form, known)) }
+    var next = rules.map(rule => known.texts_of(:choice(rule.alternatives)))
+    for id, rule in rules {
+      if rule.is_incomplete { next[id].add_all(known.gap("PQRS"[id..id + 1])) }
     }
 
-    if next == known { return known }
-    known = next
+    if next == known.rules { return known }
+    known.rules = next
   }
 }
 
-fn check_finding(finding: Finding, expected: Texts) {
-  least = expected.map(text => text.size).min() else {
-    expect finding is :endless
-    return
+// The texts of a rule or an alternative, for each thing that a gap may stand for.
+type Expected { real: Texts, with_placeholders: Texts, with_empty_gaps: Texts }
+
+fn expected_for(models: [Model], form: Expression) -> Expected {
+  [real, with_placeholders, with_empty_gaps] = models.map(model => model.texts_of(form)) else {
+    panic("there are three models")
   }
 
-  :shortest(example) = finding else panic("there should be an example")
-  start = example.start().first_items(kept).map(symbol => "{Char(u8(symbol))}").join("")
-  expect expected.has(start) and min(example.size, kept) == least
+  Expected { real, with_placeholders, with_empty_gaps }
+}
+
+fn least_size(all: Texts) -> Int? { all.map(text => text.size).min() }
+
+fn is_among_shortest(found: Catalog, symbols: [Int], all: Texts) -> Bool {
+  var start = ""
+  for symbol in symbols.first_items(kept) {
+    label = found.translation.gap_for(symbol)?.label.lower_ascii()
+    placeholder = "PQRSYZ".bytes.first_where(byte => label == label_for(byte).lower_ascii())
+    start.push_char(Char(placeholder else u8(symbol)))
+  }
+
+  all.has(start) and least_size(all) == start.size
+}
+
+fn check_finding(found: Catalog, node: Size, expected: Expected) {
+  least = least_size(expected.with_empty_gaps)
+  match found.finding(node) {
+    :shortest(example) => {
+      expect is_among_shortest(found, example.start(), expected.real)
+      expect least == min(example.size, kept)
+    }
+    :shortest_known(example) => {
+      expect is_among_shortest(found, example.start(), expected.real)
+      expect least is some(size) and size < example.size
+    }
+    :outline(example) => {
+      expect expected.real.is_empty()
+      expect is_among_shortest(found, example.start(), expected.with_placeholders)
+    }
+    :endless => expect least is none
+    :too_long => panic("a drawn rule is short")
+  }
+}
+
+fn check_alternatives(found: Catalog, models: [Model], listed: [Alternative], forms: [Expression]) {
+  expect listed.map(each => each.notation) == forms.map(form => form.notation())
+  for at, form in forms {
+    check_finding(found, listed[at].node, expected_for(models, form))
+  }
+}
+
+fn first_bytes(all: Texts) -> List<u8> {
+  Set.of(all.filter_map(text => text.get(0))).keys().sorted()
+}
+
+fn bytes_in(ranges: [Range]) -> List<u8> {
+  ranges.flat_map(range => List.filled_by(range.high - range.low + 1, at => u8(range.low + at)))
+}
+
+fn check_first_characters(found: Catalog, id: Size, expected: Expected) {
+  first = found.first_characters(id)
+  leading = first_bytes(expected.with_placeholders)
+  expect bytes_in(first.ranges) == leading.filter(byte => label_for(byte).is_empty())
+  expect bytes_in(first.ranges_if_gaps_are_empty) == first_bytes(expected.with_empty_gaps)
+
+  labels = leading.map(byte => label_for(byte).lower_ascii()).filter(label => not label.is_empty())
+  expect first.gaps.map(label => label.lower_ascii()).sorted() == labels.sorted()
+}
+
+// Returns a draft, and the rules that it has. Its definitions are in any order.
+fn random_draft(edit rng: Rng, has_gaps: Bool) -> (Text, List<Rule>) {
+  var leaves = literals + List.filled_by(6, at => Expression.name("{Char("rR"[at / 4])}{at % 4}"))
+  if has_gaps { leaves.extend([:prose("Y"), :prose("Z")]) }
+
+  var heads = List<(Size, Text)>(), rules = List.filled(rule_count, Rule {})
+  for id in 0..rule_count {
+    rules[id].is_incomplete = has_gaps and rng.below(6) == 0
+    if not rules[id].is_incomplete { heads.push((id, "=")) }
+    if rng.below(3) == 0 { heads.push((id, "=/")) }
+    if rng.below(8) == 0 and not rules[id].is_incomplete { heads.push((id, "=")) }
+  }
+
+  rng.shuffle(edit heads)
+  var draft = ""
+  for (id, operator) in heads {
+    body = drawn.body(edit rng, leaves, 2)
+    draft.add("r{id} {operator} {drawn.tokens(edit rng, body).join(" ")}\n")
+    if has_gaps and rng.below(8) == 0 {
+      draft.add("r{id} {operator} \"a\" | \"1\"\n")
+      rules[id].is_incomplete = true
+    }
+
+    // An alternative that an earlier definition had isn't listed again.
+    added = drawn.alternatives_of(body).filter(form => not rules[id].alternatives.has(form))
+    rules[id].alternatives.append(added)
+  }
+
+  (draft + "top = r0 r1 r2 r3", rules)
+}
+
+fn check_random_draft(seed: u64, has_gaps: Bool) {
+  var rng = random.new(seed)
+  (draft, rules) = random_draft(edit rng, has_gaps)
+  found = catalog.read(draft)
+  models = Gaps.all.map(gaps => Model(rules, gaps))
+  for at, rule in rules {
+    id = found.grammar.find("r{at}") else panic("the top rule uses it")
+    expected = expected_for(models, :name("r{at}"))
+    check_finding(found, id, expected)
+    check_first_characters(found, id, expected)
+    expect found.is_endless(id) == expected.with_empty_gaps.is_empty()
+
+    choices = found.translation.choices[id]
+    check_alternatives(found, models, choices.top, rule.alternatives)
+    nested =
+      rule.alternatives.flat_map(form => drawn.all_in(form)).filter(form => form is :choice(_))
+    expect choices.nested.size == nested.size
+    for number, choice in nested {
+      check_alternatives(found, models, choices.nested[number], drawn.alternatives_of(choice))
+    }
+  }
 }
 
 test "examples, endless rules and first characters agree with the model" (seed: u64) {
   set_time_limit(120s)
-  var rng = random.new(seed), rules = List<List<Form>>(), draft = ""
-  for id in 0..rule_count {
-    // The empty string keeps a choice from being taken for several alternatives of the rule.
-    forms =
-      List.filled_by(1 + rng.below(2), _ => Form.both(random_form(edit rng, 2), :any_case("")))
-    draft.add("r{id} = {forms.map(form => written(form)).join("\n  / ")}\n")
-    rules.push(forms)
-  }
+  check_random_draft(seed, has_gaps: false)
+}
 
-  found = catalog.read(draft)
-  expected = texts_of_rules(rules)
-  for id, forms in rules {
-    check_finding(found.finding(id), expected[id])
-    expect found.is_endless(id) == expected[id].is_empty()
-    for at, form in forms {
-      check_finding(
-        found.finding(found.translation.choices[id].top[at].node),
-        texts_of(form, expected),
-      )
-    }
-
-    var first = List<Int>()
-    for range in found.first_characters(id).ranges {
-      for symbol in range.low..=range.high { first.push(symbol) }
-    }
-
-    expect Set.of(first)
-      == Set.of(expected[id].filter_map(text => text.get(0).map(byte => Int(byte))))
-  }
+test "they agree where a draft has undefined names, prose and unreadable rules" (seed: u64) {
+  set_time_limit(120s)
+  check_random_draft(seed, has_gaps: true)
 }
