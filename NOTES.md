@@ -26,8 +26,9 @@ Reading a draft:
   is taken for one. In XML only `<sourcecode>` and `<artwork>` are read. There and in Markdown, code
   that's marked as another language is left out.
 - A rule goes on over lines that are indented further, and over page breaks. After a blank line it
-  goes on only if it's unfinished, or the next line begins with `/`, `)` or `]`, or is indented as
-  far as the rule's right side.
+  goes on only if it's unfinished, or the next line begins with `/`, `)` or `]`, or is indented past
+  the rule's `=` and the one space that may follow it. A page break doesn't count as a blank line, so prose that
+  starts a page and is indented further than the rule before it is read as part of that rule.
 - Names ignore case. The core rules, such as DIGIT, are supplied where they're used and not defined,
   or are defined as prose that cites RFC 5234.
 - A rule that's only extended with `=/` is undefined. One that's repeated unchanged is no problem.

@@ -17,6 +17,8 @@ type OpenDefinition {
   definition: Definition,
   open_brackets: Int = 0,
   ends_in_operator: Bool = false,
+  is_in_prose: Bool = false,  // The last line left a < open.
+  right_side: Size? = none,   // the column where it begins, once the `=` has been seen
   is_after_blank: Bool = false,
 }
 
@@ -66,16 +68,17 @@ fn numbered_lines(draft: Str) -> List<Line> {
 
 // Tabs in the indent become spaces, so that indents can be compared.
 fn expand_tabs(text: Str) -> Text {
-  var column = 0
-  for at, byte in text.bytes {
-    match byte {
-      ' ' => column += 1
-      '\t' => column = (column + 1).round_up(8)
-      else => return " ".repeat(column) + text[at..]
-    }
+  start = text.skip(0, ascii_set(" \t"))
+  if start == text.size { "" } else { " ".repeat(width(text[..start])) + text[start..] }
+}
+
+fn width(text: Str) -> Size {
+  var columns = 0
+  for byte in text.bytes {
+    columns = if byte == '\t' { (columns + 1).round_up(8) } else { columns + 1 }
   }
 
-  ""
+  columns
 }
 
 // Drops each page's footer and header, with the blank lines around them, since a page can end in
@@ -98,15 +101,19 @@ fn without_page_breaks(lines: [Line]) -> List<Line> {
 }
 
 fn is_footer(text: Str) -> Bool {
-  (_, some(page)) = text.trim().cut_text("[Page ") else return false
+  (before, some(page)) = text.trim().cut_text("[Page ") else return false
+
+  // A rule's comment may cite a page too, but doesn't set it apart.
+  if before.has(';') and not before.ends_with("  ") { return false }
   not text.has('=') and page.strip_suffix("]") is some(number) and number.to_u64() is not none
 }
 
 fn is_header(text: Str) -> Bool {
+  // One word alone may be a rule's name, with its `=` on the next line.
+  if text.has('=') or not without_comment(text).has(' ') { return false }
+
   start = text.lower_ascii()
-  not text.has('=') and ["rfc ", "internet-draft", "internet draft", "draft-"].any(word => {
-    start.starts_with(word)
-  })
+  ["rfc ", "internet-draft", "internet draft", "draft-"].any(word => start.starts_with(word))
 }
 
 // Returns the definition that the first of these lines begins, with no lines yet. Its `=` may be on
@@ -152,18 +159,29 @@ fn OpenDefinition.is_continued_by(self, line: Line) -> Bool {
   if indent(line) == indent(first) { return needs_previous and not @is_after_blank }
 
   is_unfinished = @ends_in_operator or @open_brackets > 0
-  is_under_elements = first.text.find('=') is some(column) and indent(line) > column + 1
+  is_under_elements = @right_side is some(column) and indent(line) >= column
   not @is_after_blank or needs_previous or is_unfinished or is_under_elements
 }
 
 fn OpenDefinition.add(edit self, line: Line) {
   @definition.lines.push(line)
   @is_after_blank = false
-  _ = visit_code(line.text, byte => {
+  if @right_side is none { @right_side = right_side_of(line.text) }
+
+  text = if @is_in_prose { "<{line.text}" } else { line.text }
+  _ = visit_code(text, byte => {
+    if byte is '<' | '>' { @is_in_prose = byte == '<' }
     if byte is '(' | '[' { @open_brackets += 1 }
     if byte is ')' | ']' { @open_brackets -= 1 }
     if not byte.is_space() { @ends_in_operator = byte is '/' | '=' }
   })
+}
+
+// Returns the column after the line's `=` and the space that follows it, if it has them.
+fn right_side_of(text: Str) -> Size? {
+  equals = try text[..visit_code(text, _ => {})].find('=')
+  column = width(text[..equals]) + 1
+  if text.get(equals + 1) is none | some(' ' | '\t' | '/') { column + 1 } else { column }
 }
 
 fn indent(line: Line) -> Size { line.text.skip(0, " ") }
@@ -172,19 +190,20 @@ fn without_comment(text: Str) -> Str {
   text[..visit_code(text, _ => {})].trim()
 }
 
-// Visits each byte of a line that's outside its strings, prose and comment, and each opening quote.
-// Returns where the comment begins, or the line's size if it has none.
+// Visits each byte of a line that's outside its strings, prose and comment, and the marks around
+// those. Returns where the comment begins, or the line's size if it has none.
 fn visit_code(text: Str, visit: fn(u8)) -> Size {
   var closer: u8? = none
   for at, byte in text.bytes {
     if closer is not none {
-      if closer == byte { closer = none }
-      continue
+      if closer != byte { continue }
+      closer = none
+    } else if byte == ';' {
+      return at
+    } else if byte is '"' | '<' {
+      closer = if byte == '<' { '>' } else { '"' }
     }
 
-    if byte == ';' { return at }
-    if byte == '"' { closer = '"' }
-    if byte == '<' { closer = '>' }
     visit(byte)
   }
 

@@ -27,12 +27,29 @@ test "a rule carries on over a page break" {
 
 test "an option named Page isn't a footer" { expect found_in("a = b [Page 4]") == "a [1]" }
 
+test "a comment that cites a page isn't a footer, and a rule's name isn't a header" {
+  expect found_in("a = b\n  / c ; see [Page 4]") == "a [1, 2]"
+  expect found_in("a = b\nWu; Li     [Page 4]\n\x0c\n  c") == "a [1, 4]"
+  expect found_in("a = b\n\x0c\ndraft-name\n  = c") == "a [1], draft-name [3, 4]"
+}
+
 test "after a blank line, only what plainly belongs to the rule is taken" {
   expect found_in("rule = b\n\n   Note that this is prose") == "rule [1]"
   expect found_in("rule = b /\n\n   c") == "rule [1, 3]"
   expect found_in("rule = b\n\n   / c") == "rule [1, 3]"
   expect found_in("rule = ( b\n\n   c )") == "rule [1, 3]"
   expect found_in("rule = b\n\n       c") == "rule [1, 3]"
+}
+
+test "a rule's right side is found wherever its equals sign is" {
+  expect found_in("rule\n  = b\n\n    c") == "rule [1, 2, 4]"
+  expect found_in("rule=b\n\n     c") == "rule [1, 3]"
+  expect found_in("a\t= b\n\n      Some prose") == "a [1]"
+}
+
+test "prose in a rule can be wrapped without its brackets counting" {
+  expect found_in("rule = <one\n  ( two>\n\n   Some prose") == "rule [1, 2]"
+  expect found_in("rule = <one\n  ; two> /\n\n   b") == "rule [1, 2, 4]"
 }
 
 test "brackets and semicolons in strings, prose and comments don't count" {

@@ -1,0 +1,188 @@
+// Lays out drawn rules as a draft might, in the ways that NOTES.md allows, and expects to read the
+// same rules back.
+import random { Rng }
+import ./drawn { pick }
+import ./expression { Expression }
+import ./grammar
+
+// All of these are chosen to be mistaken for something else.
+const names: List<Text> = ["a", "rfc", "draft-name", "Page", "Internet-Draft", "x-1"]
+
+const literals: List<Expression> = [
+  :string("; (", :any_case),
+  :string("<a> &amp; =", :any_case),
+  :string("[Page 4]", :exact_case),
+  :string("/", :any_case),
+  :values([13, 10]),
+  :range(0x30, 0x10ffff),
+  :prose("see [RFC1]"),
+  :prose("any \" ; or ( of these"),
+]
+
+const comments: List<Text> = ["; plain", "; b = c", "; \"(<", "; or /", ";", "; see [Page 4]"]
+
+const sentences: List<Text> = [
+  "Note that this is prose",
+  "It holds if x == y (see below), or \"so",
+  "3.1.  Syntax",
+  "Example",
+]
+
+// A definition that was written, and the number of its first line.
+type Written { name: Text, body: Expression, line: Int }
+
+type Writer { rng: Rng, lines: List<Text> = [], written: List<Written> = [] }
+
+fn Writer.one_in(edit self, odds: Int) -> Bool { @rng.below(odds) == 0 }
+
+fn Writer.start_line(edit self, indent: Int) {
+  has_tab = indent >= 8 and @one_in(4)
+  @lines.push(if has_tab { "\t" + " ".repeat(indent - 8) } else { " ".repeat(indent) })
+}
+
+fn Writer.add(edit self, text: Str) { @lines[@lines.size - 1].add(text) }
+
+fn Writer.add_line(edit self, indent: Int, text: Str) {
+  @start_line(indent)
+  @add(text)
+}
+
+// The column that the next character would be in.
+fn Writer.column(self) -> Int {
+  var column = 0
+  for byte in @lines[@lines.size - 1].bytes {
+    column = if byte == '\t' { column / 8 * 8 + 8 } else { column + 1 }
+  }
+
+  column
+}
+
+fn Writer.page_break(edit self) {
+  for _ in 0..@rng.below(3) { @lines.push("") }
+  @lines.push("O'Neil & Wu        Expires July 2027        [Page {1 + @rng.below(20)}]")
+  header = pick(edit @rng, ["RFC 9999      Tea      2027", "Internet-Draft   Tea; Milk   2027"])
+  match @rng.below(3) {
+    0 => @lines.extend(["\x0c", header])
+    1 => @lines.push("\x0c{header}")
+    else => @lines.extend(["", header])
+  }
+
+  for _ in 0..@rng.below(3) { @lines.push("") }
+}
+
+fn Writer.maybe_comment(edit self) {
+  if @one_in(3) { @add(" " + pick(edit @rng, comments)) }
+}
+
+// Ends a line in the middle of a rule, and starts the next.
+fn Writer.break_line(edit self, indent: Int, right_side: Int, is_plainly_continued: Bool) {
+  @maybe_comment()
+  if @one_in(5) { @add_line(@rng.below(12), pick(edit @rng, comments)) }
+  if @one_in(5) { @page_break() }
+  has_blank = @one_in(4)
+  if has_blank { @lines.push("") }
+  @start_line(
+    if has_blank and not is_plainly_continued { right_side } else { indent + 1 + @rng.below(9) }
+  )
+}
+
+// Returns how far the prose after it can be indented.
+fn Writer.definition(edit self, indent: Int, leaves: [Expression]) -> Int {
+  name = pick(edit @rng, names)
+  body = drawn.body(edit @rng, leaves, 2)
+  operator = if @written.any(earlier => earlier.name == name) { "=/" } else { "=" }
+  @add_line(indent, name)
+  @written.push(Written { name, body, line: @lines.size })
+  if @one_in(6) {
+    @maybe_comment()
+    @start_line(indent + 2)
+  } else {
+    @add(pick(edit @rng, ["", " ", "      ", "\t"]))
+  }
+
+  equals = @column()
+  @add(operator + pick(edit @rng, ["", " ", "  "]))
+  right_side = @column()
+  var open_brackets = 0, previous = "/"
+  for at, token in drawn.tokens(edit @rng, body) {
+    if at > 0 and @one_in(4) {
+      is_unfinished = open_brackets > 0 or previous == "/"
+      @break_line(indent, right_side, is_unfinished or token is "/" | ")" | "]")
+    } else if at > 0 {
+      @add(" ")
+    }
+
+    @add_token(token, right_side)
+    if token.ends_with("(") or token == "[" { open_brackets += 1 }
+    if token is ")" | "]" { open_brackets -= 1 }
+    previous = token
+  }
+
+  @maybe_comment()
+  min(equals + 1, right_side - 1)
+}
+
+// Prose may be wrapped between its words.
+fn Writer.add_token(edit self, token: Str, right_side: Int) {
+  for at, word in token.split(' ').list() {
+    if at > 0 and token.ends_with(">") and @one_in(4) {
+      @start_line(right_side)
+    } else if at > 0 {
+      @add(" ")
+    }
+
+    @add(word)
+  }
+}
+
+// Writes some rules, and returns what the last one does.
+fn Writer.rules(edit self, indent: Int) -> Int {
+  leaves = literals + names.map(name => Expression.name(name))
+  var deepest = 0
+  for _ in 0..=@rng.below(3) {
+    if @one_in(3) { @lines.push("") }
+    if @one_in(5) { @add_line(indent, pick(edit @rng, comments)) }
+    if @one_in(5) { @page_break() }
+    deepest = @definition(indent, leaves)
+  }
+
+  deepest
+}
+
+fn Writer.plain_section(edit self) {
+  indent = pick(edit @rng, [0, 3, 6])
+  var deepest = @rules(indent)
+  if @one_in(3) {
+    // A page break hides whether there was a blank line, so only the indent can end the rule.
+    @page_break()
+    deepest = indent
+  } else {
+    @lines.push("")
+  }
+
+  prose_indent = @rng.below(deepest + 1)
+  for _ in 0..@rng.below(3) { @add_line(prose_indent, pick(edit @rng, sentences)) }
+}
+
+fn Writer.check(edit self) {
+  found = grammar.read(@lines.join(pick(edit @rng, ["\n", "\r\n"])))
+  defined = found.rules.filter(rule => not rule.definitions.is_empty())
+  expect defined.map(rule => rule.name) == Set.of(@written.map(each => each.name)).keys()
+  for rule in defined {
+    own = @written.filter(each => each.name == rule.name)
+    var expected = List<Expression>()
+    for each in own {
+      expected += drawn.alternatives_of(each.body).filter(form => not expected.has(form))
+    }
+
+    expect rule.problems == []
+    expect rule.alternatives == expected
+    expect rule.definitions.map(each => each.lines[0].number) == own.map(each => each.line)
+  }
+}
+
+test "rules among prose, comments and page breaks are read back" (seed: u64) {
+  var writer = Writer { rng: random.new(seed) }
+  for _ in 0..3 { writer.plain_section() }
+  writer.check()
+}
