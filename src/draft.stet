@@ -1,8 +1,6 @@
 // Finds the definitions of rules among a draft's prose and page breaks. It only decides which lines
 // belong to which rule, and doesn't parse them.
-import ./markup
-
-pub data Line { number: Int, text: Text }
+import ./markup { Line }
 
 pub data Definition {
   name: Text,
@@ -23,7 +21,7 @@ type OpenDefinition {
 }
 
 pub fn definitions(draft: Str) -> List<Definition> {
-  lines = without_page_breaks(numbered_lines(markup.plain_text(draft)))
+  lines = without_page_breaks(markup.lines_of(draft))
   var found = List<Definition>(), open: OpenDefinition? = none
   for at, line in lines {
     if definition_at(lines[at..]) is some(definition) {
@@ -60,12 +58,6 @@ pub fn Definition.words(self) -> List<Text> {
   words.filter(word => not word.is_empty()).split_off(1)
 }
 
-fn numbered_lines(draft: Str) -> List<Line> {
-  var lines = List<Line>()
-  for at, text in draft.lines() { lines.push(Line { number: at + 1, text: expand_tabs(text) }) }
-  lines
-}
-
 // Tabs in the indent become spaces, so that indents can be compared.
 fn expand_tabs(text: Str) -> Text {
   start = text.skip(0, ascii_set(" \t"))
@@ -86,7 +78,7 @@ fn width(text: Str) -> Size {
 fn without_page_breaks(lines: [Line]) -> List<Line> {
   var kept = List<Line>(), is_in_break = false
   for line in lines {
-    text = line.text.replace("\x0c", "")
+    text = expand_tabs(line.text.replace("\x0c", ""))
     if is_footer(text) or line.text.has('\x0c') {
       while kept.last() is some(last) and last.text.is_blank() { _ = kept.pop() }
       is_in_break = true

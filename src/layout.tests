@@ -28,6 +28,15 @@ const sentences: List<Text> = [
   "Example",
 ]
 
+const not_rules_in_xml: List<Text> = [
+  "<t>It's prose, where\n   x = 1</t>",
+  "<!-- <artwork>\nx = 1\n</artwork> -->",
+  "<artwork>\n                    Client     Server\n</artwork>",
+  "<artwork>   Client</artwork>",
+  "<artwork src=\"a.svg\"/>\nx = 1",
+  "<sourcecode name=\"a>b\"\n  type = \"c\">\nx = 1\n</sourcecode>",
+]
+
 // A definition that was written, and the number of its first line.
 type Written { name: Text, body: Expression, line: Int }
 
@@ -164,6 +173,76 @@ fn Writer.plain_section(edit self) {
   for _ in 0..@rng.below(3) { @add_line(prose_indent, pick(edit @rng, sentences)) }
 }
 
+fn Writer.markdown_section(edit self) {
+  fence = pick(edit @rng, ["```", "~~~", "~~~~"])
+  indent = pick(edit @rng, [0, 0, 2])
+  if @one_in(4) {
+    _ = @rules(indent + 4)
+  } else {
+    @add_line(
+      indent,
+      fence + pick(edit @rng, ["", "abnf", " abnf", " ABNF9110", "text", "\{.abnf}"]),
+    )
+    _ = @rules(indent)
+    @add_line(indent, fence)
+  }
+
+  @lines.extend(["", pick(edit @rng, sentences), ""])
+  if @one_in(2) {
+    opening = pick(edit @rng, ["```python", "~~~ c++", "``` c# title=\"x\"", "~~~ \{.go}"])
+    @lines.extend([opening, "x = 1", "a =/ b", "       / c", opening[..3]])
+  }
+}
+
+fn Writer.xml_section(edit self) {
+  name = pick(edit @rng, ["sourcecode", "artwork"])
+  attributes = pick(edit @rng, ["", ` type="abnf"`, ` type = 'abnf'`, ` name="type=c -> d"`])
+  is_cdata = @one_in(2)
+  if @one_in(2) { @lines.push("") }
+  opening = "<{name}{attributes}>{if is_cdata { "<![CDATA[" } else { "" }}"
+
+  // The code may begin on the line of its tag, and may end on the line of the next one.
+  before = if @one_in(2) { @lines.remove(@lines.size - 1) + opening } else { "" }
+  if before.is_empty() { @add(opening) }
+  first = @lines.size
+  _ = @rules(pick(edit @rng, [0, 3]))
+  if not is_cdata {
+    for at in first..@lines.size { @lines[at] = escaped(edit @rng, @lines[at]) }
+  }
+
+  @lines[first] = before + @lines[first]
+  if @one_in(2) { @start_line(@rng.below(6)) }
+  @add("{if is_cdata { "]]>" } else { "" }}</{name}>")
+  for _ in 0..@rng.below(3) {
+    if @one_in(2) { @start_line(@rng.below(6)) }
+    for at, line in pick(edit @rng, not_rules_in_xml).lines() {
+      if at > 0 { @lines.push(line) } else { @add(line) }
+    }
+  }
+}
+
+fn escaped(edit rng: Rng, code: Str) -> Text {
+  var text = ""
+  for char in code.chars {
+    named = match char {
+      '<' => "&lt;"
+      '>' => "&gt;"
+      '&' => "&amp;"
+      '"' => pick(edit rng, ["\"", "&quot;"])
+      else => "{char}"
+    }
+
+    text.add(match rng.below(30) {
+      0 => "&#{Int(char)};"
+      1 => "&#x{Int(char).hex(2)};"
+      2 => pick(edit rng, ["<!-- a > b -->", "<?rfc needLines=\"4\"?>"]) + named
+      else => named
+    })
+  }
+
+  text
+}
+
 fn Writer.check(edit self) {
   found = grammar.read(@lines.join(pick(edit @rng, ["\n", "\r\n"])))
   defined = found.rules.filter(rule => not rule.definitions.is_empty())
@@ -184,5 +263,23 @@ fn Writer.check(edit self) {
 test "rules among prose, comments and page breaks are read back" (seed: u64) {
   var writer = Writer { rng: random.new(seed) }
   for _ in 0..3 { writer.plain_section() }
+  writer.check()
+}
+
+test "rules in Markdown are read back" (seed: u64) {
+  var writer = Writer { rng: random.new(seed) }
+  for _ in 0..3 { writer.markdown_section() }
+  writer.check()
+}
+
+test "rules in XML are read back" (seed: u64) {
+  var writer = Writer { rng: random.new(seed) }
+  writer.lines.push(pick(edit writer.rng, [
+    `<?xml version="1.0"?><rfc>`,
+    "<rfc>",
+    "<!-- Tea --> <rfc>",
+  ]))
+  for _ in 0..3 { writer.xml_section() }
+  writer.add("</rfc>")
   writer.check()
 }

@@ -1,73 +1,98 @@
-// Turns a draft's XML or Markdown source into plain text, with every line still at its number. Code
-// that's marked as another language is left out, since lines such as `x = 1` are common there.
+// Picks the lines that may hold rules out of a draft's XML or Markdown source. Code that's marked
+// as another language is left out, since lines such as `x = 1` are common there.
 import scan { Scanner }
 
-// Stands for a line that's left out. Unlike a blank line, it always ends a rule.
+// In XML, several lines of code can have the same number.
+pub data Line { number: Int, text: Text }
+
+// Stands for what's left out. Unlike a blank line, it always ends a rule.
 const omitted = "."
 
 const word_bytes = ascii_set_where(byte => byte.is_letter() or byte.is_digit() or byte == '-')
-const entities = [("&lt;", "<"), ("&gt;", ">"), ("&quot;", "\""), ("&apos;", "'"), ("&amp;", "&")]
 
-pub fn plain_text(draft: Str) -> Text {
-  start = draft.trim_prefix("\u{feff}").trim_start()
-  is_xml = ["<?xml", "<!DOCTYPE rfc", "<rfc"].any(opening => start.starts_with(opening))
-  if is_xml { code_in_xml(draft) } else { without_other_code(draft) }
+pub fn lines_of(draft: Str) -> List<Line> {
+  if is_xml(draft) { code_in_xml(draft) } else { without_other_code(draft) }
+}
+
+fn is_xml(draft: Str) -> Bool {
+  var input = scan.new(draft.trim_prefix("\u{feff}"))
+  while input.eat_token("<!--") { _ = eat_through(edit input, "-->") }
+  ["<?xml", "<!DOCTYPE rfc", "<rfc"].any(opening => input.rest.trim_start().starts_with(opening))
 }
 
 fn may_be_abnf(language: Str) -> Bool {
-  name = language.lower_ascii()
+  name = language[..language.skip(0, word_bytes)].lower_ascii()
   name.contains("bnf") or name is "" | "text" | "txt" | "inline"
 }
 
-fn without_other_code(markdown: Str) -> Text {
-  var lines = markdown.lines(), other_from: Size? = none
-  for at in 0..lines.size {
-    language = fence_language(lines[at]) else continue
+fn without_other_code(markdown: Str) -> List<Line> {
+  var lines = List<Line>(), other_from: Size? = none
+  for at, text in markdown.lines() {
+    lines.push(Line { number: at + 1, text })
+    language = fence_language(text) else continue
     if other_from is some(start) and language.is_empty() {
-      for inside in start..at { lines[inside] = omitted }
+      for inside in start..at { lines[inside].text = omitted }
     }
 
     other_from = if may_be_abnf(language) { none } else { at }
   }
 
-  lines.join("\n")
+  lines
 }
 
-// Returns the word after a Markdown fence, which may be empty, or none if the line isn't a fence.
+// Returns what follows a Markdown fence, which may be empty, or none if the line isn't a fence.
 fn fence_language(line: Str) -> Str? {
   text = line.trim()
   if not text.starts_with("```") and not text.starts_with("~~~") { return none }
-  language = text[text.skip(0, ascii_set("`~ "))..]
-  if language.skip(0, word_bytes) == language.size { language } else { none }
+  language = text[text.skip(0, ascii_set("`~ "))..].trim_prefix("\{.")
+  start = language.get(0) else return language
+
+  // A plain draft's pictures have tildes too, so those take a single word.
+  is_picture = text[0] == '~' and (language.has(' ') or language.has('~'))
+  if word_bytes.has(start) and not is_picture { language } else { none }
 }
 
 // Keeps only what's in the <sourcecode> and <artwork> elements.
-fn code_in_xml(xml: Str) -> Text {
-  var input = scan.new(xml), text = "", is_in_code = false
+fn code_in_xml(xml: Str) -> List<Line> {
+  var input = scan.new(xml), lines = List<Line>(), number = 1, is_in_code = false
   while not input.is_at_end() {
     start = input.offset()
-    var content: Text? = none
     if input.eat("<![CDATA[") {
-      content = eat_through(edit input, "]]>")
+      code = eat_through(edit input, "]]>")
+      if is_in_code { add_code(edit lines, number, code, is_escaped: false) }
     } else if input.eat("<!--") {
       _ = eat_through(edit input, "-->")
+    } else if input.eat("<?") {
+      _ = eat_through(edit input, ">")
     } else if input.eat("<") {
-      is_in_code = opens_code(eat_through(edit input, ">"))
+      if is_in_code { lines.push(Line { number, text: omitted }) }
+      is_in_code = eat_tag(edit input)
+      if is_in_code { lines.push(Line { number, text: "" }) }
     } else {
-      content = unescaped(input.eat_until('<'))
+      code = input.eat_until('<')
+      if is_in_code { add_code(edit lines, number, code, is_escaped: true) }
     }
 
-    if is_in_code and content is some(code) {
-      text.add(code)
-    } else {
-      for _ in 0..input.text_since(start).count("\n") {
-        if not is_in_code and text.ends_with("\n") { text.add(omitted) }
-        text.add("\n")
-      }
-    }
+    number += input.text_since(start).count("\n")
   }
 
-  text
+  for edit line in lines { line.text = line.text.trim_chars("\r") }
+  lines
+}
+
+// Carries on the last line with code that starts on line `number` of the source.
+fn add_code(edit lines: List<Line>, number: Int, code: Str, is_escaped: Bool) {
+  for offset, source in code.split('\n').list() {
+    text: Text = if is_escaped { unescaped(source) } else { source }
+
+    // A character reference can end a line as well.
+    for at, part in text.split('\n').list() {
+      if offset > 0 or at > 0 { lines.push(Line { number, text: "" }) }
+      edit last = lines[lines.size - 1]
+      if last.text.is_blank() { last.number = number + offset }
+      last.text.add(part)
+    }
+  }
 }
 
 fn eat_through(edit input: Scanner, end: Str) -> Text {
@@ -76,18 +101,44 @@ fn eat_through(edit input: Scanner, end: Str) -> Text {
   inside
 }
 
-fn opens_code(tag: Str) -> Bool {
-  if tag.words().first() is not some("sourcecode" | "artwork") or tag.ends_with("/") {
-    return false
+// Reads the rest of a tag, and returns whether it opens code that may be ABNF.
+fn eat_tag(edit input: Scanner) -> Bool {
+  var is_abnf = input.eat_while(word_bytes) is "sourcecode" | "artwork"
+  while is_abnf and input.skip_to_token() is some(next) and next is not '>' {
+    name = copy input.eat_until_one_of(ascii_set("=>/")).trim()
+    if not input.eat("=") { break }
+    quote = if input.eat_token("'") { "'" } else if input.eat_token("\"") { "\"" } else { break }
+    value = eat_through(edit input, quote)
+    if name == "type" { is_abnf = may_be_abnf(value) }
   }
 
-  (_, some(value)) = tag.cut_text("type=") else return true
-  language = value.trim_chars(ascii_set("\"'"))
-  may_be_abnf(language[..language.skip(0, word_bytes)])
+  not eat_through(edit input, ">").ends_with("/") and is_abnf
 }
 
 fn unescaped(text: Str) -> Text {
-  var plain = copy text
-  for (entity, character) in entities { plain = plain.replace(entity, character) }
+  parts = text.split('&').list()
+  var plain = copy parts[0]
+  for part in parts[1..] {
+    if part.cut(';') is (name, some(rest)) and character_named(name) is some(char) {
+      plain.add("{char}{rest}")
+    } else {
+      plain.add("&{part}")
+    }
+  }
+
   plain
+}
+
+fn character_named(name: Str) -> Char? {
+  number = match name {
+    "lt" => return '<'
+    "gt" => return '>'
+    "quot" => return '"'
+    "apos" => return '\''
+    "amp" => return '&'
+    _ if name.starts_with("#x") => try name[2..].parse_digits(16)
+    else => try (try name.strip_prefix("#")).parse_digits(10)
+  }
+
+  Char.of(try u32.of(number))
 }

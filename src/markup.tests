@@ -47,7 +47,30 @@ test "in XML, only code is read" {
   expect rules_in(source) == [`6 a = <b> "&lt;"`, "7   / c", `11 d = <e> "&lt;" `]
 }
 
-test "any XML keeps its number of lines" (text: Text) {
-  source = "<rfc><artwork>{text}"
-  expect plain_text(source).count("\n") == source.count("\n")
+test "a fence can name a language such as C++, and have more after it" {
+  fence = each("```c++", "``` python title=x", "~~~ \{.go}")
+  expect rules_in("{fence}\nx = 1\n{fence[..3]}\na = b") == ["4 a = b"]
+}
+
+test "character references are decoded, and others are left alone" {
+  expect rules_in(`<rfc><artwork>a = "&#60;&#x26;lt;&nbsp;&#xD800;&"&#13;&#10; b`)
+    == [`1 a = "<&lt;&nbsp;&#xD800;&"`, "1  b"]
+}
+
+test "a rule ends with its element, and not at a comment or an instruction" {
+  expect rules_in("<rfc><artwork>a = b</artwork>\n<artwork>\n     picture</artwork>") == ["1 a = b"]
+  expect rules_in("<rfc><artwork>a = b</artwork><artwork>c = d") == ["1 a = b", "1 c = d"]
+  expect rules_in("<rfc><artwork>a = b<?rfc x?> c<!--\n--> d") == ["1 a = b c d"]
+}
+
+test "XML may begin with a comment, and an attribute may hold anything" {
+  expect rules_in(`<!-- x --><rfc><artwork name="type=c -> d">a = b`) == ["1 a = b"]
+  expect rules_in(`<rfc><artwork type = "c">a = b`).is_empty()
+}
+
+test "any XML keeps the numbers of its lines" (text: Text) {
+  source = "<rfc><artwork>{text} -->]]>'\">'\">'\"></artwork><artwork>last"
+  lines = lines_of(source)
+  expect lines.map(line => line.number).is_sorted() and not lines.any(line => line.text.has('\n'))
+  expect lines.last() == Line { number: source.count("\n") + 1, text: "last" }
 }
