@@ -1,9 +1,12 @@
 // Lays out drawn rules as a draft might, in the ways that NOTES.md allows, and expects to read the
 // same rules back.
 import random { Rng }
+import ./catalog { Catalog }
 import ./drawn { pick }
 import ./expression { Expression }
-import ./grammar
+import ./listing { Listing }
+import ./page { Page }
+import ./span
 
 // All of these are chosen to be mistaken for something else.
 const names: List<Text> = ["a", "rfc", "draft-name", "Page", "Internet-Draft", "x-1"]
@@ -37,10 +40,19 @@ const not_rules_in_xml: List<Text> = [
   "<sourcecode name=\"a>b\"\n  type = \"c\">\nx = 1\n</sourcecode>",
 ]
 
-// A definition that was written, and the number of its first line.
-type Written { name: Text, body: Expression, line: Int }
+// These make a rule unreadable wherever they are in it, and the others do so at its end.
+const stray_tokens: List<Text> = ["|", ",", "%q1", "3*2a", "\"é\"", "%x39-30", "a_b"]
+const bad_endings: List<Text> = [")", "]", "\"open", "<open", "( a ]", "%x"]
 
-type Writer { rng: Rng, lines: List<Text> = [], written: List<Written> = [] }
+// A definition that was written, the number of its first line, and that of any mistake in it.
+type Written { name: Text, body: Expression, line: Int, mistake_line: Int? = none }
+
+type Writer {
+  rng: Rng,
+  broken: Int? = none,  // which definition gets a mistake
+  lines: List<Text> = [],
+  written: List<Written> = [],
+}
 
 fn Writer.one_in(edit self, odds: Int) -> Bool { @rng.below(odds) == 0 }
 
@@ -112,8 +124,9 @@ fn Writer.definition(edit self, indent: Int, leaves: [Expression]) -> Int {
   equals = @column()
   @add(operator + pick(edit @rng, ["", " ", "  "]))
   right_side = @column()
-  var open_brackets = 0, previous = "/"
-  for at, token in drawn.tokens(edit @rng, body) {
+  var tokens = drawn.tokens(edit @rng, body), open_brackets = 0, previous = "/"
+  mistake_at: Int? = if @broken == @written.size - 1 { @add_mistake(edit tokens) } else { none }
+  for at, token in tokens {
     if at > 0 and @one_in(4) {
       is_unfinished = open_brackets > 0 or previous == "/"
       @break_line(indent, right_side, is_unfinished or token is "/" | ")" | "]")
@@ -121,14 +134,23 @@ fn Writer.definition(edit self, indent: Int, leaves: [Expression]) -> Int {
       @add(" ")
     }
 
+    if mistake_at == at { @written[@written.size - 1].mistake_line = @lines.size }
     @add_token(token, right_side)
     if token.ends_with("(") or token == "[" { open_brackets += 1 }
     if token is ")" | "]" { open_brackets -= 1 }
     previous = token
   }
 
-  @maybe_comment()
+  if previous != "\"open" { @maybe_comment() }
   min(equals + 1, right_side - 1)
+}
+
+// Returns where the mistake is among the tokens.
+fn Writer.add_mistake(edit self, edit tokens: List<Text>) -> Int {
+  is_at_end = @one_in(2)
+  at = if is_at_end { tokens.size } else { @rng.below(tokens.size) }
+  tokens.insert(at, pick(edit @rng, if is_at_end { bad_endings } else { stray_tokens }))
+  at
 }
 
 // Prose may be wrapped between its words.
@@ -243,43 +265,64 @@ fn escaped(edit rng: Rng, code: Str) -> Text {
   text
 }
 
-fn Writer.check(edit self) {
-  found = grammar.read(@lines.join(pick(edit @rng, ["\n", "\r\n"])))
-  defined = found.rules.filter(rule => not rule.definitions.is_empty())
-  expect defined.map(rule => rule.name) == Set.of(@written.map(each => each.name)).keys()
+type Format = plain | markdown | xml
+
+// Returns the draft's text, with at least three definitions.
+fn Writer.draft(edit self, format: Format) -> Text {
+  if format is :xml {
+    @lines.push(pick(edit @rng, [`<?xml version="1.0"?><rfc>`, "<rfc>", "<!-- Tea --> <rfc>"]))
+  }
+
+  for _ in 0..3 {
+    match format {
+      :plain => @plain_section()
+      :markdown => @markdown_section()
+      :xml => @xml_section()
+    }
+  }
+
+  if format is :xml { @add("</rfc>") }
+  @lines.join(pick(edit @rng, ["\n", "\r\n"]))
+}
+
+fn check_rules(found: Catalog, written: [Written]) {
+  defined = found.grammar.rules.filter(rule => not rule.definitions.is_empty())
+  expect defined.map(rule => rule.name) == Set.of(written.map(each => each.name)).keys()
   for rule in defined {
-    own = @written.filter(each => each.name == rule.name)
+    own = written.filter(each => each.name == rule.name)
     var expected = List<Expression>()
-    for each in own {
+    for each in own.filter(each => each.mistake_line is none) {
       expected += drawn.alternatives_of(each.body).filter(form => not expected.has(form))
     }
 
-    expect rule.problems == []
+    expect rule.problems.map(problem => problem.line) == own.filter_map(each => each.mistake_line)
+    expect rule.is_incomplete() == not rule.problems.is_empty()
     expect rule.alternatives == expected
     expect rule.definitions.map(each => each.lines[0].number) == own.map(each => each.line)
   }
 }
 
-test "rules among prose, comments and page breaks are read back" (seed: u64) {
-  var writer = Writer { rng: random.new(seed) }
-  for _ in 0..3 { writer.plain_section() }
-  writer.check()
+test "rules among prose, comments and page breaks are read back, in every format" (seed: u64) {
+  for format in Format.all {
+    var writer = Writer { rng: random.new(seed) }
+    found = catalog.read(writer.draft(format))
+    check_rules(found, writer.written)
+  }
 }
 
-test "rules in Markdown are read back" (seed: u64) {
-  var writer = Writer { rng: random.new(seed) }
-  for _ in 0..3 { writer.markdown_section() }
-  writer.check()
-}
+test "a broken rule is reported with its line, and the others can still be browsed" (seed: u64) {
+  set_time_limit(120s)
+  var rng = random.new(seed)
+  (format, broken) = (pick(edit rng, Format.all), rng.below(3))
+  var writer = Writer { rng, broken }
+  found = catalog.read(writer.draft(format))
+  check_rules(found, writer.written)
 
-test "rules in XML are read back" (seed: u64) {
-  var writer = Writer { rng: random.new(seed) }
-  writer.lines.push(pick(edit writer.rng, [
-    `<?xml version="1.0"?><rfc>`,
-    "<rfc>",
-    "<!-- Tea --> <rfc>",
-  ]))
-  for _ in 0..3 { writer.xml_section() }
-  writer.add("</rfc>")
-  writer.check()
+  Written { name, mistake_line: some(line), .. } = writer.written[broken] else panic("it's broken")
+  faulty = Listing(found).rules_in(:problems).map(id => found.grammar.rules[id].name)
+  expect faulty == [name]
+  for id, rule in found.grammar.rules {
+    page = Page(found, id, 80).rows.map(row => span.text_of(row)).join("\n")
+    expect page.contains("Problem           line {line}: ") == (rule.name == name)
+  }
 }
