@@ -32,6 +32,13 @@ type Written { all: Set<Text> = Set(), base: Set<Text> = Set() }
 
 // The draft's rules come first, in its order, and then the other names that they use.
 pub type Grammar { pub readonly rules: List<Rule> = [], ids: Map<Text, RuleId> = Map() }
+  claim every _, id in @ids { id < @rules.size }
+
+  // Links go both ways.
+  claim every id, rule in @rules {
+    (every used in rule.uses { used < @rules.size and @rules[used].used_by.has(id) })
+      and (every user in rule.used_by { user < @rules.size and @rules[user].uses.has(id) })
+  }
 
 pub fn read(text: Str) -> Grammar {
   core = Map.of(draft.definitions(core_source), rule => (rule.name.lower_ascii(), rule))
