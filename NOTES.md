@@ -48,7 +48,8 @@ Examples and first characters:
 - Length counts characters, and not the bytes of an encoding. Among the shortest texts, one with
   letters and digits is preferred, and a string keeps the case that it's written in.
 - Only the first 1,000 characters of an example are shown, with its whole length. If that would be
-  10^18 or more, the rule is only said to be too long.
+  10^18 or more, the rule is only said to be too long. But if a gap might allow less, it gets an
+  outline.
 
 Filters:
 - A filter ignores case, finds any part of a name or a literal, and applies to all of the lists.

@@ -1,9 +1,9 @@
 // All that's known about a draft's rules. The draft may leave gaps, such as undefined names, so
 // each question is put to the reading of those that makes its answer safe.
-import ./example { Example }
+import ./example { Example, huge }
 import ./first
 import ./grammar { Grammar, RuleId }
-import ./network { Expansion, Node, NodeId, Range, follows, is_valid }
+import ./network { Expansion, Node, NodeId, Range, follows, is_filled_in, is_valid }
 import ./shortest { Solved }
 import ./translation { Translation }
 
@@ -14,13 +14,14 @@ pub type Catalog {
   with_placeholders: Solved,
   with_empty_gaps: Solved,
 }
+  claim is_filled_in(@without_gaps.net.nodes, @with_empty_gaps.net.nodes)
 
 // What there is to show for a rule or an alternative.
 pub type Finding =
   | shortest(Example)
   | shortest_known(Example)  // A gap might allow a shorter one.
   | outline(Example)         // It can't avoid a gap, so this has placeholders and isn't an example.
-  | too_long                 // It can finish, but takes at least `example.huge` characters.
+  | too_long                 // It can finish, but takes at least `huge` characters.
   | endless
 
 pub data FirstCharacters {
@@ -42,24 +43,35 @@ pub fn read(draft: Str) -> Catalog {
 }
 
 pub fn Catalog.finding(self, node: NodeId) -> Finding {
+  spec real = @without_gaps.net.nodes
+  spec outlined = @with_placeholders.net.nodes
+  spec emptied = @with_empty_gaps.net.nodes
+
+  // Whatever has an example that isn't huge gets one.
+  claim (result is :shortest(_) | :shortest_known(_)) == not has_none_below(real, node, huge)
+  claim (result is :too_long) == (can_finish(emptied, node) and has_none_below(emptied, node, huge))
+  claim (result is :endless) == not can_finish(emptied, node)
+
   claim if result is :shortest(found) | :shortest_known(found) {
-    follows(@without_gaps.net.nodes, node, found.whole)
-      and has_none_below(@without_gaps.net.nodes, node, found.whole.size)
+    found.size == found.whole.size
+      and follows(real, node, found.whole)
+      and has_none_below(real, node, found.size)
+      and (result is :shortest(_)) == has_none_below(emptied, node, found.size)
   }
 
-  claim if result is :shortest(found) {
-    has_none_below(@with_empty_gaps.net.nodes, node, found.whole.size)
+  claim if result is :outline(found) {
+    follows(outlined, node, found.whole) and has_none_below(outlined, node, found.size)
   }
 
-  claim if result is :too_long {
-    has_none_below(@with_empty_gaps.net.nodes, node, example.huge)
+  prove every expansion: Expansion {
+    if is_valid(real, expansion) { is_valid(emptied, expansion) }
+  } by {
+    network.stays_valid(real, emptied, expansion)
   }
-
-  claim (result is :endless) == not can_finish(@with_empty_gaps.net.nodes, node)
 
   least = @with_empty_gaps.examples[node] else return :endless
-  if least.size == example.huge { return :too_long }
-  if @without_gaps.examples[node] is some(found) and found.size < example.huge {
+  if least.size == huge { return :too_long }
+  if @without_gaps.examples[node] is some(found) and found.size < huge {
     return if found.size == least.size { :shortest(found) } else { :shortest_known(found) }
   }
 

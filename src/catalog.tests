@@ -59,6 +59,11 @@ test "an example says if a gap might allow a shorter one" {
   expect example_of(`a = 0<anything>`) == ""
 }
 
+test "a rule keeps its example however much shorter a gap might be, unless that's huge" {
+  expect read(`a = 999999999999999999"x" / missing`).finding(0) is :shortest_known(_)
+  expect example_of(`a = 1000000000000000000"x" / missing`) == "like <missing>"
+}
+
 test "rules that double have exact sizes, until there are too many" {
   draft = List.filled_by(70, at => "r{at} = r{at + 1} r{at + 1}\n").join("") + "r70 = \"x\""
   catalog = read(draft)

@@ -74,3 +74,9 @@ pub spec fn follows(nodes: [Node], id: Int, text: [Symbol]) -> Bool {
 pub spec fn expands(nodes: [Node], expansion: Expansion, id: Int, text: [Symbol]) -> Bool {
   is_valid(nodes, expansion) and expansion.id == id and expansion.text == text
 }
+
+// The second network is like the first, except that it may allow texts where the first has nothing.
+pub spec fn is_filled_in(narrow: [Node], wide: [Node]) -> Bool {
+  narrow.size == wide.size
+    and every id in 0..narrow.size { narrow[id] is :nothing or narrow[id] == wide[id] }
+}

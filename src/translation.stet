@@ -5,7 +5,7 @@ import ./grammar { Grammar, Rule }
 import ./network { Network, Node, NodeId, Range, Symbol }
 
 // Something that the draft doesn't spell out: prose, or a rule that's undefined or unreadable.
-pub data Gap { label: Text, node: NodeId }
+pub data Gap { label: Text }
 
 // What to take a gap for.
 pub type Reading =
@@ -19,8 +19,8 @@ pub data Alternative { notation: Text, node: NodeId }
 pub data Choices { top: List<Alternative>, nested: List<List<Alternative>> }
 
 pub type Translation {
-  nodes: List<Node>,
-  gaps: List<Gap> = [],
+  pub readonly nodes: List<Node>,  // A gap is its placeholder here.
+  pub readonly gaps: List<Gap> = [],
   pub readonly choices: List<Choices> = [],  // for each rule
 }
 
@@ -39,18 +39,19 @@ pub fn translate(grammar: Grammar) -> Translation {
 }
 
 pub fn Translation.network(self, reading: Reading) -> Network {
-  var nodes = copy @nodes
-  for at, gap in @gaps {
-    // Real characters are never negative.
-    symbol = -1 - at
-    nodes[gap.node] = match reading {
-      :impossible => :nothing
-      :placeholder => :one_of(Range { low: symbol, high: symbol })
-      :empty => :empty
-    }
-  }
+  claim result.nodes == @nodes.map(node => read_as(node, reading))
 
-  Network { nodes }
+  Network { nodes: @nodes.map(node => read_as(node, reading)) }
+}
+
+// Real characters are never negative.
+pub fn read_as(node: Node, reading: Reading) -> Node {
+  is_gap = node is :one_of(range) and range.low < 0
+  match reading {
+    :impossible if is_gap => :nothing
+    :empty if is_gap => :empty
+    else => node
+  }
 }
 
 // Returns the gap that a placeholder stands for, or none for a real character.
@@ -116,9 +117,8 @@ fn Translator.symbol(edit self, symbol: Symbol) -> NodeId {
 }
 
 fn Translator.gap(edit self, label: Str) -> NodeId {
-  node = @add(:nothing)
-  @output.gaps.push(Gap { label, node })
-  node
+  @output.gaps.push(Gap { label })
+  @symbol(-@output.gaps.size)
 }
 
 // This and `any_of` split their parts in half, so that a long list doesn't nest deeply.

@@ -1,7 +1,7 @@
 // How examples, characters and links are written. Text is quoted, with C's escapes, so that spaces
 // and control characters can be seen.
 import ./catalog { Catalog, Finding }
-import ./example { Example }
+import ./example { Example, huge }
 import ./expression { hex }
 import ./grammar { Problem, RuleId }
 import ./network { Range, Symbol }
@@ -33,7 +33,8 @@ fn quoted(catalog: Catalog, example: Example) -> Row {
 
   left_out = example.size - example.start().size
   if left_out > 0 {
-    row.append(words(" and {left_out.with_commas()} more", :muted))
+    bound = if example.size == huge { "at least " } else { "" }
+    row.append(words(" and {bound}{left_out.with_commas()} more", :muted))
   }
 
   row

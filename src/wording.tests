@@ -19,6 +19,8 @@ test "what isn't a certain example says so" {
 test "a long example says how much is left out" {
   expect example_of(`1000"x"`) == "\"{"x".repeat(1000)}\""
   expect example_of(`5000"x"`) == "\"{"x".repeat(1000)}\" and 4,000 more"
+  expect example_of("3000000000000000000b")
+    .ends_with("<b> and at least 999,999,999,999,999,000 more")
 }
 
 test "first characters are written as ranges" {

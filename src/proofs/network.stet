@@ -76,3 +76,12 @@ spec fn clones(part: Expansion, times: Int) -> [Expansion] {
 
   if times <= 0 { [] } else { [part] + clones(part, times - 1) }
 }
+
+pub proof fn stays_valid(narrow: [Node], wide: [Node], expansion: Expansion) {
+  require is_filled_in(narrow, wide) and is_valid(narrow, expansion)
+  claim is_valid(wide, expansion)
+
+  prove every part in expansion.parts { is_valid(wide, part) } by {
+    stays_valid(narrow, wide, part)
+  }
+}
