@@ -1,9 +1,9 @@
 // All that's known about a draft's rules. The draft may leave gaps, such as undefined names, so
 // each question is put to the reading of those that makes its answer safe.
 import ./example { Example, huge }
-import ./first
+import ./first { can_begin, covers }
 import ./grammar { Grammar, RuleId }
-import ./network { Expansion, Node, NodeId, Range, follows, is_filled_in, is_valid }
+import ./network { Expansion, Node, NodeId, Range, Symbol, follows, is_filled_in, is_valid }
 import ./shortest { Solved }
 import ./translation { Translation }
 
@@ -101,22 +101,66 @@ pub fn Catalog.endless_parts(self, id: RuleId) -> List<RuleId> {
 }
 
 pub fn Catalog.first_characters(self, id: RuleId) -> FirstCharacters {
-  var ranges = List<Range>(), gaps = Set<Text>()
-  for range in first.characters(@with_placeholders, id) {
-    // Placeholders are the negative symbols, and one range can hold both kinds.
-    if range.high >= 0 {
-      ranges.push(Range { low: max(range.low, 0), high: range.high })
+  spec outlined = @with_placeholders.net.nodes
+  claim every symbol: Symbol {
+    covers(result.ranges, symbol) == (symbol >= 0 and can_begin(outlined, id, symbol))
+  }
+
+  claim every label: Text {
+    result.gaps.has(label) == any at, gap in @translation.gaps {
+      gap.label == label and can_begin(outlined, id, -1 - at)
+    }
+  }
+
+  claim every symbol: Symbol {
+    covers(result.ranges_if_gaps_are_empty, symbol)
+      == can_begin(@with_empty_gaps.net.nodes, id, symbol)
+  }
+
+  // Placeholders are the negative symbols, and one range can hold both kinds.
+  symbols = first.characters(@with_placeholders, id)
+  FirstCharacters {
+    ranges: real_characters(symbols),
+    gaps: gap_labels(@translation, symbols),
+    ranges_if_gaps_are_empty: first.characters(@with_empty_gaps, id),
+  }
+}
+
+fn real_characters(ranges: [Range]) -> List<Range> {
+  claim every symbol: Symbol {
+    covers(result, symbol) == (symbol >= 0 and covers(ranges, symbol))
+  }
+
+  ranges
+    .filter(range => range.high >= 0)
+    .map(range => Range { low: max(range.low, 0), high: range.high })
+}
+
+fn gap_labels(translation: Translation, ranges: [Range]) -> List<Text> {
+  claim every label: Text {
+    result.has(label)
+      == any at, gap in translation.gaps { gap.label == label and covers(ranges, -1 - at) }
+  }
+
+  var labels = Set<Text>()
+  for done, range in ranges {
+    invariant every label: Text {
+      labels.has(label) == any at, gap in translation.gaps {
+        gap.label == label and covers(ranges[..done], -1 - at)
+      }
     }
 
     for symbol in range.low..min(range.high + 1, 0) {
-      gap = @translation.gap_for(symbol) else panic("each placeholder has a gap")
-      gaps.add(gap.label)
+      invariant every label: Text {
+        labels.has(label) == any at, gap in translation.gaps {
+          gap.label == label and (covers(ranges[..done], -1 - at) or range.low <= -1 - at < symbol)
+        }
+      }
+
+      gap = translation.gap_for(symbol) else panic("each placeholder has a gap")
+      labels.add(gap.label)
     }
   }
 
-  FirstCharacters {
-    ranges,
-    gaps: gaps.keys().sorted(),
-    ranges_if_gaps_are_empty: first.characters(@with_empty_gaps, id),
-  }
+  labels.keys().sorted()
 }

@@ -85,6 +85,7 @@ test "first characters name the gaps that a rule can begin with" {
   expect bounds(found.ranges) == [(0, 0), ('2', '2')] and found.gaps == ["<b>"]
   expect bounds(found.ranges_if_gaps_are_empty) == [(0, 0), ('1', '2')]
   expect first_of(`a = %x00 / <prose>`) == [(0, 0)]
+  expect read(`a = <x> / <z> / [<y>] <x> <w>`).first_characters(0).gaps == ["<x>", "<y>", "<z>"]
 }
 
 // The rules for hosts in RFC 3986, whose shortest texts are easy to work out by hand.
