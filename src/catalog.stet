@@ -14,6 +14,11 @@ pub type Catalog {
   with_placeholders: Solved,
   with_empty_gaps: Solved,
 }
+  // Each network says just what the draft's rules do, for its own reading of the gaps.
+  claim identical(@translation.source, @grammar)
+  claim @translation.is_faithful(:impossible, @without_gaps.net.nodes)
+  claim @translation.is_faithful(:placeholder, @with_placeholders.net.nodes)
+  claim @translation.is_faithful(:empty, @with_empty_gaps.net.nodes)
   claim is_filled_in(@without_gaps.net.nodes, @with_empty_gaps.net.nodes)
 
 // What there is to show for a rule or an alternative.
@@ -31,6 +36,8 @@ pub data FirstCharacters {
 }
 
 pub fn read(draft: Str) -> Catalog {
+  claim identical(result.grammar, grammar.read(draft))
+
   rules = grammar.read(draft)
   translated = translation.translate(rules)
   Catalog {

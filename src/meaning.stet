@@ -8,7 +8,8 @@ import ./translation { Gap, Reading }
 // A draft's rules, and what its gaps are taken for.
 pub spec data Draft { grammar: Grammar, gaps: List<Gap>, reading: Reading }
 
-// A number with no limit.
+// A text and a number with no limit on their size.
+pub spec data Sample { text: List<Symbol> }
 pub spec data Number { value: Int }
 
 pub spec fn follows_rule(draft: Draft, id: RuleId, text: [Symbol]) -> Bool {

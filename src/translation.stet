@@ -2,7 +2,8 @@
 // rule.
 import ./expression { Case, Count, Expression, optional }
 import ./grammar { Grammar, Rule }
-import ./network { Network, Node, NodeId, Range, Symbol }
+import ./meaning { Draft, Sample, follows_expression, follows_rule }
+import ./network { Network, Node, NodeId, Range, Symbol, follows }
 import ./proofs/labels { are_labeled, are_linked, are_listed, has_term, term_for }
 import ./proofs/terms { Term, list_of, rule_term, term_of, terms_of }
 
@@ -92,10 +93,40 @@ pub fn translate(grammar: Grammar) -> Translation {
   }
 }
 
+// The node of each rule and each listed alternative allows just the texts that the draft does.
+pub spec fn Translation.is_faithful(self, reading: Reading, nodes: [Node]) -> Bool {
+  draft = Draft { grammar: @source, gaps: @gaps, reading }
+  every id in 0..@source.rules.size {
+    (every sample: Sample {
+      follows(nodes, id, sample.text) == follows_rule(draft, id, sample.text)
+    })
+      and are_faithful(draft, nodes, @choices[id].top)
+      and every choice in @choices[id].nested { are_faithful(draft, nodes, choice) }
+  }
+}
+
+pub spec fn are_faithful(draft: Draft, nodes: [Node], alternatives: [Alternative]) -> Bool {
+  every alternative in alternatives {
+    every sample: Sample {
+      follows(nodes, alternative.node, sample.text)
+        == follows_expression(draft, alternative.form, sample.text)
+    }
+  }
+}
+
 pub fn Translation.network(self, reading: Reading) -> Network {
+  claim @is_faithful(reading, result.nodes)
   claim result.nodes == @nodes.map(node => read_as(node, reading))
 
-  Network { nodes: @nodes.map(node => read_as(node, reading)) }
+  nodes = @nodes.map(node => read_as(node, reading))
+  proof labels.all_agree(labels.Labeled {
+    draft: Draft { grammar: @source, gaps: @gaps, reading },
+    unread: @nodes,
+    nodes,
+    terms: @terms,
+  })
+
+  Network { nodes }
 }
 
 // Real characters are never negative.

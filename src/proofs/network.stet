@@ -85,3 +85,53 @@ pub proof fn stays_valid(narrow: [Node], wide: [Node], expansion: Expansion) {
     stays_valid(narrow, wide, part)
   }
 }
+
+// The items of a repeat.
+pub spec data Run { parts: List<Expansion> }
+
+pub spec fn is_run(nodes: [Node], run: Run, item: Int, times: Int, text: [Symbol]) -> Bool {
+  run.parts.size == times
+    and joined(run.parts) == text
+    and every part in run.parts { is_valid(nodes, part) and part.id == item }
+}
+
+pub spec fn has_run(nodes: [Node], item: Int, times: Int, text: [Symbol]) -> Bool {
+  any run: Run { is_run(nodes, run, item, times, text) }
+}
+
+pub proof fn run_starts(nodes: [Node], item: Int) {
+  claim has_run(nodes, item, 0, [])
+
+  prove is_run(nodes, Run { parts: [] }, item, 0, [])
+}
+
+pub proof fn run_grows(nodes: [Node], item: Int, times: Int, start: [Symbol], rest: [Symbol]) {
+  require follows(nodes, item, start) and has_run(nodes, item, times, rest)
+  claim has_run(nodes, item, times + 1, start + rest)
+
+  prove every part: Expansion {
+    if expands(nodes, part, item, start) { has_run(nodes, item, times + 1, start + rest) }
+  } by {
+    prove every run: Run {
+      if is_run(nodes, run, item, times, rest) { has_run(nodes, item, times + 1, start + rest) }
+    } by {
+      prove is_run(nodes, Run { parts: [part] + run.parts }, item, times + 1, start + rest)
+    }
+  }
+}
+
+pub proof fn follows_run(nodes: [Node], id: Int, times: Int, text: [Symbol]) {
+  require 0 <= id < nodes.size
+  require nodes[id] is :repeat(count, item)
+    and count.least <= times <= (count.most else times)
+    and has_run(nodes, item, times, text)
+  claim follows(nodes, id, text)
+
+  if nodes[id] is :repeat(_, item) {
+    prove every run: Run {
+      if is_run(nodes, run, item, times, text) { follows(nodes, id, text) }
+    } by {
+      is_witness(nodes, Expansion { id, text, parts: run.parts })
+    }
+  }
+}

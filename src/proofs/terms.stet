@@ -4,8 +4,8 @@
 import ../expression { Case, Count, Expression }
 import ../grammar { Grammar, Rule, RuleId }
 import ../meaning {
-  Draft, allows, fills_gap, is_blank, is_comma, is_spelled, matches, matches_in_turn, matches_rule,
-  matches_times,
+  Draft, Sample, allows, fills_gap, is_blank, is_comma, is_spelled, matches, matches_in_turn,
+  matches_rule, matches_times,
 }
 import ../network { Symbol }
 
@@ -18,9 +18,6 @@ pub spec type Term =
   | either(Term, Term)
   | both(Term, Term)
   | repeat(Count, Term)
-
-// Any text, however long.
-pub spec data Sample { text: List<Symbol> }
 
 pub spec fn yields(draft: Draft, depth: Int, term: Term, text: [Symbol]) -> Bool {
   decreases (height(term), 0)
