@@ -20,6 +20,7 @@ pub spec fn covers(ranges: [Range], symbol: Symbol) -> Bool {
 // Returns the first characters, as ranges that are in order and apart.
 pub fn characters(solved: Solved, root: NodeId) -> List<Range> {
   require root < solved.net.nodes.size
+  claim terminates
   claim every symbol: Symbol {
     covers(result, symbol) == can_begin(solved.net.nodes, root, symbol)
   }
@@ -53,6 +54,7 @@ fn leading_nodes(solved: Solved, root: NodeId) -> List<Bool> {
   var is_leading = List.filled(solved.net.nodes.size, false), pending: List<NodeId> = [root]
   is_leading[root] = true
   loop {
+    decreases (is_leading.count(is_marked => not is_marked), pending.size)
     invariant every id in pending { id < is_leading.size and is_leading[id] }
     invariant every id in 0..is_leading.size {
       if is_leading[id] {

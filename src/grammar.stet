@@ -32,7 +32,8 @@ type Written { all: Set<Text> = Set(), base: Set<Text> = Set() }
 
 // The draft's rules come first, in its order, and then the other names that they use.
 pub type Grammar { pub readonly rules: List<Rule> = [], ids: Map<Text, RuleId> = Map() }
-  claim every _, id in @ids { id < @rules.size }
+  // A name leads to the rule that has it.
+  claim every key, id in @ids { id < @rules.size and @rules[id].name.lower_ascii() == key }
 
   // Links go both ways.
   claim every id, rule in @rules {

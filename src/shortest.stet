@@ -16,6 +16,7 @@ pub type Solved { pub readonly net: Network, pub readonly examples: List<Example
 
 pub fn solve(take net: Network) -> Solved {
   claim result.net == old net
+  claim terminates
 
   examples = find_examples(net)
   Solved { net, examples }
@@ -39,6 +40,8 @@ fn find_examples(net: Network) -> List<Example?> {
 
   // The cheapest goes first, so each node is given an example only once.
   loop {
+    decreases (found.sum(each => room_to_improve(each)), waiting.size)
+
     // Every example so far is real, and any node that could do better is waiting for its turn.
     invariant found.size == nodes.size and are_real(nodes, found)
     invariant every id in 0..nodes.size { is_settled(nodes, found, id) or is_waiting(waiting, id) }
@@ -120,6 +123,7 @@ fn enqueue(net: Network, found: [Example?], id: NodeId, edit waiting: Heap<Waiti
 fn improvement(net: Network, found: [Example?], id: NodeId) -> Example? {
   require found.size == net.nodes.size and id < found.size
   claim if result is none { is_settled(net.nodes, found, id) }
+  claim if result is not none { room_to_improve(result) < room_to_improve(found[id]) }
   claim if result is some(better) { size_from_parts(net.nodes[id], found) == better.size }
   claim if result is some(better) and are_real(net.nodes, found) {
     follows(net.nodes, id, better.whole)

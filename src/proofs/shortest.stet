@@ -12,6 +12,14 @@ spec fn is_waiting(waiting: Heap<Waiting>, id: Int) -> Bool {
   any entry in waiting.items() { entry.id == id }
 }
 
+// A node's example is only ever replaced by one for which this is less.
+spec fn room_to_improve(found: Example?) -> Int {
+  claim result >= 0
+
+  kept = found else return (huge + 1) * (huge + 1)
+  kept.size * (huge + 1) + kept.awkwardness
+}
+
 spec fn size_at(found: [Example?], id: Int) -> Int? {
   if 0 <= id < found.size and found[id] is some(example) { example.size } else { none }
 }
