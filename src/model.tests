@@ -5,6 +5,7 @@ import random { Rng }
 import ./catalog { Catalog }
 import ./drawn
 import ./expression { Expression }
+import ./listing { Listing }
 import ./network { Range }
 import ./translation { Alternative }
 
@@ -226,6 +227,7 @@ fn check_random_draft(seed: u64, has_gaps: Bool) {
     check_finding(found, id, expected)
     check_first_characters(found, id, expected)
     expect found.is_endless(id) == expected.with_empty_gaps.is_empty()
+    expect Listing(found).rules_in(:endless).has(id) == expected.with_empty_gaps.is_empty()
 
     choices = found.translation.choices[id]
     check_alternatives(found, models, choices.top, rule.alternatives)

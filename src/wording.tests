@@ -57,3 +57,17 @@ test "the quoted text stands for just the example's characters" (bytes: List<u8>
   symbols = bytes.map(byte => Int(byte)) + [Int(last)]
   expect unquoted(span.text_of(string(symbols))) == symbols
 }
+
+test "the written ranges stand for just their characters" (bounds: List<(u8, u8)>) {
+  all = bounds.map(((a, b)) => Range { low: min(a, b), high: max(a, b) })
+  var shown = List<Int>()
+  for written in ranges(all).filter(each => each.tone is :literal) {
+    // A range, such as "a"-"z", reads as its ends with "-" between them.
+    symbols = unquoted(written.text)
+    expect symbols is [_] | [_, '"', '-', '"', _]
+    for symbol in symbols[0]..=symbols[symbols.size - 1] { shown.push(symbol) }
+  }
+
+  expect shown
+    == all.flat_map(range => List.filled_by(range.high - range.low + 1, at => range.low + at))
+}
