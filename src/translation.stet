@@ -187,11 +187,7 @@ fn Translator.expressions(edit self, parts: [Expression]) -> List<NodeId> {
   claim @extends(old self) and @has_terms(result, terms_of(@grammar, parts))
 
   var nodes = List<NodeId>()
-  for at, part in parts {
-    invariant @extends(old self) and @has_terms(nodes, terms_of(@grammar, parts[..at]))
-
-    nodes.push(@expression(part))
-  }
+  for part in parts { nodes.push(@expression(part)) }
 
   nodes
 }
@@ -250,11 +246,7 @@ fn Translator.string(edit self, text: Str, case: Case) -> NodeId {
 
   spec letters = text.bytes.map(byte => terms.letter(byte, case))
   var nodes = List<NodeId>()
-  for at, byte in text.bytes {
-    invariant @extends(old self) and @has_terms(nodes, letters[..at])
-
-    nodes.push(@letter(byte, case))
-  }
+  for byte in text.bytes { nodes.push(@letter(byte, case)) }
 
   prove @terms_at(nodes) == letters
   @all_of(nodes)
@@ -265,11 +257,7 @@ fn Translator.values(edit self, values: [u32]) -> NodeId {
 
   spec symbols = values.map(value => terms.symbol(value))
   var nodes = List<NodeId>()
-  for at, value in values {
-    invariant @extends(old self) and @has_terms(nodes, symbols[..at])
-
-    nodes.push(@symbol(value))
-  }
+  for value in values { nodes.push(@symbol(value)) }
 
   prove @terms_at(nodes) == symbols
   @all_of(nodes)

@@ -208,9 +208,6 @@ proof fn yielded_text_follows(net: Labeled, depth: Int, id: NodeId, text: [Symbo
   claim if yields(net.draft, depth, net.terms[id], text) { follows(net.nodes, id, text) }
 
   if not yields(net.draft, depth, net.terms[id], text) { return }
-  prove if id >= net.draft.grammar.rules.size {
-    fits(net.unread[id], net.terms[id], net.draft.gaps, net.terms)
-  }
 
   match net.unread[id] {
     :nothing => {}
@@ -223,7 +220,6 @@ proof fn yielded_text_follows(net: Labeled, depth: Int, id: NodeId, text: [Symbo
     :either(first, second) => {
       chosen = if yields(net.draft, depth, net.terms[first], text) { first } else { second }
       yielded_text_follows(net, depth, chosen, text)
-      network.follows_part(net.nodes, id, chosen, text)
     }
     :both(first, second) => {
       prove every end in 0..=text.size {
@@ -235,7 +231,6 @@ proof fn yielded_text_follows(net: Labeled, depth: Int, id: NodeId, text: [Symbo
         yielded_text_follows(net, depth, first, text[..end])
         yielded_text_follows(net, depth, second, text[end..])
         network.follows_both(net.nodes, id, text[..end], text[end..])
-        prove text[..end] + text[end..] == text
       }
     }
     :repeat(count, item) => {
@@ -272,7 +267,6 @@ proof fn yielded_items_follow(net: Labeled, depth: Int, item: NodeId, times: Int
   claim network.has_run(net.nodes, item, times, whole.text)
 
   text = whole.text
-  network.run_starts(net.nodes, item)
   if times == 0 { return }
   prove every end in 0..=text.size {
     if yields(net.draft, depth, net.terms[item], text[..end])
@@ -280,10 +274,7 @@ proof fn yielded_items_follow(net: Labeled, depth: Int, item: NodeId, times: Int
       network.has_run(net.nodes, item, times, text)
     }
   } by {
-    start = Sample { text: text[..end] }
-    prove follows(net.nodes, item, start.text)
     yielded_items_follow(net, depth, item, times - 1, Sample { text: text[end..] })
     network.run_grows(net.nodes, item, times - 1, text[..end], text[end..])
-    prove text[..end] + text[end..] == text
   }
 }

@@ -247,9 +247,7 @@ proof fn whole_splits(draft: Draft, depth: Int, terms: [Term], half: Int, text: 
   require 0 <= half <= terms.size and yields_in_turn(draft, depth, terms, text)
   claim any end in 0..=text.size { splits_at(draft, depth, terms, half, text, end) }
 
-  if half == 0 {
-    prove splits_at(draft, depth, terms, half, text, 0)
-  } else {
+  if half == 0 {} else {
     prove every first in 0..=text.size {
       if yields(draft, depth, terms[0], text[..first])
           and yields_in_turn(draft, depth, terms[1..], text[first..]) {
@@ -261,10 +259,6 @@ proof fn whole_splits(draft: Draft, depth: Int, terms: [Term], half: Int, text: 
         if splits_at(draft, depth, terms[1..], half - 1, text[first..], more) {
           splits_at(draft, depth, terms, half, text, first + more)
         }
-      } by {
-        prove text[..first + more][..first] == text[..first]
-        prove text[..first + more][first..] == text[first..][..more]
-        prove terms[..half][1..] == terms[1..][..half - 1]
       }
     }
   }
@@ -336,10 +330,6 @@ proof fn singles_line_up(draft: Draft, depth: Int, terms: [Term], text: [Symbol]
     == (text.size == terms.size and every at in 0..text.size { has(terms[at], text[at]) })
 
   if terms.size > 0 {
-    prove every end in 0..=text.size {
-      yields(draft, depth, terms[0], text[..end]) == (end == 1 and has(terms[0], text[0]))
-    }
-
     if text.size > 0 {
       singles_line_up(draft, depth, terms[1..], text[1..])
       prove yields(draft, depth, terms[0], text[..1]) == has(terms[0], text[0])
@@ -453,17 +443,7 @@ proof fn once_agrees(
   claim yields(draft, depth, if is_list { after_comma(term) } else { term }, text[..end])
     == matches_once(draft, depth, item, is_list, text, end)
 
-  agree_on(draft, depth, term, item, Sample { text: text[..end] })
-  if is_list {
-    comma_comes_first(draft, depth, term, text[..end])
-    prove every start in 0..=end {
-      text[..end][..start] == text[..start]
-        and yields(draft, depth, term, text[..end][start..])
-          == matches(draft, depth, item, text[start..end])
-    } by {
-      agree_on(draft, depth, term, item, Sample { text: text[start..end] })
-    }
-  }
+  if is_list { comma_comes_first(draft, depth, term, text[..end]) }
 }
 
 proof fn comma_comes_first(draft: Draft, depth: Int, term: Term, text: [Symbol]) {
@@ -472,23 +452,15 @@ proof fn comma_comes_first(draft: Draft, depth: Int, term: Term, text: [Symbol])
   }
 
   terms = [blanks(), symbol(','), blanks(), term]
-  prove all_of(terms) == after_comma(term) by { unfold all_of(terms) 3 }
   all_of_is_in_turn(draft, depth, terms, text)
   prove every start in 0..=text.size {
     splits_at(draft, depth, terms, 3, text, start)
       == (is_comma(text[..start]) and yields(draft, depth, term, text[start..]))
   } by {
-    prove terms[..3] == [blanks(), symbol(','), blanks()]
     comma_agrees(draft, depth, text[..start])
-    all_of_is_in_turn(draft, depth, terms[3..], text[start..])
   }
 
   if yields_in_turn(draft, depth, terms, text) { whole_splits(draft, depth, terms, 3, text) }
-  prove every start in 0..=text.size {
-    if splits_at(draft, depth, terms, 3, text, start) { yields_in_turn(draft, depth, terms, text) }
-  } by {
-    halves_join(draft, depth, terms, 3, text, start)
-  }
 }
 
 proof fn comma_agrees(draft: Draft, depth: Int, text: [Symbol]) {
@@ -496,18 +468,13 @@ proof fn comma_agrees(draft: Draft, depth: Int, text: [Symbol]) {
 
   terms = [blanks(), symbol(','), blanks()]
   rest = Term.both(symbol(','), blanks())
-  prove all_of(terms) == :both(blanks(), rest) by { unfold all_of(terms) 3 }
   all_of_is_in_turn(draft, depth, terms, text)
   prove every at in 0..=text.size {
     yields(draft, depth, blanks(), text[..at]) == is_blank(text[..at])
       and yields(draft, depth, rest, text[at..])
         == (at < text.size and text[at] == ',' and is_blank(text[at + 1..]))
   } by {
-    blanks_agree(draft, depth, text[..at])
-    if at < text.size {
-      blanks_agree(draft, depth, text[at..][1..])
-      prove yields(draft, depth, symbol(','), text[at..][..1]) == (text[at] == ',')
-    }
+    if at < text.size { blanks_agree(draft, depth, text[at..][1..]) }
   }
 }
 
@@ -520,8 +487,6 @@ proof fn blanks_agree(draft: Draft, depth: Int, text: [Symbol]) {
   } by {
     so_many_blanks(draft, depth, times, text)
   }
-
-  repeats(draft, depth, Count { least: 0, most: none }, blank, text.size, text)
 }
 
 pub proof fn repeats(
@@ -562,16 +527,8 @@ proof fn so_many_blanks(draft: Draft, depth: Int, times: Int, text: [Symbol]) {
   claim yields_times(draft, depth, :either(symbol(' '), symbol('\t')), times, text)
     == (text.size == times and is_blank(text))
 
-  blank = Term.either(symbol(' '), symbol('\t'))
   if times > 0 {
-    prove every end in 0..=text.size {
-      yields(draft, depth, blank, text[..end]) == (end == 1 and (text[0] == ' ' or text[0] == '\t'))
-    }
-
-    if text.size > 0 {
-      so_many_blanks(draft, depth, times - 1, text[1..])
-      prove yields(draft, depth, blank, text[..1]) == (text[0] == ' ' or text[0] == '\t')
-    }
+    if text.size > 0 { so_many_blanks(draft, depth, times - 1, text[1..]) }
   }
 }
 
@@ -607,7 +564,6 @@ proof fn list_agrees(
         and yields(draft, depth, others, text[end..])
           == has_others(draft, depth, count, item, text, end)
     } by {
-      agree_on(draft, depth, term, item, Sample { text: text[..end] })
       others_agree(draft, depth, count, term, item, text, end)
     }
 
@@ -646,9 +602,7 @@ proof fn option_agrees(draft: Draft, depth: Int, term: Term, text: [Symbol]) {
   claim yields(draft, depth, :repeat(Count { least: 0, most: 1 }, term), text)
     == (text.size == 0 or yields(draft, depth, term, text))
 
-  prove text[..text.size] == text and yields_times(draft, depth, term, 0, text[text.size..])
   prove yields_times(draft, depth, term, 1, text) == yields(draft, depth, term, text)
 
   repeats(draft, depth, Count { least: 0, most: 1 }, term, 0, text)
-  repeats(draft, depth, Count { least: 0, most: 1 }, term, 1, text)
 }
