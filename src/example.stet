@@ -93,7 +93,7 @@ pub fn Example.followed_by(self, next: Example) -> Example {
   claim result.whole == @whole + next.whole
   claim cost.steps() <= 20  // A large draft has millions of joins, so none may copy a text.
 
-  // No join has an empty side or a full first side, so `start` never goes deeper than `max_shown`.
+  // No join has an empty side or a full first side, which keeps `start` within the stack.
   shown: Rope = if @size == 0 {
     next.shown
   } else if next.size == 0 or @size >= max_shown {

@@ -99,8 +99,6 @@ pub spec fn has_run(nodes: [Node], item: Int, times: Int, text: [Symbol]) -> Boo
   any run: Run { is_run(nodes, run, item, times, text) }
 }
 
-pub proof fn run_starts(nodes: [Node], item: Int) { claim has_run(nodes, item, 0, []) }
-
 pub proof fn run_grows(nodes: [Node], item: Int, times: Int, start: [Symbol], rest: [Symbol]) {
   require follows(nodes, item, start) and has_run(nodes, item, times, rest)
   claim has_run(nodes, item, times + 1, start + rest)
