@@ -8,6 +8,9 @@
 - Is a draft's top rule unused? A draft doesn't say which rule is its top, so it's listed with the
   other rules that no other rule mentions. Rules that only use each other aren't listed.
 - Which of two different `=` definitions counts? Both do, and the second is listed as a problem.
+- Does a rule end at the foot of a page? A page break hides whether there was a blank line, so the
+  rule is taken to go on. Prose that starts the next page, and is indented further than the rule, is
+  then read as part of it. That usually shows up as a problem or as undefined names.
 
 ## Rules that must always hold
 1. Every example really follows its rule or alternative.
@@ -19,6 +22,7 @@
 5. Links go both ways: a rule is shown as using another exactly when that one is shown as used by it.
 6. A rule that can't be read is reported with its line, and the rest of the draft can still be
    browsed.
+7. A diagram's tracks say just what its rule says, at any width.
 
 ## Other rules
 Reading a draft:
@@ -28,8 +32,7 @@ Reading a draft:
   character references, such as `&#60;`, are decoded.
 - A rule goes on over lines that are indented further, and over page breaks. After a blank line it
   goes on only if it's unfinished, or the next line begins with `/`, `)` or `]`, or is indented past
-  the rule's `=` and the one space that may follow it. A page break doesn't count as a blank line, so prose that
-  starts a page and is indented further than the rule before it is read as part of that rule.
+  the rule's `=` and the one space that may follow it.
 - Names ignore case. The core rules, such as DIGIT, are supplied where they're used and not defined,
   or are defined as prose that cites RFC 5234.
 - A rule that's only extended with `=/` is undefined. One that's repeated unchanged is no problem.

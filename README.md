@@ -36,25 +36,59 @@ above it. Examples are quoted with C's escapes, such as `\r\n`.
 | `q` | Quit | Quit |
 
 ## What's proved
-A draft's rules are translated into a network of choices, sequences and repeats. src/network.stet
-says what it means for a text to follow one of those. For every network, it's proved that:
-- An example follows its rule or alternative, and no shorter text does. The length that's kept for it
-  is exact, and so are the characters that are kept, up to the first 1,000.
-- A rule or an alternative is found to be endless exactly when it has no finite expansion, and then
-  it gets no example.
-- The first characters that are found are exactly those that some text following the rule begins with.
+The proofs start from a draft's rules once they've been found, parsed and gathered by name, and end at
+the results that are handed to the screen. src/meaning.stet says what it means for a text to follow
+such a rule. Undefined names, prose and unreadable rules are *gaps*, as NOTES.md explains. For every
+grammar, and for each of its rules and listed alternatives:
+- An example follows it without going through a gap, and no shorter text does. The example's length
+  is exact, and so are its first 1,000 characters, which are all that's shown.
+- It gets an example whenever there's one of fewer than 10^18 characters. That's marked "shortest
+  known" exactly when empty gaps would allow a shorter text.
+- It's called endless exactly when no text follows it, even with its gaps empty. It's called too long
+  exactly when there are such texts, and all have 10^18 characters or more.
+- Otherwise it gets an outline, which follows it with a placeholder for each gap.
+
+And for each rule:
+- Its first characters, and the gaps that it can begin with, are exactly those that a text following
+  it can begin with, if each gap is a placeholder. So are those for when the gaps are empty.
+- It's among the users of a rule exactly when that rule is among those it uses. Which names it uses is
+  only tested.
+
+The searches for examples and first characters are proved to end. The program isn't proved never to
+panic: indexes and sums are checked as it runs, as is that each name and placeholder can be looked up.
+
+The claims are in src/catalog.stet and src/grammar.stet. Most are about three networks of choices,
+sequences and repeats, one for each way to take the gaps. Those on the Catalog type say that each
+network allows just the texts that the rules do.
 
 ## What's only tested
-- Finding the rules in a draft, parsing them and translating them into the network, including what
-  stands in for undefined names and prose. Random grammars go all that way, and their examples and
-  first characters are compared with those of a slow model (src/model.tests).
-- The links, the lists, the filters, the diagrams, the keys, and how results are written on the screen.
-- That the searches end, and their speed. Drafts of 50,000 lines open in a second or two.
+| What | How, beside fixed cases | In src/ |
+|-|-|-|
+| Finding and parsing the rules | Random rules are laid out among prose, comments and page breaks, as plain text, Markdown and XML, and have to be read back the same | layout.tests |
+| Reporting a rule that can't be read | One of those rules is broken, and its line has to be reported | layout.tests |
+| Gathering `=` and `=/`, listing nested alternatives, and the list of endless rules | Random grammars, with and without gaps, go from text to results, which are compared with a slow model's | model.tests |
+| The links on a page, and the lists of undefined and unused rules | They're compared with the names that were written in a random draft | links.tests |
+| Diagrams | Random rules are read back by following the tracks | tracks.tests |
+| How examples and characters are written | Random ones are read back | wording.tests |
+| The core rules, the filters, the rest of a page and the keys | Random keys are pressed, but only fixed cases check what's shown | the other tests |
+
+No test uses a whole real RFC.
+
+## Large drafts
+Time and memory go by how much grammar a draft has, and above all by the letters in its strings.
+test/large.stet opens drafts of 50,000 rules. These were measured by hand:
+
+| Draft | Opens in | Memory |
+|-|-|-|
+| 50,000 lines, mostly prose, with 2,000 rules | 0.3 s | 55 MB |
+| A chain of 50,000 rules like `r1 = "a" r2 / "b" r2` | 1 s | 210 MB |
+| 50,000 rules, each with two keywords and six names | 6 to 8 s | 1.2 GB |
 
 ## The code
 | In src/ | Job |
 |-|-|
 | markup, draft, abnf, expression, grammar | From a draft's text to linked rules |
+| meaning | What those rules mean, for claims |
 | translation, network, example, shortest, first, catalog | From rules to examples and first characters, with lemmas in proofs/ |
 | span, wording, canvas, diagram, page | From those to rows of text |
 | listing, reader, view, main | The lists, the open rule, the keys and the terminal |
