@@ -1,6 +1,5 @@
 // A text that may be far too long to hold. Thirty rules that each double the last are enough for
 // that, so an example keeps its size and only its start.
-import cost
 import ./network { Range, Symbol, copies }
 
 pub const max_shown = 1000
@@ -91,7 +90,6 @@ fn single(symbol: Symbol, awkwardness: Amount) -> Example {
 
 pub fn Example.followed_by(self, next: Example) -> Example {
   claim result.whole == @whole + next.whole
-  claim cost.steps() <= 20  // A large draft has millions of joins, so none may copy a text.
 
   // No join has an empty side or a full first side, which keeps `start` within the stack.
   shown: Rope = if @size == 0 {

@@ -30,3 +30,9 @@ test "the start is kept however a long example was put together" {
 
   expect whole.size == 100_000 and whole.start() == List.filled_by(max_shown, at => at)
 }
+
+// A large draft has millions of joins. Copying their characters once took gigabytes.
+test "a join keeps its parts as they are" {
+  (start, end) = (single('a', 0).repeated(600), single('b', 0).repeated(600))
+  expect start.followed_by(end).shown == :joined(Frozen.of((start.shown, end.shown)))
+}
