@@ -41,6 +41,16 @@ test "after a blank line, only what plainly belongs to the rule is taken" {
   expect found_in("rule = b\n\n       c") == "rule [1, 3]"
 }
 
+test "a figure's caption isn't part of the rule above it" {
+  caption = each("Figure 1: Greeting Syntax", "Figure 12", "Table 2 - Names")
+  expect found_in("   a = b\n\n                    {caption}\n") == "a [1]"
+}
+
+test "prose that starts a page isn't part of the rule before it" {
+  draft = "a = b\n\nWu     [Page 4]\n\x0c\nRFC 9999  Tea\n\n   A client sends it, and\n   waits."
+  expect found_in(draft) == "a [1]"
+}
+
 test "a rule's right side is found wherever its equals sign is" {
   expect found_in("rule\n  = b\n\n    c") == "rule [1, 2, 4]"
   expect found_in("rule=b\n\n     c") == "rule [1, 3]"
