@@ -18,17 +18,33 @@ const literals: List<Expression> = [
   :string("/", :any_case),
   :values([13, 10]),
   :range(0x30, 0x10ffff),
+  :string("Note: it. Ends", :any_case),
+  :prose("see: [RFC1]. It is"),
   :prose("see [RFC1]"),
   :prose("any \" ; or ( of these"),
 ]
 
-const comments: List<Text> = ["; plain", "; b = c", "; \"(<", "; or /", ";", "; see [Page 4]"]
+const comments: List<Text> = [
+  "; plain", "; note: it ends.", "; b = c", "; \"(<", "; or /", ";", "; see [Page 4]",
+]
 
 const sentences: List<Text> = [
   "Note that this is prose",
   "It holds if x == y (see below), or \"so",
   "3.1.  Syntax",
   "Example",
+]
+
+// These are plainly not ABNF, however far they're indented.
+const paragraphs: List<Text> = [
+  "Figure 1: Syntax",
+  "Figure 12",
+  "Table 3 - Names (a / b)",
+  "where:",
+  "Note: x-1 has no limit",
+  "A client sends a and\nthen waits for rfc.",
+  "The \"a;\nb\" form of <a> is\nobsolete (see [RFC1]).  It goes; so be it",
+  "o  Page is\n   optional.",
 ]
 
 const not_rules_in_xml: List<Text> = [
@@ -184,10 +200,16 @@ fn Writer.plain_section(edit self) {
   indent = pick(edit @rng, [0, 3, 6])
   var deepest = @rules(indent)
   if @one_in(3) {
-    // A page break hides whether there was a blank line, so only the indent can end the rule.
+    // A page break hides whether there was a blank line, so a heading can't be indented further.
     @page_break()
     deepest = indent
   } else {
+    @lines.push("")
+  }
+
+  if @one_in(2) {
+    paragraph_indent = @rng.below(40)
+    for line in pick(edit @rng, paragraphs).lines() { @add_line(paragraph_indent, line) }
     @lines.push("")
   }
 
