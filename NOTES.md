@@ -8,9 +8,10 @@
 - Is a draft's top rule unused? A draft doesn't say which rule is its top, so it's listed with the
   other rules that no other rule mentions. Rules that only use each other aren't listed.
 - Which of two different `=` definitions counts? Both do, and the second is listed as a problem.
-- Does a rule end at the foot of a page? A page break hides whether there was a blank line, so the
-  rule is taken to go on. Prose that starts the next page, and is indented further than the rule, is
-  then read as part of it. That usually shows up as a problem or as undefined names.
+- Should less be taken for part of a rule? Indented text after a blank line or a page break is kept
+  unless it's plainly English, so a picture or a caption with no number can be read as part of the
+  rule above it. That shows up as a problem or as undefined names. Guessing more could silently drop
+  a rule's own lines.
 
 ## Rules that must always hold
 1. Every example really follows its rule or alternative.
@@ -33,6 +34,9 @@ Reading a draft:
 - A rule goes on over lines that are indented further, and over page breaks. After a blank line it
   goes on only if it's unfinished, or the next line begins with `/`, `)` or `]`, or is indented past
   the rule's `=` and the one space that may follow it.
+- After a blank line or a page break, English ends a finished rule however far it's indented. That's
+  a caption such as `Figure 1`, or a paragraph that begins with a letter and has a word ending in `.`
+  or `:` outside of any string, `< >` or comment.
 - Names ignore case. The core rules, such as DIGIT, are supplied where they're used and not defined,
   or are defined as prose that cites RFC 5234.
 - A rule that's only extended with `=/` is undefined. One that's repeated unchanged is no problem.

@@ -29,7 +29,7 @@ pub fn definitions(draft: Str) -> List<Definition> {
       var started = OpenDefinition { definition }
       started.add(line)
       open = started
-    } else if edit open is some(current) and not current.offer(line) {
+    } else if edit open is some(current) and not current.offer(lines[at..]) {
       found.push(current.definition)
       open = none
     }
@@ -85,8 +85,8 @@ fn without_page_breaks(lines: [Line]) -> List<Line> {
     }
 
     if is_in_break and (text.is_blank() or is_footer(text) or is_header(text)) { continue }
+    kept.push(Line { number: line.number, text, starts_page: is_in_break })
     is_in_break = false
-    kept.push(Line { number: line.number, text })
   }
 
   kept
@@ -125,14 +125,16 @@ fn definition_at(lines: [Line]) -> Definition? {
   Definition { name, is_extension: operator.starts_with("=/"), lines: [] }
 }
 
-// Adds the line if it's part of the definition. Returns false if the definition ended before it.
-fn OpenDefinition.offer(edit self, line: Line) -> Bool {
+// Adds the first of these lines if it's part of the definition. Returns false if the definition
+// ended before it.
+fn OpenDefinition.offer(edit self, lines: [Line]) -> Bool {
+  line = lines[0]
   if line.text.is_blank() {
     @is_after_blank = true
   } else if without_comment(line.text).is_empty() {
     // A comment never ends a rule, but one that stands apart is about something else.
     if not @is_after_blank and indent(line) > indent(@definition.lines[0]) { @add(line) }
-  } else if @is_continued_by(line) {
+  } else if @is_continued_by(lines) {
     @add(line)
   } else {
     return false
@@ -142,17 +144,47 @@ fn OpenDefinition.offer(edit self, line: Line) -> Bool {
 }
 
 // ABNF continues a rule on lines that are indented further. Drafts also indent their prose, so
-// after a blank line it takes more evidence than that.
-fn OpenDefinition.is_continued_by(self, line: Line) -> Bool {
-  first = @definition.lines[0]
+// after a blank line or a page break it takes more evidence than that.
+fn OpenDefinition.is_continued_by(self, lines: [Line]) -> Bool {
+  (first, line) = (@definition.lines[0], lines[0])
   code = line.text.trim()
   needs_previous = code[0] is '/' | ')' | ']'
   if indent(line) < indent(first) { return false }
   if indent(line) == indent(first) { return needs_previous and not @is_after_blank }
 
   is_unfinished = @ends_in_operator or @open_brackets > 0
+  if needs_previous or is_unfinished or not (@is_after_blank or line.starts_page) { return true }
+
   is_under_elements = @right_side is some(column) and indent(line) >= column
-  not @is_after_blank or needs_previous or is_unfinished or is_under_elements
+  (is_under_elements or not @is_after_blank) and not @is_english(paragraph_at(lines))
+}
+
+// Returns the first of these lines and those that go with it, as one line.
+fn paragraph_at(lines: [Line]) -> Text {
+  var paragraph = copy lines[0].text.trim()
+  for at in 1..lines.size {
+    line = lines[at]
+    is_apart = line.text.is_blank() or line.starts_page or indent(line) < indent(lines[0])
+    if is_apart or definition_at(lines[at..]) is not none { break }
+    paragraph.add(" {line.text.trim()}")
+  }
+
+  paragraph
+}
+
+// Whether it's a caption, or has a word that ends in a full stop or a colon, as none does in ABNF.
+// What's in doubt is kept in the rule, where it's reported rather than lost.
+fn OpenDefinition.is_english(self, paragraph: Str) -> Bool {
+  var code = List<u8>()
+  _ = visit_code(@carried_on(paragraph), byte => code.push(byte))
+  words = code.words().list()
+  if words is ["Figure" | "Table", number, ..] and number[0].is_digit() { return true }
+  paragraph[0].is_letter() and words.any(word => word is [_, .., '.' | ':'])
+}
+
+// Puts back the < that the last line left open.
+fn OpenDefinition.carried_on(self, text: Str) -> Text {
+  if @is_in_prose { "<{text}" } else { text }
 }
 
 fn OpenDefinition.add(edit self, line: Line) {
@@ -160,8 +192,7 @@ fn OpenDefinition.add(edit self, line: Line) {
   @is_after_blank = false
   if @right_side is none { @right_side = right_side_of(line.text) }
 
-  text = if @is_in_prose { "<{line.text}" } else { line.text }
-  _ = visit_code(text, byte => {
+  _ = visit_code(@carried_on(line.text), byte => {
     if byte is '<' | '>' { @is_in_prose = byte == '<' }
     if byte is '(' | '[' { @open_brackets += 1 }
     if byte is ')' | ']' { @open_brackets -= 1 }

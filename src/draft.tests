@@ -51,6 +51,15 @@ test "prose that starts a page isn't part of the rule before it" {
   expect found_in(draft) == "a [1]"
 }
 
+test "a mistake after a blank line or a page break isn't taken for prose" {
+  rest = each("c, d", "c : d", "%x0D. 0A", "c ; It ends\n    here.")
+  expect definitions("a = b\n{each("", "\x0c")}\n    {rest}")[0].lines[1].number == 3
+}
+
+test "prose in a rule can run over a page break" {
+  expect found_in("a = <see RFC 1,\n\x0c\n  Section 2. It is short> c") == "a [1, 3]"
+}
+
 test "a rule's right side is found wherever its equals sign is" {
   expect found_in("rule\n  = b\n\n    c") == "rule [1, 2, 4]"
   expect found_in("rule=b\n\n     c") == "rule [1, 3]"

@@ -3,7 +3,7 @@
 import scan { Scanner }
 
 // In XML, several lines of code can have the same number.
-pub data Line { number: Int, text: Text }
+pub data Line { number: Int, text: Text, starts_page: Bool = false }
 
 // Stands for what's left out. Unlike a blank line, it always ends a rule.
 const omitted = "."
