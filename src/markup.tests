@@ -63,6 +63,21 @@ test "a rule ends with its element, and not at a comment or an instruction" {
   expect rules_in("<rfc><artwork>a = b<?rfc x?> c<!--\n--> d") == ["1 a = b c d"]
 }
 
+test "a tag inside code is left out, and the code goes on" {
+  source = """
+    <rfc><sourcecode type="abnf9110"><iref item="Grammar" subitem="a > b"/>
+    <x:ref>a</x:ref> = "GET" <x:ref>SP</x:ref> ; it <bcp14>MUST</bcp14>
+      "/"
+    b = c</sourcecode><t>
+    x = 1</t>
+    """
+  expect rules_in(source) == [`2 a = "GET" SP ; it MUST`, `3   "/"`, "4 b = c"]
+}
+
+test "XML may begin with an instruction" {
+  expect rules_in(`<?rfc toc="yes"?><rfc><artwork>a = "&lt;"`) == [`1 a = "<"`]
+}
+
 test "XML may begin with a comment, and an attribute may hold anything" {
   expect rules_in(`<!-- x --><rfc><artwork name="type=c -> d">a = b`) == ["1 a = b"]
   expect rules_in(`<rfc><artwork type = "c">a = b`).is_empty()
