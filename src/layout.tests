@@ -56,6 +56,23 @@ const not_rules_in_xml: List<Text> = [
   "<sourcecode name=\"a>b\"\n  type = \"c\">\nx = 1\n</sourcecode>",
 ]
 
+// What can come before and after some code in XML, without changing it.
+const markup_in_code: List<(Text, Text)> = [
+  ("<!-- a > b -->", ""),
+  (`<?rfc needLines="4"?>`, ""),
+  (`<iref item="a > b" subitem='"'/>`, ""),
+  ("<x:ref>", "</x:ref>"),
+  (`<xref target="artwork"><em>`, "</em></xref >"),
+]
+
+const xml_openings: List<Text> = [
+  `<?xml version="1.0"?><rfc>`,
+  "<rfc>",
+  "<!-- Tea --> <rfc>",
+  `<?rfc toc="yes"?><rfc>`,
+  `<!DOCTYPE rfc [ <!ENTITY nbsp "&#160;"> ]><rfc>`,
+]
+
 // These make a rule unreadable wherever they are in it, and the others do so at its end.
 const stray_tokens: List<Text> = ["|", ",", "%q1", "3*2a", "\"é\"", "%x39-30", "a_b"]
 const bad_endings: List<Text> = [")", "]", "\"open", "<open", "( a ]", "%x"]
@@ -279,7 +296,10 @@ fn escaped(edit rng: Rng, code: Str) -> Text {
     text.add(match rng.below(30) {
       0 => "&#{Int(char)};"
       1 => "&#x{Int(char).hex(2)};"
-      2 => pick(edit rng, ["<!-- a > b -->", "<?rfc needLines=\"4\"?>"]) + named
+      2 => {
+        (before, after) = pick(edit rng, markup_in_code)
+        before + named + after
+      }
       else => named
     })
   }
@@ -291,9 +311,7 @@ type Format = plain | markdown | xml
 
 // Returns the draft's text, with at least three definitions.
 fn Writer.draft(edit self, format: Format) -> Text {
-  if format is :xml {
-    @lines.push(pick(edit @rng, [`<?xml version="1.0"?><rfc>`, "<rfc>", "<!-- Tea --> <rfc>"]))
-  }
+  if format is :xml { @lines.push(pick(edit @rng, xml_openings)) }
 
   for _ in 0..3 {
     match format {
