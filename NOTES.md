@@ -29,8 +29,8 @@
 Reading a draft:
 - Any line that begins `name =` or `name =/` starts a rule, so prose or a sample message of that shape
   is taken for one. In XML only `<sourcecode>` and `<artwork>` are read. There and in Markdown, code
-  that's marked as another language is left out. A rule ends with its element or its fence, and XML's
-  character references, such as `&#60;`, are decoded.
+  that's marked as another language is left out. A rule ends with its element or its fence. XML's
+  character references, such as `&#60;`, are decoded, and tags inside code are skipped.
 - A rule goes on over lines that are indented further, and over page breaks. After a blank line it
   goes on only if it's unfinished, or the next line begins with `/`, `)` or `]`, or is indented past
   the rule's `=` and the one space that may follow it.

@@ -17,7 +17,7 @@ pub fn lines_of(draft: Str) -> List<Line> {
 fn is_xml(draft: Str) -> Bool {
   var input = scan.new(draft.trim_prefix("\u{feff}"))
   while input.eat_token("<!--") { _ = eat_through(edit input, "-->") }
-  ["<?xml", "<!DOCTYPE rfc", "<rfc"].any(opening => input.rest.trim_start().starts_with(opening))
+  ["<?xml", "<?rfc", "<!DOCTYPE rfc", "<rfc"].any(opening => input.eat_token(opening))
 }
 
 fn may_be_abnf(language: Str) -> Bool {
@@ -65,9 +65,12 @@ fn code_in_xml(xml: Str) -> List<Line> {
     } else if input.eat("<?") {
       _ = eat_through(edit input, ">")
     } else if input.eat("<") {
-      if is_in_code { lines.push(Line { number, text: omitted }) }
-      is_in_code = eat_tag(edit input)
-      if is_in_code { lines.push(Line { number, text: "" }) }
+      tag = eat_tag(edit input)
+      if tag is not :other {
+        if is_in_code { lines.push(Line { number, text: omitted }) }
+        is_in_code = tag is :starts_abnf
+        if is_in_code { lines.push(Line { number, text: "" }) }
+      }
     } else {
       code = input.eat_until('<')
       if is_in_code { add_code(edit lines, number, code, is_escaped: true) }
@@ -101,18 +104,25 @@ fn eat_through(edit input: Scanner, end: Str) -> Text {
   inside
 }
 
-// Reads the rest of a tag, and returns whether it opens code that may be ABNF.
-fn eat_tag(edit input: Scanner) -> Bool {
-  var is_abnf = input.eat_while(word_bytes) is "sourcecode" | "artwork"
-  while is_abnf and input.skip_to_token() is some(next) and next is not '>' {
+type Tag =
+  | starts_abnf  // It opens code that may be ABNF.
+  | ends_abnf    // It's any other tag of <sourcecode> or <artwork>.
+  | other        // Code goes on past it, as it does past a cross-reference.
+
+// Reads the rest of a tag.
+fn eat_tag(edit input: Scanner) -> Tag {
+  var is_abnf = not input.eat("/")
+  is_code = input.eat_while(word_bytes) is "sourcecode" | "artwork"
+  while input.skip_to_token() is some(next) and next is not '>' {
     name = copy input.eat_until_one_of(ascii_set("=>/")).trim()
     if not input.eat("=") { break }
     quote = if input.eat_token("'") { "'" } else if input.eat_token("\"") { "\"" } else { break }
     value = eat_through(edit input, quote)
-    if name == "type" { is_abnf = may_be_abnf(value) }
+    if name == "type" and not may_be_abnf(value) { is_abnf = false }
   }
 
-  not eat_through(edit input, ">").ends_with("/") and is_abnf
+  is_empty = eat_through(edit input, ">").ends_with("/")
+  if not is_code { :other } else if is_abnf and not is_empty { :starts_abnf } else { :ends_abnf }
 }
 
 fn unescaped(text: Str) -> Text {
