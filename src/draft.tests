@@ -25,6 +25,16 @@ test "a rule carries on over a page break" {
   expect found_in("a = b\n\x0cRFC 9999   Tea   2027\n\n  c\n\x0cd = e") == "a [1, 4], d [5]"
 }
 
+test "a page's footer and header may be worded in other ways" {
+  footer = each("Wu     [Page 4]", "Wu     [page 4]")
+  header = each(
+    "Draft      Tea      May 2027",
+    "   Internet-Draft   Tea   Jan. 7, 2027",
+    "RFC 9999   The a=tea Attribute   May 2027",
+  )
+  expect found_in("a = b\n{footer}\n\x0c\n{header}\n\n  c") == "a [1, 6]"
+}
+
 test "an option named Page isn't a footer" { expect found_in("a = b [Page 4]") == "a [1]" }
 
 test "a comment that cites a page isn't a footer, and a rule's name isn't a header" {
