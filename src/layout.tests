@@ -25,7 +25,8 @@ const literals: List<Expression> = [
 ]
 
 const comments: List<Text> = [
-  "; plain", "; note: it ends.", "; b = c", "; \"(<", "; or /", ";", "; see [Page 4]",
+  "; plain", "; note: it ends.", "; since May 2027", "; b = c", "; \"(<", "; or /", ";",
+  "; see [Page 4]",
 ]
 
 const sentences: List<Text> = [
@@ -111,10 +112,23 @@ fn Writer.column(self) -> Int {
   column
 }
 
+// A header is known by its series or by its date.
+fn Writer.header(edit self) -> Text {
+  if @one_in(3) {
+    return pick(edit @rng, ["RFC 9999      Tea      2027", "Internet-Draft   Tea; Milk   2027"])
+  }
+
+  series = pick(edit @rng, ["RFC 9999", "RFC9999", "Draft", "I-D", "   INTERNET-DRAFT", ""])
+  title = pick(edit @rng, ["Tea", "The a=tea Attribute", "\"Tea\" (TEA/1)"])
+  date = pick(edit @rng, ["May 2027", "7 JANUARY 2027", "Sept. 7, 1998"])
+  [series, title, date].join(pick(edit @rng, [" ", "      "]))
+}
+
 fn Writer.page_break(edit self) {
   for _ in 0..@rng.below(3) { @lines.push("") }
-  @lines.push("O'Neil & Wu        Expires July 2027        [Page {1 + @rng.below(20)}]")
-  header = pick(edit @rng, ["RFC 9999      Tea      2027", "Internet-Draft   Tea; Milk   2027"])
+  page = "[{pick(edit @rng, ["Page", "page", "PAGE"])} {1 + @rng.below(20)}]"
+  @add_line(pick(edit @rng, [0, 0, 3]), "O'Neil & Wu        Expires July 2027        {page}")
+  header = @header()
   match @rng.below(3) {
     0 => @lines.extend(["\x0c", header])
     1 => @lines.push("\x0c{header}")
