@@ -34,6 +34,8 @@ Reading a draft:
 - A rule goes on over lines that are indented further, and over page breaks. After a blank line it
   goes on only if it's unfinished, or the next line begins with `/`, `)` or `]`, or is indented past
   the rule's `=` and the one space that may follow it.
+- A page's footer ends in `[Page 4]`, in any case. Its header ends in a month and year, or begins with
+  `RFC`, `Internet-Draft` or `draft-`.
 - After a blank line or a page break, English ends a finished rule however far it's indented. That's
   a caption such as `Figure 1`, or a paragraph that begins with a letter and has a word ending in `.`
   or `:` outside of any string, `< >` or comment.

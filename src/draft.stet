@@ -93,7 +93,8 @@ fn without_page_breaks(lines: [Line]) -> List<Line> {
 }
 
 fn is_footer(text: Str) -> Bool {
-  (before, some(page)) = text.trim().cut_text("[Page ") else return false
+  lower = text.trim().lower_ascii()
+  (before, some(page)) = lower.cut_text("[page ") else return false
 
   // A rule's comment may cite a page too, but doesn't set it apart.
   if before.has(';') and not before.ends_with("  ") { return false }
@@ -101,11 +102,25 @@ fn is_footer(text: Str) -> Bool {
 }
 
 fn is_header(text: Str) -> Bool {
+  if ends_in_date(text) and not text.has(';') { return true }
+
   // One word alone may be a rule's name, with its `=` on the next line.
   if text.has('=') or not without_comment(text).has(' ') { return false }
 
   start = text.lower_ascii()
   ["rfc ", "internet-draft", "internet draft", "draft-"].any(word => start.starts_with(word))
+}
+
+const months: List<Text> = [
+  "jan", "feb", "mar", "apr", "may", "jun", "jul", "aug", "sep", "oct", "nov", "dec",
+]
+
+// As in "May 2027" or "Jan. 7, 2027". No line of ABNF ends in a number that stands alone.
+fn ends_in_date(text: Str) -> Bool {
+  words = text.words().list()
+  year = words.last() else return false
+  has_month = words.last_items(3).any(word => months.has(word.first_bytes(3).lower_ascii()))
+  has_month and year.size == 4 and year.to_u64() is not none
 }
 
 // Returns the definition that the first of these lines begins, with no lines yet. Its `=` may be on
