@@ -51,6 +51,16 @@ test "after a blank line, only what plainly belongs to the rule is taken" {
   expect found_in("rule = b\n\n       c") == "rule [1, 3]"
 }
 
+test "an alternative belongs to its rule wherever it's indented" {
+  expect found_in("     a = b\n   / c") == "a [1, 2]"
+  expect found_in("   a = b\n\n   / c") == "a [1, 3]"
+  expect found_in("   a = b\n\n   /index.html is a path") == "a [1]"
+}
+
+test "no-break spaces can indent a line" {
+  expect found_in("\u{a0}a = b\n\u{a0}\u{a0}c\n d = e") == "a [1, 2], d [3]"
+}
+
 test "a figure's caption isn't part of the rule above it" {
   caption = each("Figure 1: Greeting Syntax", "Figure 12", "Table 2 - Names")
   expect found_in("   a = b\n\n                    {caption}\n") == "a [1]"
