@@ -92,7 +92,8 @@ fn Writer.one_in(edit self, odds: Int) -> Bool { @rng.below(odds) == 0 }
 
 fn Writer.start_line(edit self, indent: Int) {
   has_tab = indent >= 8 and @one_in(4)
-  @lines.push(if has_tab { "\t" + " ".repeat(indent - 8) } else { " ".repeat(indent) })
+  space = if @one_in(8) { "\u{a0}" } else { " " }
+  @lines.push(if has_tab { "\t" + space.repeat(indent - 8) } else { space.repeat(indent) })
 }
 
 fn Writer.add(edit self, text: Str) { @lines[@lines.size - 1].add(text) }
@@ -105,8 +106,8 @@ fn Writer.add_line(edit self, indent: Int, text: Str) {
 // The column that the next character would be in.
 fn Writer.column(self) -> Int {
   var column = 0
-  for byte in @lines[@lines.size - 1].bytes {
-    column = if byte == '\t' { column / 8 * 8 + 8 } else { column + 1 }
+  for char in @lines[@lines.size - 1].chars {
+    column = if char == '\t' { column / 8 * 8 + 8 } else { column + 1 }
   }
 
   column
@@ -177,6 +178,11 @@ fn Writer.definition(edit self, indent: Int, leaves: [Expression]) -> Int {
     if at > 0 and @one_in(4) {
       is_unfinished = open_brackets > 0 or previous == "/"
       @break_line(indent, right_side, is_unfinished or token is "/" | ")" | "]")
+
+      // An alternative can start in any column.
+      if token == "/" and @one_in(2) {
+        @lines[@lines.size - 1] = " ".repeat(@rng.below(indent + 1))
+      }
     } else if at > 0 {
       @add(" ")
     }
@@ -304,6 +310,7 @@ fn escaped(edit rng: Rng, code: Str) -> Text {
       '>' => "&gt;"
       '&' => "&amp;"
       '"' => pick(edit rng, ["\"", "&quot;"])
+      '\u{a0}' => pick(edit rng, ["\u{a0}", "&nbsp;"])
       else => "{char}"
     }
 
@@ -364,6 +371,8 @@ test "rules among prose, comments and page breaks are read back, in every format
   }
 }
 
+fn without_spaces(text: Str) -> Text { text.words().list().join("") }
+
 test "a broken rule is reported with its line, and the others can still be browsed" (seed: u64) {
   set_time_limit(120s)
   var rng = random.new(seed)
@@ -378,5 +387,9 @@ test "a broken rule is reported with its line, and the others can still be brows
   for id, rule in found.grammar.rules {
     page = Page(found, id, 80).rows.map(row => span.text_of(row)).join("\n")
     expect page.contains("Problem           line {line}: ") == (rule.name == name)
+
+    // The draft's own words are all there, however their lines were indented or are wrapped.
+    source = rule.definitions.flat_map(each => each.lines).map(each => "{each.number}{each.text}")
+    expect without_spaces(page).ends_with(without_spaces(source.join("")))
   }
 }
