@@ -31,9 +31,11 @@ Reading a draft:
   is taken for one. In XML only `<sourcecode>` and `<artwork>` are read. There and in Markdown, code
   that's marked as another language is left out. A rule ends with its element or its fence. XML's
   character references, such as `&#60;`, are decoded, and tags inside code are skipped.
-- A rule goes on over lines that are indented further, and over page breaks. After a blank line it
-  goes on only if it's unfinished, or the next line begins with `/`, `)` or `]`, or is indented past
-  the rule's `=` and the one space that may follow it.
+- A rule goes on over page breaks, and over lines that are indented further or begin with `/`, `)` or
+  `]`. No-break spaces count as indent.
+- After a blank line, a rule goes on at any line whose first word is `/`. Another line has to be
+  indented further than the rule, and to follow an unfinished rule, begin with `/`, `)` or `]`, or be
+  indented past the rule's `=` and the one space that may follow it.
 - A page's footer ends in `[Page 4]`, in any case. Its header ends in a month and year, or begins with
   `RFC`, `Internet-Draft` or `draft-`.
 - After a blank line or a page break, English ends a finished rule however far it's indented. That's

@@ -1,5 +1,6 @@
 // Finds the definitions of rules among a draft's prose and page breaks. It only decides which lines
 // belong to which rule, and doesn't parse them.
+import scan
 import ./markup { Line }
 
 pub data Definition {
@@ -58,16 +59,17 @@ pub fn Definition.words(self) -> List<Text> {
   words.filter(word => not word.is_empty()).split_off(1)
 }
 
-// Tabs in the indent become spaces, so that indents can be compared.
-fn expand_tabs(text: Str) -> Text {
-  start = text.skip(0, ascii_set(" \t"))
-  if start == text.size { "" } else { " ".repeat(width(text[..start])) + text[start..] }
+// Tabs and no-break spaces in the indent become spaces, so that indents can be compared.
+fn with_plain_indent(text: Str) -> Text {
+  var input = scan.new(text)
+  columns = width(input.eat_chars_while(char => char is ' ' | '\t' | '\u{a0}'))
+  if input.is_at_end() { "" } else { " ".repeat(columns) + input.rest }
 }
 
 fn width(text: Str) -> Size {
   var columns = 0
-  for byte in text.bytes {
-    columns = if byte == '\t' { (columns + 1).round_up(8) } else { columns + 1 }
+  for char in text.chars {
+    columns = if char == '\t' { (columns + 1).round_up(8) } else { columns + 1 }
   }
 
   columns
@@ -78,7 +80,7 @@ fn width(text: Str) -> Size {
 fn without_page_breaks(lines: [Line]) -> List<Line> {
   var kept = List<Line>(), is_in_break = false
   for line in lines {
-    text = expand_tabs(line.text.replace("\x0c", ""))
+    text = with_plain_indent(line.text.replace("\x0c", ""))
     if is_footer(text) or line.text.has('\x0c') {
       while kept.last() is some(last) and last.text.is_blank() { _ = kept.pop() }
       is_in_break = true
@@ -164,8 +166,10 @@ fn OpenDefinition.is_continued_by(self, lines: [Line]) -> Bool {
   (first, line) = (@definition.lines[0], lines[0])
   code = line.text.trim()
   needs_previous = code[0] is '/' | ')' | ']'
-  if indent(line) < indent(first) { return false }
-  if indent(line) == indent(first) { return needs_previous and not @is_after_blank }
+  if indent(line) <= indent(first) {
+    // A paragraph may begin with a path, but not with a slash alone.
+    return if @is_after_blank { code.words().first() == "/" } else { needs_previous }
+  }
 
   is_unfinished = @ends_in_operator or @open_brackets > 0
   if needs_previous or is_unfinished or not (@is_after_blank or line.starts_page) { return true }

@@ -146,6 +146,7 @@ fn character_named(name: Str) -> Char? {
     "quot" => return '"'
     "apos" => return '\''
     "amp" => return '&'
+    "nbsp" => return '\u{a0}'  // The template for drafts declares it.
     _ if name.starts_with("#x") => try name[2..].parse_digits(16)
     else => try (try name.strip_prefix("#")).parse_digits(10)
   }

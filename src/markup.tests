@@ -53,8 +53,8 @@ test "a fence can name a language such as C++, and have more after it" {
 }
 
 test "character references are decoded, and others are left alone" {
-  expect rules_in(`<rfc><artwork>a = "&#60;&#x26;lt;&nbsp;&#xD800;&"&#13;&#10; b`)
-    == [`1 a = "<&lt;&nbsp;&#xD800;&"`, "1  b"]
+  expect rules_in(`<rfc><artwork>a = "&#60;&#x26;lt;&other;&#xD800;&"&#13;&#10; b`)
+    == [`1 a = "<&lt;&other;&#xD800;&"`, "1  b"]
 }
 
 test "a rule ends with its element, and not at a comment or an instruction" {

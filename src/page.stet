@@ -120,7 +120,8 @@ fn Page.add_source(edit self, rule: Rule) {
   @add_heading("In the draft")
   number_width = "{last.number}".size
   for definition in rule.definitions {
-    indent = definition.lines[0].text.skip(0, " ")
+    indents = definition.lines.map(line => line.text.skip(0, " "))
+    indent = indents.min() else panic("a definition has a line")
     for line in definition.lines {
       number = Span { text: "  " + "{line.number}".pad_start(number_width) + "  ", tone: :muted }
       @add_hanging(number, [Span { text: line.text[indent..].replace("\t", " ").trim_end() }])
