@@ -107,6 +107,10 @@ test "the equals sign can be on the next line" {
   expect found_in("Heading\n=======") == ""
 }
 
+test "comments can come between a name and its equals sign" {
+  expect found_in("name ; one\n     ; two\n   = b") == "name [1, 2, 3]"
+}
+
 test "tabs, CR LF and a byte order mark are allowed" {
   expect found_in("\u{feff}    a\t= b\r\n\tc\r\n    d = e\r\n") == "a [1, 2], d [3]"
 }

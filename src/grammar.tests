@@ -63,6 +63,14 @@ test "an unreadable rule is reported, and the others are still read" {
   expect grammar.names(grammar.rule("b").used_by) == "a"
 }
 
+test "a rule with a mistake in or after its name is reported" {
+  (name, space) = each(("my_rule", " "), ("rule", "\u{a0}"))
+  grammar = read("a = \"x\"\n{name}{space}= b\nb = \"y\"")
+  expect grammar.rules.map(rule => rule.name) == ["a", name, "b"]
+  expect grammar.rule(name).problems.map(problem => problem.line) == [2]
+  expect grammar.names(grammar.rule("b").used_by) == name
+}
+
 type Name = a | b | c | d
 
 test "a rule uses just the names in it, and they say so" (written: List<(Name, Name)>) {
