@@ -78,6 +78,9 @@ const xml_openings: List<Text> = [
 const stray_tokens: List<Text> = ["|", ",", "%q1", "3*2a", "\"é\"", "%x39-30", "a_b"]
 const bad_endings: List<Text> = [")", "]", "\"open", "<open", "( a ]", "%x"]
 
+// A name and what follows it, where one of them is a mistake.
+const bad_heads: List<(Text, Text)> = [("my_rule", ""), ("_a", ""), ("a_", ""), ("lone", "\u{a0}")]
+
 // A definition that was written, the number of its first line, and that of any mistake in it.
 type Written { name: Text, body: Expression, line: Int, mistake_line: Int? = none }
 
@@ -157,13 +160,23 @@ fn Writer.break_line(edit self, indent: Int, right_side: Int, is_plainly_continu
 
 // Returns how far the prose after it can be indented.
 fn Writer.definition(edit self, indent: Int, leaves: [Expression]) -> Int {
-  name = pick(edit @rng, names)
+  is_broken = @broken == @written.size
+  is_head_broken = is_broken and @one_in(4)
+  (name, after_name) = if is_head_broken {
+    pick(edit @rng, bad_heads)
+  } else {
+    (pick(edit @rng, names), "")
+  }
+
   body = drawn.body(edit @rng, leaves, 2)
   operator = if @written.any(earlier => earlier.name == name) { "=/" } else { "=" }
-  @add_line(indent, name)
-  @written.push(Written { name, body, line: @lines.size })
+  @add_line(indent, name + after_name)
+  mistake_line: Int? = if is_head_broken { @lines.size } else { none }
+  @written.push(Written { name, body, line: @lines.size, mistake_line })
   if @one_in(6) {
     @maybe_comment()
+    for _ in 0..@rng.below(3) { @add_line(@rng.below(12), pick(edit @rng, comments)) }
+    if @one_in(5) { @page_break() }
     @start_line(indent + 2)
   } else {
     @add(pick(edit @rng, ["", " ", "      ", "\t"]))
@@ -173,7 +186,7 @@ fn Writer.definition(edit self, indent: Int, leaves: [Expression]) -> Int {
   @add(operator + pick(edit @rng, ["", " ", "  "]))
   right_side = @column()
   var tokens = drawn.tokens(edit @rng, body), open_brackets = 0, previous = "/"
-  mistake_at: Int? = if @broken == @written.size - 1 { @add_mistake(edit tokens) } else { none }
+  mistake_at: Int? = if is_broken and not is_head_broken { @add_mistake(edit tokens) } else { none }
   for at, token in tokens {
     if at > 0 and @one_in(4) {
       is_unfinished = open_brackets > 0 or previous == "/"
