@@ -44,8 +44,8 @@ Reading a draft:
 - Names ignore case. The core rules, such as DIGIT, are supplied where they're used and not defined,
   or are defined as prose that cites RFC 5234.
 - A rule that's only extended with `=/` is undefined. One that's repeated unchanged is no problem.
-- A rule is unreadable if it has a count above 2^63 - 1, a value above 32 bits, or brackets 100 deep.
-  The defined names in an unreadable rule still count as used.
+- A rule is unreadable if it has an underscore in its name, a count above 2^63 - 1, a value above 32
+  bits, or brackets 100 deep. The defined names in an unreadable rule still count as used.
 - A `#` list is read as a sender must write it, with a comma between items and optional blanks.
 - A draft that can't be read, or has no rules, gives a message and exit code 1.
 

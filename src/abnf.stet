@@ -24,7 +24,7 @@ pub fn parse(definition: Definition) -> Expression {
 
 fn parse_definition(edit input: Scanner) -> Expression {
   _ = input.eat_word(name_bytes)
-  input.expect_token("=")
+  if not input.eat_token("=") { fail unexpected(input, "=") }
   _ = input.eat("/")
   body = parse_choice(edit input)
   if input.skip_to_token() is not none { fail unexpected(input, "the end of the rule") }
@@ -145,6 +145,8 @@ fn unexpected(input: Scanner, expected: Str) -> scan.ParseError {
   input.error(match input.peek() {
     none => "expected {expected}, but the rule ends"
     some('|') => "ABNF separates alternatives with /, and not with |"
+    some('_') => "ABNF joins the words of a name with -, and not with _"
+    some('\u{a0}') => "expected {expected}, but found a no-break space"
     some(found) => "expected {expected}, but found '{found}'"
   })
 }

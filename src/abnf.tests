@@ -49,6 +49,7 @@ test "a mistake is reported with its line" {
     == "3: ABNF separates alternatives with /, and not with |"
   expect problem_in("") == "1: expected a name, a string or a value, but the rule ends"
   expect problem_in("a, b") == "1: expected a name, a string or a value, but found ','"
+  expect problem_in("a_b") == "1: ABNF joins the words of a name with -, and not with _"
   expect problem_in("( a\n  ]") == "2: expected ), but found ']'"
   expect problem_in("a )") == "1: expected the end of the rule, but found ')'"
   expect problem_in("\"a\n  b") == "1: a string has no closing quote"

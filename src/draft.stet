@@ -1,6 +1,7 @@
 // Finds the definitions of rules among a draft's prose and page breaks. It only decides which lines
 // belong to which rule, and doesn't parse them.
 import scan
+import unicode
 import ./markup { Line }
 
 pub data Definition {
@@ -10,6 +11,9 @@ pub data Definition {
 }
 
 pub const name_bytes = ascii_set_where(byte => byte.is_letter() or byte.is_digit() or byte == '-')
+
+// ABNF has no underscores, but a rule that's named with one has to be found before it's reported.
+const loose_name_bytes = ascii_set_where(byte => name_bytes.has(byte) or byte == '_')
 
 // A definition that the next line may still belong to.
 type OpenDefinition {
@@ -126,16 +130,17 @@ fn ends_in_date(text: Str) -> Bool {
 }
 
 // Returns the definition that the first of these lines begins, with no lines yet. Its `=` may be on
-// the line after its name.
+// a later line than its name.
 fn definition_at(lines: [Line]) -> Definition? {
   first = try lines.first()
   code = without_comment(first.text)
-  name = code[..code.skip(0, name_bytes)]
-  if not (try name.get(0)).is_letter() { return none }
+  name = code[..code.skip(0, loose_name_bytes)]
+  if not (try name.trim_chars("_").get(0)).is_letter() { return none }
 
-  var operator = code[name.size..].trim()
-  if operator.is_empty() and lines.get(1) is some(next) and indent(next) > indent(first) {
-    operator = next.text.trim()
+  var operator = unicode.trim(code[name.size..])
+  if operator.is_empty() {
+    next = try lines[1..].first_where(line => not is_comment(line))
+    if indent(next) > indent(first) { operator = next.text.trim() }
   }
 
   if not operator.starts_with("=") or operator.starts_with("==") { return none }
@@ -148,7 +153,7 @@ fn OpenDefinition.offer(edit self, lines: [Line]) -> Bool {
   line = lines[0]
   if line.text.is_blank() {
     @is_after_blank = true
-  } else if without_comment(line.text).is_empty() {
+  } else if is_comment(line) {
     // A comment never ends a rule, but one that stands apart is about something else.
     if not @is_after_blank and indent(line) > indent(@definition.lines[0]) { @add(line) }
   } else if @is_continued_by(lines) {
@@ -227,6 +232,8 @@ fn right_side_of(text: Str) -> Size? {
 }
 
 fn indent(line: Line) -> Size { line.text.skip(0, " ") }
+
+fn is_comment(line: Line) -> Bool { line.text.trim_start().starts_with(";") }
 
 fn without_comment(text: Str) -> Str {
   text[..visit_code(text, _ => {})].trim()
