@@ -52,6 +52,20 @@ test "a fence can name a language such as C++, and have more after it" {
   expect rules_in("{fence}\nx = 1\n{fence[..3]}\na = b") == ["4 a = b"]
 }
 
+test "another language's block ends only at a fence like its own" {
+  inner = each("~~~~~", "```", "```abnf")
+  expect rules_in("````python\n{inner}\nx = 1\n````\na = b") == ["5 a = b"]
+}
+
+test "code within a line of Markdown isn't a fence" {
+  expect rules_in("```foo``` is a word.\n\n    a = b\n\n```\nc = d\n```")
+    == ["3     a = b", "6 c = d"]
+}
+
+test "a rule ends at its fence, even if that's indented further" {
+  expect rules_in("  ```{each("abnf", "plaintext")}\na = b\n  ```") == ["2 a = b"]
+}
+
 test "character references are decoded, and others are left alone" {
   expect rules_in(`<rfc><artwork>a = "&#60;&#x26;lt;&other;&#xD800;&"&#13;&#10; b`)
     == [`1 a = "<&lt;&other;&#xD800;&"`, "1  b"]
