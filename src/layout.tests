@@ -273,19 +273,33 @@ fn Writer.markdown_section(edit self) {
   if @one_in(4) {
     _ = @rules(indent + 4)
   } else {
-    @add_line(
-      indent,
-      fence + pick(edit @rng, ["", "abnf", " abnf", " ABNF9110", "text", "\{.abnf}"]),
-    )
+    language = pick(edit @rng, ["", "abnf", " abnf", " ABNF9110", "text", "plaintext", "\{.abnf}"])
+    @lines.push(" ".repeat(@rng.below(4)) + fence + language)
     _ = @rules(indent)
-    @add_line(indent, fence)
+    @lines.push(" ".repeat(@rng.below(4)) + fence)
   }
 
-  @lines.extend(["", pick(edit @rng, sentences), ""])
-  if @one_in(2) {
-    opening = pick(edit @rng, ["```python", "~~~ c++", "``` c# title=\"x\"", "~~~ \{.go}"])
-    @lines.extend([opening, "x = 1", "a =/ b", "       / c", opening[..3]])
+  @lines.extend(["", pick(edit @rng, sentences + ["```a``` is a rule."]), ""])
+  if @one_in(2) { @other_code() }
+}
+
+// Only a bare fence of the same mark, that's at least as long, ends the block.
+fn Writer.other_code(edit self) {
+  (mark, other_mark) = pick(edit @rng, [("`", "~"), ("~", "`")])
+  fence = mark.repeat(3 + @rng.below(3))
+  language = pick(edit @rng, [
+    "python",
+    " c++",
+    " \{.go}",
+    if mark == "`" { " c# title=\"x\"" } else { "md" },
+  ])
+  @lines.push(fence + language)
+  for line in ["x = 1", "a =/ b", "       / c"] {
+    @lines.push(pick(edit @rng, ["", other_mark.repeat(6), fence[1..], fence + "abnf"]))
+    @lines.push(line)
   }
+
+  @lines.push(fence + mark.repeat(@rng.below(2)))
 }
 
 fn Writer.xml_section(edit self) {
