@@ -22,34 +22,44 @@ fn is_xml(draft: Str) -> Bool {
 
 fn may_be_abnf(language: Str) -> Bool {
   name = language[..language.skip(0, word_bytes)].lower_ascii()
-  name.contains("bnf") or name is "" | "text" | "txt" | "inline"
+  name.contains("bnf") or name is "" | "text" | "txt" | "plaintext" | "inline"
+}
+
+// A line of Markdown that opens or closes a block of code. Its language may be empty.
+type Fence { marks: Str, language: Str }
+
+fn Fence.closes(self, opening: Fence) -> Bool {
+  @language.is_empty() and @marks.starts_with(opening.marks)
 }
 
 fn without_other_code(markdown: Str) -> List<Line> {
-  var lines = List<Line>(), other_from: Size? = none
+  var lines = List<Line>(), other_code: (Size, Fence)? = none
   for at, text in markdown.lines() {
     lines.push(Line { number: at + 1, text })
-    language = fence_language(text) else continue
-    if other_from is some(start) and language.is_empty() {
+    fence = fence_in(text) else continue
+    lines[at].text = omitted
+    if other_code is some((start, opening)) {
+      if not fence.closes(opening) { continue }
       for inside in start..at { lines[inside].text = omitted }
+      other_code = none
+    } else if not may_be_abnf(fence.language) {
+      other_code = (at, fence)
     }
-
-    other_from = if may_be_abnf(language) { none } else { at }
   }
 
   lines
 }
 
-// Returns what follows a Markdown fence, which may be empty, or none if the line isn't a fence.
-fn fence_language(line: Str) -> Str? {
+fn fence_in(line: Str) -> Fence? {
   text = line.trim()
   if not text.starts_with("```") and not text.starts_with("~~~") { return none }
-  language = text[text.skip(0, ascii_set("`~ "))..].trim_prefix("\{.")
-  start = language.get(0) else return language
+  marks = text[..text.skip(0, if text[0] == '`' { ascii_set("`") } else { ascii_set("~") })]
+  language = text[marks.size..].trim().trim_prefix("\{.")
 
-  // A plain draft's pictures have tildes too, so those take a single word.
-  is_picture = text[0] == '~' and (language.has(' ') or language.has('~'))
-  if word_bytes.has(start) and not is_picture { language } else { none }
+  // Backticks can quote within a line, and a plain draft's pictures have tildes.
+  is_other_use = language.has(text[0]) or (text[0] == '~' and language.has(' '))
+  is_word = language.is_empty() or word_bytes.has(language[0])
+  if is_word and not is_other_use { Fence { marks, language } } else { none }
 }
 
 // Keeps only what's in the <sourcecode> and <artwork> elements.
