@@ -63,6 +63,13 @@ test "an unreadable rule is reported, and the others are still read" {
   expect grammar.names(grammar.rule("b").used_by) == "a"
 }
 
+test "an unreadable rule doesn't use a rule that's only named in a value or in prose" {
+  grammar = read(
+    "bad = %s\"x\" | %x0D.0A <not\n  b> my_rule\ns = \"1\"\na = \"2\"\nb = \"3\"\nmy_rule = SP"
+  )
+  expect grammar.names(grammar.rule("bad").uses) == "my_rule"
+}
+
 test "a rule with a mistake in or after its name is reported" {
   (name, space) = each(("my_rule", " "), ("rule", "\u{a0}"))
   grammar = read("a = \"x\"\n{name}{space}= b\nb = \"y\"")
