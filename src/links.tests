@@ -68,6 +68,27 @@ test "each page shows just the rule's links, in both directions" (seed: u64) {
   expect listed(found, :unused) == unused.sorted()
 }
 
+test "an unreadable rule uses just the defined names that were written in it" (seed: u64) {
+  // Each of these can also be seen in a literal, or in part of another name.
+  names: List<Text> = ["s", "i", "a", "d", "x0d", "xd", "d13", "b1101", "my", "my_rule"]
+  literals: List<Expression> = [
+    :string("my <", :any_case),
+    :string("a ;", :exact_case),
+    :values([13, 10]),
+    :range(13, 0xa0),
+    :prose("a \"\n  i ; s"),
+  ]
+
+  var rng = random.new(seed)
+  body = drawn.body(edit rng, literals + names.map(name => Expression.name(name)), 2)
+  var tokens = drawn.tokens(edit rng, body)
+  tokens.insert(rng.below(tokens.size + 1), pick(edit rng, ["|", ",", "| undefined"]))
+  written = tokens.join(pick(edit rng, [" ", " ; my\n  "]))
+  found = catalog.read("bad = {written}\n" + names.map(name => "{name} = \"x\"\n").join(""))
+  used = names.filter(name => drawn.all_in(body).has(:name(name)))
+  expect linked(found, Page(found, 0, 60), "Uses") == used.sorted()
+}
+
 test "a rule with thousands of links shows them all" {
   names = List.filled_by(2000, at => "r{at}")
   found = catalog.read("hub = {names.join(" ")}\n" + names.map(name => "{name} = hub\n").join(""))
