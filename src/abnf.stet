@@ -10,7 +10,7 @@ const letters_and_digits = ascii_set_where(byte => byte.is_letter() or byte.is_d
 
 // Returns the definition's right side.
 pub fn parse(definition: Definition) -> Expression {
-  source = definition.lines.map(line => line.text).join("\n")
+  source = definition.source()
   var input = scan.new(source, scan.Comments { line: ";" })
   parse_definition(edit input) catch e {
     problem = match e {

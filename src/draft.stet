@@ -13,7 +13,7 @@ pub data Definition {
 pub const name_bytes = ascii_set_where(byte => byte.is_letter() or byte.is_digit() or byte == '-')
 
 // ABNF has no underscores, but a rule that's named with one has to be found before it's reported.
-const loose_name_bytes = ascii_set_where(byte => name_bytes.has(byte) or byte == '_')
+pub const loose_name_bytes = ascii_set_where(byte => name_bytes.has(byte) or byte == '_')
 
 // A definition that the next line may still belong to.
 type OpenDefinition {
@@ -44,24 +44,7 @@ pub fn definitions(draft: Str) -> List<Definition> {
   found
 }
 
-// Returns what look like names on the right side, without parsing it.
-pub fn Definition.words(self) -> List<Text> {
-  var words: List<Text> = [""]
-  for line in @lines {
-    _ = visit_code(line.text, byte => {
-      edit word = words[words.size - 1]
-      if byte.is_letter() or (name_bytes.has(byte) and not word.is_empty()) {
-        word.push_char(Char(byte))
-      } else {
-        words.push("")
-      }
-    })
-
-    words.push("")
-  }
-
-  words.filter(word => not word.is_empty()).split_off(1)
-}
+pub fn Definition.source(self) -> Text { @lines.map(line => line.text).join("\n") }
 
 // Tabs and no-break spaces in the indent become spaces, so that indents can be compared.
 fn with_plain_indent(text: Str) -> Text {

@@ -118,7 +118,3 @@ test "tabs, CR LF and a byte order mark are allowed" {
 test "any text can be searched" (draft: Text) {
   for found in definitions(draft) { expect found.lines[0].text.trim().starts_with(found.name) }
 }
-
-test "the words of a definition leave out its own name, strings and comments" {
-  expect definitions("a = b-1, 3c \"d\" e;f\n g")[0].words() == ["b-1", "c", "e", "g"]
-}

@@ -2,6 +2,7 @@
 import ./abnf
 import ./draft { Definition }
 import ./expression { Expression }
+import ./tokens
 
 // The rules of RFC 5234's appendix B, which any draft may use without defining them.
 const core_source: Str = embed "core.abnf"
@@ -136,7 +137,8 @@ fn Grammar.names_in(self, rule: Rule) -> List<Text> {
   // be prose, so its other words aren't reported as undefined.
   if rule.is_unreadable {
     for definition in rule.definitions {
-      for word in definition.words() {
+      for token in tokens.of(definition) {
+        :name(word) = token else continue
         if @find(word) is some(id) and not @rules[id].definitions.is_empty() { names.push(word) }
       }
     }
