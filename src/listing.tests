@@ -31,6 +31,14 @@ test "a literal filter looks in strings and values, and not in names, prose or c
   expect names(:rules, :literal, "%x30") == "spare DIGIT"
 }
 
+test "a literal filter finds a value as the draft writes it, and looks in unreadable rules" {
+  rules = catalog.read("end = %d13.10\ntab = %x9\nstate = \"open\" | \"shut\"")
+  (text, name) = each(("%d13", "end"), ("%x0d", "end"), ("%x9", "tab"), ("SHU", "state"))
+  var listing = Listing(rules)
+  listing.set_filter(rules, Filter { kind: :literal, text })
+  expect listing.shown().map(id => rules.grammar.rules[id].name) == [name]
+}
+
 test "a whole name is selected, and stays so when the filter is cleared" {
   rules = catalog.read(sample)
   var listing = Listing(rules)
