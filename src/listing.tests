@@ -1,3 +1,6 @@
+import random
+import ./drawn { pick }
+
 const sample = """
   message = verb SP target / loop
   verb    = "GET" / %x50.55.54
@@ -37,6 +40,39 @@ test "a literal filter finds a value as the draft writes it, and looks in unread
   var listing = Listing(rules)
   listing.set_filter(rules, Filter { kind: :literal, text })
   expect listing.shown().map(id => rules.grammar.rules[id].name) == [name]
+}
+
+test "a literal, typed as it's written, finds just the rules that have it" (seed: u64) {
+  // None of these is part of another in any base. The same words are in names, prose and comments.
+  literals: List<Expression> = [
+    :string("get", :any_case),
+    :string("Put ; <", :exact_case),
+    :values([13, 10]),
+    :values([9]),
+    :range(0x21, 0x10ffff),
+  ]
+
+  var rng = random.new(seed)
+  wanted = pick(edit rng, literals)
+  written = drawn.tokens(edit rng, wanted)[0]
+  var draft = "", expected = List<RuleId>()
+  for id in 0..6 {
+    others = literals.filter(other => other != wanted) + [:name("get"), :prose("get %d9")]
+    var tokens = drawn.tokens(edit rng, drawn.body(edit rng, others, 2))
+    if rng.below(2) == 0 {
+      tokens.insert(rng.below(tokens.size + 1), written)
+      expected.push(id)
+    }
+
+    if rng.below(3) == 0 { tokens.insert(rng.below(tokens.size + 1), "|") }
+    draft.add("r{id} = {tokens.join(" ")} ; {written}\n")
+  }
+
+  rules = catalog.read(draft)
+  var listing = Listing(rules)
+  text: Text = if wanted is :string(string, _) { string } else { written }
+  listing.set_filter(rules, Filter { kind: :literal, text })
+  expect listing.shown() == expected
 }
 
 test "a whole name is selected, and stays so when the filter is cleared" {
