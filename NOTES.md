@@ -64,4 +64,5 @@ Examples and first characters:
 
 Filters:
 - A filter ignores case, finds any part of a name or a literal, and applies to all of the lists.
-- The literal filter looks at a rule's own strings and values. It finds `%x47.45.54` by `get` or by `%x47`.
+- The literal filter looks at a rule's own strings and values. It finds `%d71.69.84` by `get`, or by
+  how its numbers begin, as in `%d71` or `%x47`. In an unreadable rule, only what's written is found.

@@ -3,6 +3,7 @@ import ./catalog { Catalog }
 import ./expression { Expression }
 import ./grammar { Rule, RuleId }
 import ./span { Row, words }
+import ./tokens { Token }
 import ./wording
 
 pub table Tab | title: Str  | detail_title: Str  | if_empty: Str {
@@ -90,7 +91,17 @@ fn Filter.passes(self, rule: Rule) -> Bool {
     alternative.walk(part => if has_literal(part, wanted) { is_found = true })
   }
 
-  is_found
+  // Parsing keeps neither the base of a value, nor anything of a definition that can't be read.
+  if is_found or not (rule.is_unreadable or wanted.starts_with("%")) { return is_found }
+  rule.definitions.any(each => tokens.of(each).any(token => is_written(token, wanted)))
+}
+
+fn is_written(token: Token, wanted: Str) -> Bool {
+  match token {
+    :string(text) => text.lower_ascii().contains(wanted)
+    :value(text) => wanted.size > 1 and text.lower_ascii().starts_with(wanted)
+    :name(_) => false
+  }
 }
 
 // Values are found by the text that they spell, and by their numbers if the filter starts with %.
