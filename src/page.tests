@@ -49,6 +49,11 @@ test "an endless rule is reported, with no example" {
     """)
 }
 
+test "an endless rule isn't held up by one that it can do without" {
+  part = each("[loop]", "*loop", "#loop", "(loop / SP)")
+  expect page_for("a = {part} a\nloop = loop").contains("Is held up by     a\n")
+}
+
 test "a page says what depends on a gap" {
   expect page_for(`a = b "1" / "22"`).starts_with("""
     Shortest example  "22" (shortest known)
