@@ -185,6 +185,17 @@ fn check_first_characters(found: Catalog, id: Size, expected: Expected) {
   expect first.gaps.map(label => label.lower_ascii()).sorted() == labels.sorted()
 }
 
+// Returns the rules that are named where no part around them has a text.
+fn Model.holdups(self, form: Expression) -> List<Text> {
+  if not @texts_of(form).is_empty() { return [] }
+  match form {
+    :name(name) => [name]
+    :sequence(parts) | :choice(parts) => parts.flat_map(part => @holdups(part))
+    :repeat(_, item) | :list(_, item) => @holdups(item)
+    else => panic("a literal or a gap has a text")
+  }
+}
+
 // Returns a draft, and the rules that it has. Its definitions are in any order.
 fn random_draft(edit rng: Rng, has_gaps: Bool) -> (Text, List<Rule>) {
   var leaves = literals + List.filled_by(6, at => Expression.name("{Char("rR"[at / 4])}{at % 4}"))
@@ -248,4 +259,16 @@ test "examples, endless rules and first characters agree with the model" (seed: 
 test "they agree where a draft has undefined names, prose and unreadable rules" (seed: u64) {
   set_time_limit(120s)
   check_random_draft(seed, has_gaps: true)
+}
+
+test "a rule is held up by just the endless rules that it can't get past" (seed: u64) {
+  var rng = random.new(seed)
+  leaves = List.filled_by(rule_count, at => Expression.name("r{at}")) + [:prose("Y")]
+  body = drawn.body(edit rng, leaves, 3)
+  others = "r0 = r0\nr1 = SP r1\nr2 = r0 / r1\nr3 = \"\""
+  found = catalog.read("top = {drawn.tokens(edit rng, body).join(" ")}\n{others}")
+  model = Model { gaps: :empty, rules: [Texts(), Texts(), Texts(), texts([""])] }
+  blamed = found.endless_parts(0).map(id => found.grammar.rules[id].name)
+  expect blamed.sorted() == Set.of(model.holdups(body)).keys().sorted()
+  expect blamed.is_empty() == not found.is_endless(0)
 }
