@@ -56,6 +56,7 @@ Examples and first characters:
   first. If empty gaps would allow more characters, those are shown too.
 - A rule is endless if it couldn't finish whatever its gaps stood for. That includes a rule that
   isn't recursive itself, but needs an endless one.
+- An endless rule is "held up by" the endless rules in it, except those in a part that can finish.
 - Length counts characters, and not the bytes of an encoding. Among the shortest texts, one with
   letters and digits is preferred, and a string keeps the case that it's written in.
 - Only the first 1,000 characters of an example are shown, with its whole length. If that would be

@@ -1,6 +1,7 @@
 // All that's known about a draft's rules. The draft may leave gaps, such as undefined names, so
 // each question is put to the reading of those that makes its answer safe.
 import ./example { Example, huge }
+import ./expression { Expression }
 import ./first { can_begin, covers }
 import ./grammar { Grammar, RuleId }
 import ./network { Expansion, Node, NodeId, Range, Symbol, follows, is_filled_in, is_valid }
@@ -102,9 +103,27 @@ pub spec fn has_none_below(nodes: [Node], id: Int, size: Int) -> Bool {
   }
 }
 
-// Returns the endless rules that this one uses, which may include itself.
+// Returns the endless rules that keep this one from finishing, which may include itself.
 pub fn Catalog.endless_parts(self, id: RuleId) -> List<RuleId> {
-  @grammar.rules[id].uses.filter(used => @is_endless(used))
+  if not @is_endless(id) { return [] }
+  Set.of(@grammar.rules[id].alternatives.flat_map(each => @holdups(each))).keys()
+}
+
+// This is empty if the expression can finish.
+fn Catalog.holdups(self, expression: Expression) -> List<RuleId> {
+  match expression {
+    :name(name) => {
+      id = @grammar.find(name) else panic("every name that's used has a rule")
+      if @is_endless(id) { [id] } else { [] }
+    }
+    :sequence(parts) => parts.flat_map(part => @holdups(part))
+    :choice(parts) => {
+      each = parts.map(part => @holdups(part))
+      if each.any(ids => ids.is_empty()) { [] } else { each.join([]) }
+    }
+    :repeat(count, item) | :list(count, item) => if count.least == 0 { [] } else { @holdups(item) }
+    :string(_, _) | :values(_) | :range(_, _) | :prose(_) => []
+  }
 }
 
 pub fn Catalog.first_characters(self, id: RuleId) -> FirstCharacters {
