@@ -33,8 +33,9 @@ type Written { all: Set<Text> = Set(), base: Set<Text> = Set() }
 
 // The draft's rules come first, in its order, and then the other names that they use.
 pub type Grammar { pub readonly rules: List<Rule> = [], ids: Map<Text, RuleId> = Map() }
-  // A name leads to the rule that has it.
+  // A name leads to the rule that has it, and each rule's name leads to it.
   claim every key, id in @ids { id < @rules.size and @rules[id].name.lower_ascii() == key }
+  claim every id, rule in @rules { @ids.get(rule.name.lower_ascii()) == id }
 
   // Links go both ways.
   claim every id, rule in @rules {
@@ -67,7 +68,14 @@ pub fn read(text: Str) -> Grammar {
 }
 
 // Names are the same whatever their case.
-pub fn Grammar.find(self, name: Str) -> RuleId? { @ids.get(name.lower_ascii()) }
+pub fn Grammar.find(self, name: Str) -> RuleId? {
+  claim if result is some(id) { id < @rules.size }
+  claim every id, rule in @rules {
+    (result == id) == (rule.name.lower_ascii() == name.lower_ascii())
+  }
+
+  @ids.get(name.lower_ascii())
+}
 
 // A rule that only uses itself is still unused.
 pub fn Grammar.is_unused(self, id: RuleId) -> Bool { @rules[id].used_by.all(user => user == id) }
