@@ -7,7 +7,18 @@
   No example goes through one, and a rule isn't called endless because of one.
 - Is a draft's top rule unused? A draft doesn't say which rule is its top, so it's listed with the
   other rules that no other rule mentions. Rules that only use each other aren't listed.
-- Which of two different `=` definitions counts? Both do, and the second is listed as a problem.
+- Which of two different `=` definitions counts? Both do, and the second is listed as a problem. So
+  a sample line such as `charset=utf-8` is added to the rule `charset`, and can change its example.
+  The alternative is to count only one. A repeat that differs only in case is listed too.
+- Should a line that wrongly isn't indented still belong to its rule? `a = "x"` with `"y"` under the
+  `a` isn't ABNF, and is read as `a = "x"` with no warning, since the line could be anything. The
+  alternative is to list a problem whenever a line directly follows a rule and isn't indented.
+- Should more near misses be listed as problems? `my_rule = x` is, and so pseudocode of that shape is
+  too. `3gpp-id = x`, `a := x` and `a ::= x` are passed over, so such a name shows up as undefined at
+  most. Listing them would add lines such as `0x01 = reserved`, and all of any ASN.1.
+- Should `<artwork type="ascii-art">` be read? It's left out as a picture, so ABNF in one isn't found.
+  Reading it would take a picture's `x = 1` for a rule, as happens in plain text.
+- Should HTML be read? A draft's web page is taken for plain text, so `"&lt;"` is four characters.
 - Should less be taken for part of a rule? Indented text after a blank line or a page break is kept
   unless it's plainly English, so a picture or a caption with no number can be read as part of the
   rule above it. That shows up as a problem or as undefined names. Guessing more could silently drop
@@ -36,11 +47,11 @@ Reading a draft:
 - After a blank line, a rule goes on at any line whose first word is `/`. Another line has to be
   indented further than the rule, and to follow an unfinished rule, begin with `/`, `)` or `]`, or be
   indented past the rule's `=` and the one space that may follow it.
-- A page's footer ends in `[Page 4]`, in any case. Its header ends in a month and year, or begins with
-  `RFC`, `Internet-Draft` or `draft-`.
 - After a blank line or a page break, English ends a finished rule however far it's indented. That's
   a caption such as `Figure 1`, or a paragraph that begins with a letter and has a word ending in `.`
   or `:` outside of any string, `< >` or comment.
+- A page's footer ends in `[Page 4]`, in any case. Its header ends in a month and year, or begins with
+  `RFC`, `Internet-Draft` or `draft-`. Any other header ends a rule that runs over the page.
 - Names ignore case. The core rules, such as DIGIT, are supplied where they're used and not defined,
   or are defined as prose that cites RFC 5234.
 - A rule that's only extended with `=/` is undefined. One that's repeated unchanged is no problem.
@@ -64,6 +75,6 @@ Examples and first characters:
   outline.
 
 Filters:
-- A filter ignores case, finds any part of a name or a literal, and applies to all of the lists.
+- A filter ignores case, finds any part of a name or a string, and applies to all of the lists.
 - The literal filter looks at a rule's own strings and values. It finds `%d71.69.84` by `get`, or by
   how its numbers begin, as in `%d71` or `%x47`. In an unreadable rule, only what's written is found.

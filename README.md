@@ -21,7 +21,8 @@ Type `/term` and press Enter, and the page begins:
                   ╰─ "age>" ── number ─────╯
 
 Read a diagram from left to right. Alternatives branch off below the track, and a repeat loops back
-above it. Examples are quoted with C's escapes, such as `\r\n`.
+above it. Examples are quoted with escapes such as `\r\n`, `\x7F` and `\u{100}`. Unlike in C, `\x`
+always takes just two digits.
 
 | Key | In the lists | On a rule's page |
 |-|-|-|
@@ -49,6 +50,7 @@ grammar, and for each of its rules and listed alternatives:
 - Otherwise it gets an outline, which follows it with a placeholder for each gap.
 
 And for each rule:
+- Its name, in any case, leads to it and to no other rule.
 - Its first characters, and the gaps that it can begin with, are exactly those that a text following
   it can begin with, if each gap is a placeholder. So are those for when the gaps are empty.
 - It's among the users of a rule exactly when that rule is among those it uses. Which names it uses is
@@ -64,13 +66,14 @@ network allows just the texts that the rules do.
 ## What's only tested
 | What | How, beside fixed cases | In src/ |
 |-|-|-|
-| Finding and parsing the rules | Random rules are laid out among prose, comments and page breaks, as plain text, Markdown and XML, and have to be read back the same | layout.tests |
+| Finding and parsing the rules | Random rules are laid out among prose, captions, comments and page breaks, as plain text, Markdown and XML, and have to be read back the same | layout.tests |
 | Reporting a rule that can't be read | One of those rules is broken, and its line has to be reported | layout.tests |
-| Gathering `=` and `=/`, listing nested alternatives, and the list of endless rules | Random grammars, with and without gaps, go from text to results, which are compared with a slow model's | model.tests |
+| Gathering `=` and `=/`, listing nested alternatives, the list of endless rules and what holds them up | Random grammars, with and without gaps, go from text to results, which are compared with a slow model's | model.tests |
 | The links on a page, and the lists of undefined and unused rules | They're compared with the names that were written in a random draft | links.tests |
 | Diagrams | Random rules are read back by following the tracks | tracks.tests |
 | How examples and characters are written | Random ones are read back | wording.tests |
-| The core rules, the filters, the rest of a page and the keys | Random keys are pressed, but only fixed cases check what's shown | the other tests |
+| The literal filter | Random literals are looked for as they were written | listing.tests |
+| The core rules, the name filter, the rest of a page and the keys | Random keys are pressed, but only fixed cases check what's shown | the other tests |
 
 No test uses a whole real RFC.
 
@@ -87,7 +90,7 @@ test/large.stet opens drafts of 50,000 rules. These were measured by hand:
 ## The code
 | In src/ | Job |
 |-|-|
-| markup, draft, abnf, expression, grammar | From a draft's text to linked rules |
+| markup, draft, abnf, tokens, expression, grammar | From a draft's text to linked rules |
 | meaning | What those rules mean, for claims |
 | translation, network, example, shortest, first, catalog | From rules to examples and first characters, with lemmas in proofs/ |
 | span, wording, canvas, diagram, page | From those to rows of text |
