@@ -42,6 +42,7 @@ Reading a draft:
   is taken for one. In XML only `<sourcecode>` and `<artwork>` are read. There and in Markdown, code
   that's marked as another language is left out. A rule ends with its element or its fence. XML's
   character references, such as `&#60;`, are decoded, and tags inside code are skipped.
+- Fences count in plain text too, so a picture's `~~~ word` hides what's between it and a later `~~~`.
 - A rule goes on over page breaks, and over lines that are indented further or begin with `/`, `)` or
   `]`. No-break spaces count as indent.
 - After a blank line, a rule goes on at any line whose first word is `/`. Another line has to be
@@ -51,7 +52,7 @@ Reading a draft:
   a caption such as `Figure 1`, or a paragraph that begins with a letter and has a word ending in `.`
   or `:` outside of any string, `< >` or comment.
 - A page's footer ends in `[Page 4]`, in any case. Its header ends in a month and year, or begins with
-  `RFC`, `Internet-Draft` or `draft-`. Any other header ends a rule that runs over the page.
+  `RFC`, `Internet-Draft` or `draft-`. Any other header is read as text, so it can cut a rule short.
 - Names ignore case. The core rules, such as DIGIT, are supplied where they're used and not defined,
   or are defined as prose that cites RFC 5234.
 - A rule that's only extended with `=/` is undefined. One that's repeated unchanged is no problem.
