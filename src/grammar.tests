@@ -91,3 +91,52 @@ test "a rule uses just the names in it, and they say so" (written: List<(Name, N
     }
   }
 }
+
+fn Rule.problem_lines(self) -> List<Int> { @problems.map(problem => problem.line) }
+
+test "a line of ABNF straight under a rule is reported, unless it begins with a slash" {
+  line = each(`"y"`, "b", "1*( b / %x30-39 ) 2#[ %s\"y\" ] ; note.", "<see: it.>", "<see\n  it>")
+  rule = read("a = \"x\"\n{line}").rule("a")
+  expect rule.problem_lines() == [2] and rule.is_unreadable and rule.alternatives.is_empty()
+  expect read("a = \"x\"\n; a note\n{line}").rule("a").problem_lines() == [3]
+
+  joined = read("a = \"x\"\n/ \"y\"").rule("a")
+  expect joined.notation() == `"x" / "y"` and joined.problems.is_empty()
+}
+
+test "other text straight under a rule just ends it, as does ABNF that's set apart" {
+  rest = each(
+    "The rule above is simple.",
+    "The rule above\nis simple.",
+    "Figure 1",
+    "<CODE ENDS>",
+    `b := "y"`,
+    "; a note",
+    "\"open",
+    "<open",
+    "100%",
+    "\n\"y\"",
+    "\n; a note\n\"y\"",
+    "\x0c\"y\"",
+    "\x0c; a note\n\"y\"",
+    "b\n \n  = c",
+  )
+  rule = read("a = \"x\"\n{rest}").rule("a")
+  expect rule.notation() == `"x"` and rule.problems.is_empty()
+}
+
+test "further lines that aren't indented belong to the rule too, until English begins" {
+  grammar = read("a = \"x\"\n\"y\"\n  b\n[ c ]\nThe rule d\nis next.\nb = SP\nc = SP\nd = SP")
+  expect grammar.rule("a").problem_lines() == [2] and grammar.names(grammar.rule("a").uses) == "b c"
+}
+
+test "a line that isn't indented is no part of a sentence beyond the end of its code" {
+  expect read("a = b\nc d\n{each("```", "<CODE ENDS>")}\nThat is all.").rule("a").problem_lines()
+    == [2]
+}
+
+test "a line that isn't indented is blamed for what it leaves unfinished, but hides no mistake" {
+  expect read(each("a = b /\nc", "a = ( b\nc )", "a = <see\nRFC 1.>")).rule("a").problem_lines()
+    == [2]
+  expect read("a = b | c\nd").rule("a").problem_lines() == [1, 2]
+}

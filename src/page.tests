@@ -87,3 +87,22 @@ test "each link is at a name of its target" {
     expect page.rows[link.row][link.position].text == rules.grammar.rules[link.target].name
   }
 }
+
+test "a line that wrongly isn't indented makes its rule unreadable, and is shown with it" {
+  draft = """
+    request = method SP target
+    SP version CRLF
+    method = "GET"
+    target = "/"
+    version = "V1"
+    """
+  page = page_for(draft)
+  expect page.starts_with("Problem           line 2: this line isn't indented")
+  expect page.ends_with("1  request = method SP target\n  2  SP version CRLF")
+  expect not page.contains("Shortest example")
+  expect page_for(draft, 3).contains("Used by           request\n")
+
+  rules = grammar.read(draft)
+  expect rules.rules.map(rule => rule.problems.size) == [1, 0, 0, 0]
+  expect [0, 1, 2, 3].map(id => rules.is_unused(id)) == [true, false, false, false]
+}
