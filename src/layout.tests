@@ -48,6 +48,11 @@ const paragraphs: List<Text> = [
   "o  Page is\n   optional.",
 ]
 
+// None of these is ABNF, or begins a rule.
+const other_lines: List<Text> = [
+  "<CODE ENDS>", "b := \"y\"", "+----+", "GET /a?b HTTP/1.1", "Host: a", "a, b", "a | b", "50%",
+]
+
 const not_rules_in_xml: List<Text> = [
   "<t>It's prose, where\n   x = 1</t>",
   "<!-- <artwork>\nx = 1\n</artwork> -->",
@@ -186,9 +191,20 @@ fn Writer.definition(edit self, indent: Int, leaves: [Expression]) -> Int {
   @add(operator + pick(edit @rng, ["", " ", "  "]))
   right_side = @column()
   var tokens = drawn.tokens(edit @rng, body), open_brackets = 0, previous = "/"
-  mistake_at: Int? = if is_broken and not is_head_broken { @add_mistake(edit tokens) } else { none }
+  is_body_broken = is_broken and not is_head_broken
+  unindented_at: Int? = if is_body_broken and @one_in(3) { @add_item(edit tokens) } else { none }
+  mistake_at: Int? = if is_body_broken {
+    unindented_at else @add_mistake(edit tokens)
+  } else {
+    none
+  }
+
   for at, token in tokens {
-    if at > 0 and @one_in(4) {
+    if unindented_at == at {
+      @maybe_comment()
+      if @one_in(5) { @add_line(@rng.below(12), pick(edit @rng, comments)) }
+      @start_line(@rng.below(indent + 1))
+    } else if at > 0 and @one_in(4) {
       is_unfinished = open_brackets > 0 or previous == "/"
       @break_line(indent, right_side, is_unfinished or token is "/" | ")" | "]")
 
@@ -216,6 +232,13 @@ fn Writer.add_mistake(edit self, edit tokens: List<Text>) -> Int {
   is_at_end = @one_in(2)
   at = if is_at_end { tokens.size } else { @rng.below(tokens.size) }
   tokens.insert(at, pick(edit @rng, if is_at_end { bad_endings } else { stray_tokens }))
+  at
+}
+
+// Puts in something that isn't a slash or a closing bracket, and returns where.
+fn Writer.add_item(edit self, edit tokens: List<Text>) -> Int {
+  at = 1 + @rng.below(tokens.size)
+  tokens.insert(at, pick(edit @rng, names + ["\"y\"", "2*3a", "%x41.42", "<see: it. Ends>"]))
   at
 }
 
@@ -249,6 +272,13 @@ fn Writer.rules(edit self, indent: Int) -> Int {
 fn Writer.plain_section(edit self) {
   indent = pick(edit @rng, [0, 3, 6])
   var deepest = @rules(indent)
+
+  // English straight under a line that isn't indented would be one paragraph with it.
+  if @broken != @written.size - 1 and @one_in(3) {
+    text_indent = @rng.below(indent + 1)
+    for line in pick(edit @rng, paragraphs + other_lines).lines() { @add_line(text_indent, line) }
+  }
+
   if @one_in(3) {
     // A page break hides whether there was a blank line, so a heading can't be indented further.
     @page_break()
@@ -418,5 +448,37 @@ test "a broken rule is reported with its line, and the others can still be brows
     // The draft's own words are all there, however their lines were indented or are wrapped.
     source = rule.definitions.flat_map(each => each.lines).map(each => "{each.number}{each.text}")
     expect without_spaces(page).ends_with(without_spaces(source.join("")))
+  }
+}
+
+test "however a rule's lines are indented, it's read whole or reported" (seed: u64) {
+  var rng = random.new(seed)
+  body = drawn.body(edit rng, literals + names.map(name => Expression.name(name)), 3)
+  var lines: List<Text> = ["   top ="], first_unindented: Int? = none
+  for token in drawn.tokens(edit rng, body) {
+    if rng.below(4) == 0 {
+      if rng.below(3) == 0 { lines[lines.size - 1].add(" {pick(edit rng, comments)}") }
+      indent = rng.below(7)
+      lines.push(" ".repeat(indent) + token)
+      if indent <= 3 and token is not "/" | ")" | "]" {
+        first_unindented = first_unindented else lines.size
+      }
+    } else {
+      lines[lines.size - 1].add(" {token}")
+    }
+  }
+
+  grammar = catalog.read((lines + names.map(name => "   {name} = \"x\"")).join("\n")).grammar
+  top = grammar.rules[0]
+  expect top.definitions[0].lines.map(line => line.text) == lines
+  expect top.uses.map(id => grammar.rules[id].name).sorted()
+    == names.filter(name => drawn.all_in(body).has(:name(name))).sorted()
+  if first_unindented is some(line) {
+    expect top.problems is [problem]
+      and problem.line == line
+      and problem.message.contains("isn't indented")
+    expect top.is_unreadable and top.alternatives.is_empty()
+  } else {
+    expect top.problems.is_empty() and top.alternatives == drawn.alternatives_of(body)
   }
 }
