@@ -10,9 +10,6 @@
 - Which of two different `=` definitions counts? Both do, and the second is listed as a problem. So
   a sample line such as `charset=utf-8` is added to the rule `charset`, and can change its example.
   The alternative is to count only one. A repeat that differs only in case is listed too.
-- Should a line that wrongly isn't indented still belong to its rule? `a = "x"` with `"y"` under the
-  `a` isn't ABNF, and is read as `a = "x"` with no warning, since the line could be anything. The
-  alternative is to list a problem whenever a line directly follows a rule and isn't indented.
 - Should more near misses be listed as problems? `my_rule = x` is, and so pseudocode of that shape is
   too. `3gpp-id = x`, `a := x` and `a ::= x` are passed over, so such a name shows up as undefined at
   most. Listing them would add lines such as `0x01 = reserved`, and all of any ASN.1.
@@ -35,6 +32,7 @@
 6. A rule that can't be read is reported with its line, and the rest of the draft can still be
    browsed.
 7. A diagram's tracks say just what its rule says, at any width.
+8. A line of ABNF straight under a rule joins it, begins another, or is reported with its number.
 
 ## Other rules
 Reading a draft:
@@ -51,6 +49,11 @@ Reading a draft:
 - After a blank line or a page break, English ends a finished rule however far it's indented. That's
   a caption such as `Figure 1`, or a paragraph that begins with a letter and has a word ending in `.`
   or `:` outside of any string, `< >` or comment.
+- A line that follows a rule with no blank line or page break between, isn't indented further and
+  begins no rule, makes the rule unreadable if it has only ABNF's names, strings, values, prose,
+  counts, brackets, slashes and comments. It's shown with the rule, as are further such lines, and
+  their names count. The problem gives the first one's number, after any earlier mistake's. English,
+  `<CODE ENDS>`, a name whose `=` follows a blank line, and any other text just end the rule.
 - A page's footer ends in `[Page 4]`, in any case. Its header ends in a month and year, or begins with
   `RFC`, `Internet-Draft` or `draft-`. Any other header is read as text, so it can cut a rule short.
 - Names ignore case. The core rules, such as DIGIT, are supplied where they're used and not defined,

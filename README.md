@@ -67,7 +67,7 @@ network allows just the texts that the rules do.
 | What | How, beside fixed cases | In src/ |
 |-|-|-|
 | Finding and parsing the rules | Random rules are laid out among prose, captions, comments and page breaks, as plain text, Markdown and XML, and have to be read back the same | layout.tests |
-| Reporting a rule that can't be read | One of those rules is broken, and its line has to be reported | layout.tests |
+| Reporting a rule that can't be read | One of those rules is broken, or has a line that isn't indented, and that line has to be reported | layout.tests |
 | Gathering `=` and `=/`, listing nested alternatives, the list of endless rules and what holds them up | Random grammars, with and without gaps, go from text to results, which are compared with a slow model's | model.tests |
 | The links on a page, and the lists of undefined and unused rules | They're compared with the names that were written in a random draft | links.tests |
 | Diagrams | Random rules are read back by following the tracks | tracks.tests |

@@ -3,11 +3,13 @@
 import scan
 import unicode
 import ./markup { Line }
+import ./tokens
 
 pub data Definition {
   name: Text,
   is_extension: Bool,  // It's written with `=/`, and so adds alternatives to the rule.
   lines: List<Line>,
+  unindented_line: Int? = none,  // the number of the first line that wrongly isn't indented
 }
 
 pub const name_bytes = ascii_set_where(byte => byte.is_letter() or byte.is_digit() or byte == '-')
@@ -23,6 +25,8 @@ type OpenDefinition {
   is_in_prose: Bool = false,  // The last line left a < open.
   right_side: Size? = none,   // the column where it begins, once the `=` has been seen
   is_after_blank: Bool = false,
+  is_after_page_break: Bool = false,
+  has_looked_for_sentence: Bool = false,  // among its lines that aren't indented
 }
 
 pub fn definitions(draft: Str) -> List<Definition> {
@@ -134,6 +138,7 @@ fn definition_at(lines: [Line]) -> Definition? {
 // ended before it.
 fn OpenDefinition.offer(edit self, lines: [Line]) -> Bool {
   line = lines[0]
+  if line.starts_page { @is_after_page_break = true }
   if line.text.is_blank() {
     @is_after_blank = true
   } else if is_comment(line) {
@@ -141,11 +146,47 @@ fn OpenDefinition.offer(edit self, lines: [Line]) -> Bool {
     if not @is_after_blank and indent(line) > indent(@definition.lines[0]) { @add(line) }
   } else if @is_continued_by(lines) {
     @add(line)
+  } else if not @is_after_blank and not @is_after_page_break and @is_abnf(lines) {
+    // All that's wrong with it is its indent. It's kept so that it can be reported.
+    @definition.unindented_line = @definition.unindented_line else line.number
+    @add(line)
   } else {
     return false
   }
 
   true
+}
+
+// Whether the first of these lines, which isn't indented, looks like more of the definition.
+fn OpenDefinition.is_abnf(edit self, lines: [Line]) -> Bool {
+  text = lines[0].text.trim()
+  if @is_end_of_code(lines[0]) or is_name_before_equals(lines) { return false }
+
+  // Prose may be wrapped, but a < that nothing closes is something else.
+  if not tokens.are_abnf(@carried_on(text)) {
+    if not tokens.are_abnf(@carried_on("{text}>")) { return false }
+    is_reported = @definition.unindented_line is not none
+    if not is_reported and not @paragraph_at(lines)[text.size..].has('>') { return false }
+  }
+
+  // To read to the end of a paragraph from each of its lines would take quadratic time.
+  if @has_looked_for_sentence or not text[0].is_letter() { return not @is_english(text) }
+  @has_looked_for_sentence = true
+  not @is_english(@paragraph_at(lines))
+}
+
+fn OpenDefinition.is_end_of_code(self, line: Line) -> Bool {
+  is_marker = without_comment(line.text) is "<CODE ENDS>" or line.text == markup.omitted
+  is_marker and indent(line) <= indent(@definition.lines[0])
+}
+
+// ABNF allows a line of spaces between a name and its `=`. No rule is found there, but the name is
+// no mistake in the rule above.
+fn is_name_before_equals(lines: [Line]) -> Bool {
+  code = without_comment(lines[0].text)
+  if code.skip(0, name_bytes) < code.size { return false }
+  next = lines[1..].first_where(line => not without_comment(line.text).is_empty()) else return false
+  indent(next) > indent(lines[0]) and next.text.trim().starts_with("=")
 }
 
 // ABNF continues a rule on lines that are indented further. Drafts also indent their prose, so
@@ -163,16 +204,16 @@ fn OpenDefinition.is_continued_by(self, lines: [Line]) -> Bool {
   if needs_previous or is_unfinished or not (@is_after_blank or line.starts_page) { return true }
 
   is_under_elements = @right_side is some(column) and indent(line) >= column
-  (is_under_elements or not @is_after_blank) and not @is_english(paragraph_at(lines))
+  (is_under_elements or not @is_after_blank) and not @is_english(@paragraph_at(lines))
 }
 
 // Returns the first of these lines and those that go with it, as one line.
-fn paragraph_at(lines: [Line]) -> Text {
+fn OpenDefinition.paragraph_at(self, lines: [Line]) -> Text {
   var paragraph = copy lines[0].text.trim()
   for at in 1..lines.size {
     line = lines[at]
     is_apart = line.text.is_blank() or line.starts_page or indent(line) < indent(lines[0])
-    if is_apart or definition_at(lines[at..]) is not none { break }
+    if is_apart or @is_end_of_code(line) or definition_at(lines[at..]) is not none { break }
     paragraph.add(" {line.text.trim()}")
   }
 
@@ -196,7 +237,7 @@ fn OpenDefinition.carried_on(self, text: Str) -> Text {
 
 fn OpenDefinition.add(edit self, line: Line) {
   @definition.lines.push(line)
-  @is_after_blank = false
+  (@is_after_blank, @is_after_page_break) = (false, false)
   if @right_side is none { @right_side = right_side_of(line.text) }
 
   _ = visit_code(@carried_on(line.text), byte => {

@@ -28,6 +28,8 @@ pub data Rule {
   used_by: List<RuleId> = [],
 }
 
+type Unreadable { problems: List<Problem> }
+
 // The notation of a rule's alternatives so far, and of those in its first definition with `=`.
 type Written { all: Set<Text> = Set(), base: Set<Text> = Set() }
 
@@ -92,8 +94,8 @@ fn Grammar.find_or_add(edit self, name: Str) -> RuleId {
 
 fn Rule.define(edit self, definition: Definition, is_core_name: Bool, edit written: Written) {
   @definitions.push(definition)
-  body = abnf.parse(definition) catch e {
-    @problems.push(Problem { line: e.line, message: e.message })
+  body = body_of(definition) catch e {
+    @problems.extend(e.problems)
     @is_unreadable = true
     if not definition.is_extension { @origin = :draft }
     return
@@ -117,6 +119,25 @@ fn Rule.define(edit self, definition: Definition, is_core_name: Bool, edit writt
 
   @alternatives.extend(alternatives.filter(each => not written.all.has(each.notation())))
   written.all.add_all(notations)
+}
+
+fn body_of(definition: Definition) -> Expression {
+  var problems = List<Problem>()
+  if definition.unindented_line is some(line) {
+    problems.push(Problem { line, message: "this line isn't indented further than its rule" })
+  }
+
+  body = abnf.parse(definition) catch e {
+    // Only the first mistake that's parsed is reported, and none after a line that isn't indented.
+    if problems.all(problem => e.line < problem.line) {
+      problems.insert(0, Problem { line: e.line, message: e.message })
+    }
+
+    fail Unreadable { problems }
+  }
+
+  if not problems.is_empty() { fail Unreadable { problems } }
+  body
 }
 
 fn Rule.start_from_core(edit self, definition: Definition) {

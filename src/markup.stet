@@ -6,7 +6,7 @@ import scan { Scanner }
 pub data Line { number: Int, text: Text, starts_page: Bool = false }
 
 // Stands for what's left out. Unlike a blank line, it always ends a rule.
-const omitted = "."
+pub const omitted = "."
 
 const word_bytes = ascii_set_where(byte => byte.is_letter() or byte.is_digit() or byte == '-')
 

@@ -1,7 +1,7 @@
 // Picks the names and literals out of a definition without parsing it, so that they can be found
-// even in one that can't be read.
+// even in one that can't be read. It also tells a line of ABNF from other text.
 import scan
-import ./draft { Definition, loose_name_bytes }
+import ./draft { Definition, loose_name_bytes, name_bytes }
 
 pub type Token =
   | name(Text)
@@ -31,4 +31,45 @@ pub fn of(definition: Definition) -> List<Token> {
   }
 
   tokens
+}
+
+// Whether a line has only ABNF's tokens and comments, in whatever order.
+pub fn are_abnf(line: Str) -> Bool {
+  var input = scan.new(line, scan.Comments { line: ";" })
+  while input.skip_to_token() is not none and input.next() is some(next) {
+    is_token = match next {
+      'a'..='z' | 'A'..='Z' => {
+        input.skip_while(name_bytes)
+        true
+      }
+      '"' | '<' => {
+        _ = input.eat_until(if next == '<' { '>' } else { '"' })
+        input.next() is not none
+      }
+      '%' => {
+        written = input.eat_while(value_bytes).lower_ascii()
+        if written is "s" | "i" { input.peek() == '"' } else { is_value(written) }
+      }
+      '0'..='9' | '*' | '#' | '(' | ')' | '[' | ']' | '/' | '\u{a0}' => true
+      else => false
+    }
+
+    if not is_token { return false }
+  }
+
+  true
+}
+
+// It's given what follows the %, in lower case.
+fn is_value(written: Str) -> Bool {
+  radix = match written.get(0) {
+    some('x') => 16
+    some('d') => 10
+    some('b') => 2
+    else => return false
+  }
+
+  written[1..].split_in(ascii_set(".-")).all(number => {
+    not number.is_empty() and number.chars.all(digit => digit.to_digit(radix) is not none)
+  })
 }

@@ -10,3 +10,8 @@ test "the tokens of a definition leave out its own name, prose and comments" {
     :name("k"),
   ]
 }
+
+test "a line is ABNF if each of its tokens is, in any order" {
+  expect are_abnf(each("] a-1 / 2*3(", "1#b\u{a0}%S\"a, b\" <c.>", "%X39-3a %d1.2 %b01 ; a_b \""))
+  expect not are_abnf(each("a_b", "- a", "a.", "a = b", "%x", "%x0D.", "%d1F", "%s a", "%q1", "é"))
+}

@@ -29,5 +29,6 @@ fn main() {
   open_first("many users", first + lines(at => "r{at} = a"), "r0 r1 r2", "1  a =")
   open_first("many undefined names", first + lines(at => "  / n{at}"), "those of <n0>", "50001  ")
   open_first("a long sequence", first + lines(_ => "  [SP] DIGIT"), "and 49,001 more", "50001  ")
+  open_first("many unindented lines", first + lines(_ => "SP DIGIT"), "line 2: this", "50001  ")
   open_first("deep brackets", "a = {"*(SP / ".repeat(99)}SP{")".repeat(99)}", "(empty)", ")))")
 }
