@@ -140,3 +140,23 @@ test "a line that isn't indented is blamed for what it leaves unfinished, but hi
     == [2]
   expect read("a = b | c\nd").rule("a").problem_lines() == [1, 2]
 }
+
+test "a definition without blanks is no sample, unless another has a blank beside its =" {
+  grammar = read("a=b\nb=\"x\"\nc = \"yy\"\nc=/\"z\"\nd=b\nd =/ c\ne=b\ne=c")
+  expect grammar.rules.map(rule => rule.notation()) == ["b", `"x"`, `"yy" / "z"`, "b / c", "b / c"]
+  expect grammar.rules.map(rule => rule.problem_lines()) == [[], [], [], [], [8]]
+}
+
+test "a sample may have no value, or have lines under it" {
+  rule = read("a = b\n{each("a=", "a=\n  c", "a=c\nd e", "a=;c")}").rule("a")
+  expect rule.notation() == "b" and not rule.is_unreadable and rule.problem_lines() == [2]
+}
+
+test "a sample is no problem just if it repeats its rule unchanged" {
+  expect read("A=b / c\na = b\na =/ c\na=b").rule("a").problems.is_empty()
+  expect read("a=b\na = b / c\na = d\na=e").rule("a").problem_lines() == [1, 3, 4]
+  expect read("a = b,\na =/ c\na=c").rule("a").problem_lines() == [1, 3]
+
+  digit = read("DIGIT = <RFC 5234>\nDIGIT=<RFC 5234>\nDIGIT=%x30-39\ndigit=%x31").rule("DIGIT")
+  expect digit.origin is :core and digit.problem_lines() == [4]
+}

@@ -106,3 +106,28 @@ test "a line that wrongly isn't indented makes its rule unreadable, and is shown
   expect rules.rules.map(rule => rule.problems.size) == [1, 0, 0, 0]
   expect [0, 1, 2, 3].map(id => rules.is_unused(id)) == [true, false, false, false]
 }
+
+test "a sample is listed as a problem, and is no part of its rule" {
+  draft = """
+    realm = "realm=" DQUOTE 1*ALPHA DQUOTE
+
+    For example:
+
+       realm="x"
+    """
+  expect page_for(draft, 0, 80) == """
+    Problem           line 5: this was taken for a sample, and not for a definition
+    Shortest example  "realm=\\"A\\""
+    Its length        9 characters
+    First characters  "R" "r"
+    Used by           no rule
+    Uses              DQUOTE ALPHA
+
+                           ╭─── ◂ ───╮
+    ●─ "realm=" ── DQUOTE ─┴─ ALPHA ─┴─ DQUOTE ─●
+
+    In the draft
+      1  realm = "realm=" DQUOTE 1*ALPHA DQUOTE
+      5  realm="x"
+    """
+}

@@ -112,3 +112,13 @@ test "any keys can be pressed on a screen of any size" (choices: List<u8>, colum
     session.send_event(events[choice % events.size])
   }
 }
+
+test "a sample that comes first doesn't give its rule a line, a spelling or a link" {
+  draft = "Charset=utf-8\ncharset=a,b\n\ncharset = \"charset=\" 1*ALPHA"
+  list = screen_after("", draft).text
+  expect list.contains("Undefined (0)") and list.contains("charset    4 \"charset=A\"\n")
+
+  page = screen_after("\r", draft, (100, 24)).text
+  expect page.contains("Uses              ALPHA\n")
+  expect [1, 2].all(line => page.contains("line {line}: this was taken for a sample"))
+}
