@@ -7,9 +7,8 @@
   No example goes through one, and a rule isn't called endless because of one.
 - Is a draft's top rule unused? A draft doesn't say which rule is its top, so it's listed with the
   other rules that no other rule mentions. Rules that only use each other aren't listed.
-- Which of two different `=` definitions counts? Both do, and the second is listed as a problem. So
-  a sample line such as `charset=utf-8` is added to the rule `charset`, and can change its example.
-  The alternative is to count only one. A repeat that differs only in case is listed too.
+- Which of two different `=` definitions counts? Both do, and the second is listed as a problem. The
+  alternative is to count only one. A repeat that differs only in case is listed too.
 - Should more near misses be listed as problems? `my_rule = x` is, and so pseudocode of that shape is
   too. `3gpp-id = x`, `a := x` and `a ::= x` are passed over, so such a name shows up as undefined at
   most. Listing them would add lines such as `0x01 = reserved`, and all of any ASN.1.
@@ -33,13 +32,14 @@
    browsed.
 7. A diagram's tracks say just what its rule says, at any width.
 8. A line of ABNF straight under a rule joins it, begins another, or is reported with its number.
+9. Adding a sample between rules changes no example, first character or link of any rule.
 
 ## Other rules
 Reading a draft:
-- Any line that begins `name =` or `name =/` starts a rule, so prose or a sample message of that shape
-  is taken for one. In XML only `<sourcecode>` and `<artwork>` are read. There and in Markdown, code
-  that's marked as another language is left out. A rule ends with its element or its fence. XML's
-  character references, such as `&#60;`, are decoded, and tags inside code are skipped.
+- Any line that begins `name =` or `name =/` starts a rule, so prose of that shape is taken for one.
+  In XML only `<sourcecode>` and `<artwork>` are read. There and in Markdown, code that's marked as
+  another language is left out. A rule ends with its element or its fence. XML's character
+  references, such as `&#60;`, are decoded, and tags inside code are skipped.
 - Fences count in plain text too, so a picture's `~~~ word` hides what's between it and a later `~~~`.
 - A rule goes on over page breaks, and over lines that are indented further or begin with `/`, `)` or
   `]`. No-break spaces count as indent.
@@ -59,6 +59,11 @@ Reading a draft:
 - Names ignore case. The core rules, such as DIGIT, are supplied where they're used and not defined,
   or are defined as prose that cites RFC 5234.
 - A rule that's only extended with `=/` is undefined. One that's repeated unchanged is no problem.
+- A definition with no blank on either side of its `=` is a *sample* if the draft has a definition of
+  that name with a blank beside its `=`, earlier or later. A line's end isn't a blank, and a `=/`
+  counts as neither. A sample's text is shown with the rule, but it adds nothing to the rule's
+  examples, first characters, diagram, links or literals, and doesn't set its line or spelling. It's
+  listed as a problem of the rule, unless it can be read and repeats the rule unchanged.
 - A rule is unreadable if it has an underscore in its name, a count above 2^63 - 1, a value above 32
   bits, or brackets 100 deep. The defined names in an unreadable rule still count as used.
 - A `#` list is read as a sender must write it, with a comma between items and optional blanks.

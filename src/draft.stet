@@ -50,6 +50,12 @@ pub fn definitions(draft: Str) -> List<Definition> {
 
 pub fn Definition.source(self) -> Text { @lines.map(line => line.text).join("\n") }
 
+// Whether it's written as a sample message is, with a plain `=` that has no blank on either side.
+pub fn Definition.looks_like_sample(self) -> Bool {
+  value = @lines[0].text.trim_start().strip_prefix("{@name}=") else return false
+  not @is_extension and not [" ", "\t", "\u{a0}"].any(blank => value.starts_with(blank))
+}
+
 // Tabs and no-break spaces in the indent become spaces, so that indents can be compared.
 fn with_plain_indent(text: Str) -> Text {
   var input = scan.new(text)

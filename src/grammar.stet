@@ -21,6 +21,7 @@ pub data Rule {
   name: Text,
   origin: Origin = :undefined,
   definitions: List<Definition> = [],
+  samples: List<Definition> = [],       // These only look like definitions, and are just shown.
   alternatives: List<Expression> = [],  // from all of the definitions that could be read
   is_unreadable: Bool = false,          // Some definition couldn't be read.
   problems: List<Problem> = [],
@@ -48,7 +49,8 @@ pub type Grammar { pub readonly rules: List<Rule> = [], ids: Map<Text, RuleId> =
 pub fn read(text: Str) -> Grammar {
   core = Map.of(draft.definitions(core_source), rule => (rule.name.lower_ascii(), rule))
   var grammar = Grammar {}, written = Map<RuleId, Written>()
-  for definition in draft.definitions(text) {
+  (definitions, samples) = split_off_samples(draft.definitions(text))
+  for definition in definitions {
     id = grammar.find_or_add(definition.name)
     is_core_name = core.has(definition.name.lower_ascii())
     grammar.rules[id].define(definition, is_core_name, edit written.get_or_insert(id, Written {}))
@@ -59,14 +61,38 @@ pub fn read(text: Str) -> Grammar {
   while id < grammar.rules.size {
     edit rule = grammar.rules[id]
     if rule.origin is :undefined and core.get(rule.name.lower_ascii()) is some(definition) {
-      rule.start_from_core(definition)
+      rule.start_from_core(definition, edit written.get_or_insert(id, Written {}))
     }
 
     grammar.link(id)
     id += 1
   }
 
+  // Samples come last, so that they can't change a rule's place or spelling.
+  for sample in samples {
+    owner = grammar.find(sample.name) else panic("a sample's name has a definition")
+    grammar.rules[owner].add_sample(sample, written[owner])
+  }
+
+  for edit rule in grammar.rules { rule.problems.sort_by(problem => problem.line) }
   grammar
+}
+
+// What looks like a sample is one if its name also has a `=` with a blank beside it.
+fn split_off_samples(take found: List<Definition>) -> (List<Definition>, List<Definition>) {
+  var spaced = Set<Text>(), definitions = List<Definition>(), samples = List<Definition>()
+  for each in found {
+    if not each.is_extension and not each.looks_like_sample() {
+      spaced.add(each.name.lower_ascii())
+    }
+  }
+
+  for each in take found {
+    is_sample = each.looks_like_sample() and spaced.has(each.name.lower_ascii())
+    if is_sample { samples.push(each) } else { definitions.push(each) }
+  }
+
+  (definitions, samples)
 }
 
 // Names are the same whatever their case.
@@ -101,17 +127,16 @@ fn Rule.define(edit self, definition: Definition, is_core_name: Bool, edit writt
     return
   }
 
-  // Drafts import a core rule by writing DIGIT = <see RFC 5234>.
-  if is_core_name and body is :prose(text) and text.contains("5234") { return }
+  if is_core_name and cites_core(body) { return }
 
   // Drafts often repeat their rules in an appendix, which adds nothing.
   alternatives = body.alternatives()
-  notations = Set.of(alternatives.map(alternative => alternative.notation()))
+  notations = notations_of(alternatives)
   if not definition.is_extension {
     if @origin is not :draft {
       @origin = :draft
       written.base = notations
-    } else if not (notations.has_all(written.base) and written.all.has_all(notations)) {
+    } else if not written.is_repeated_by(notations) {
       message = "it's defined again differently, and is read as allowing both"
       @problems.push(Problem { line: definition.lines[0].number, message })
     }
@@ -119,6 +144,29 @@ fn Rule.define(edit self, definition: Definition, is_core_name: Bool, edit writt
 
   @alternatives.extend(alternatives.filter(each => not written.all.has(each.notation())))
   written.all.add_all(notations)
+}
+
+fn Rule.add_sample(edit self, sample: Definition, written: Written) {
+  @samples.push(sample)
+  body: Expression? = body_of(sample) catch _ { none }
+  if body is some(readable) and not written.base.is_empty() {
+    if @origin is :core and cites_core(readable) { return }
+    if written.is_repeated_by(notations_of(readable.alternatives())) { return }
+  }
+
+  message = "this was taken for a sample, and not for a definition"
+  @problems.push(Problem { line: sample.lines[0].number, message })
+}
+
+// Drafts import a core rule by writing DIGIT = <see RFC 5234>.
+fn cites_core(body: Expression) -> Bool { body is :prose(text) and text.contains("5234") }
+
+fn notations_of(alternatives: [Expression]) -> Set<Text> {
+  Set.of(alternatives.map(alternative => alternative.notation()))
+}
+
+fn Written.is_repeated_by(self, notations: Set<Text>) -> Bool {
+  notations.has_all(@base) and @all.has_all(notations)
 }
 
 fn body_of(definition: Definition) -> Expression {
@@ -140,11 +188,13 @@ fn body_of(definition: Definition) -> Expression {
   body
 }
 
-fn Rule.start_from_core(edit self, definition: Definition) {
+fn Rule.start_from_core(edit self, definition: Definition, edit written: Written) {
   body = abnf.parse(definition) catch _ { panic("the core rules are valid ABNF") }
   @name = definition.name
   @origin = :core
   @alternatives = body.alternatives() + @alternatives
+  written.base = notations_of(body.alternatives())
+  written.all.add_all(written.base)
 }
 
 fn Grammar.link(edit self, id: RuleId) {

@@ -116,10 +116,11 @@ fn Page.add_alternatives(edit self, catalog: Catalog, title: Str, alternatives: 
 }
 
 fn Page.add_source(edit self, rule: Rule) {
-  last = rule.definitions.last()?.lines.last() else return
+  sources = (rule.definitions + rule.samples).sorted_by(each => each.lines[0].number)
+  last = sources.last()?.lines.last() else return
   @add_heading("In the draft")
   number_width = "{last.number}".size
-  for definition in rule.definitions {
+  for definition in sources {
     indents = definition.lines.map(line => line.text.skip(0, " "))
     indent = indents.min() else panic("a definition has a line")
     for line in definition.lines {

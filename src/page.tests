@@ -123,8 +123,8 @@ test "a sample is listed as a problem, and is no part of its rule" {
     Used by           no rule
     Uses              DQUOTE ALPHA
 
-                           ╭─── ◂ ───╮
-    ●─ "realm=" ── DQUOTE ─┴─ ALPHA ─┴─ DQUOTE ─●
+                            ╭─── ◂ ───╮
+    ●─ "realm=" ── DQUOTE ──┴─ ALPHA ─┴── DQUOTE ─●
 
     In the draft
       1  realm = "realm=" DQUOTE 1*ALPHA DQUOTE
