@@ -52,3 +52,21 @@ test "it says so if the draft has no rules" {
   Fs.files["draft.txt"] = copy "Only prose.".bytes
   expect main() == 1 and Log.lines.any(line => line.contains("no ABNF rules"))
 }
+
+// Runs the program on a file, and quits if it opens.
+fn exit_code_for(file: Str) -> u8 {
+  run_as_written()
+  Fs.files["draft.txt"] = copy file.bytes
+  Stdin.after(1s, "q")
+  main()
+}
+
+test "a draft's web page is refused" {
+  expect exit_code_for("<!doctype HTML>\n<pre>\ntag = \"&lt;\"\n</pre>") == 1
+  expect Log.lines.any(line => line.contains("use the draft's text or XML"))
+  expect Stdout.out.is_empty()
+}
+
+test "a rule about HTML is no web page" {
+  expect exit_code_for(`page = "<html>"`) == 0 and Stdout.out.contains(`"<html>"`)
+}
