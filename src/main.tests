@@ -1,7 +1,9 @@
 // These tests run the real main on a fake terminal. Time is simulated, so waiting takes no time.
+import random
 import sockets { FakeSignals }
 import system { FakeDisk, FakeEnv, FakeLog, FakeStdin, FakeStdout }
 import unix { FakeTerminal }
+import ./drawn { pick }
 
 fn disk_with_draft() -> FakeDisk {
   var disk = FakeDisk.new()
@@ -69,4 +71,43 @@ test "a draft's web page is refused" {
 
 test "a rule about HTML is no web page" {
   expect exit_code_for(`page = "<html>"`) == 0 and Stdout.out.contains(`"<html>"`)
+}
+
+const preambles: List<Text> = [
+  " ",
+  "\t",
+  "\n",
+  "\r\n",
+  "\x0c",
+  "\u{a0}",
+  "<!---->",
+  "<!-- <html> -->",
+  "<!-- a > b\n<rfc> -->",
+]
+
+// How a file may begin, and whether that makes it a web page.
+const openings: List<(Text, Bool)> = [
+  ("<!DOCTYPE html>", true),
+  (`<!DOCTYPE html PUBLIC "-//W3C//DTD XHTML 1.0 Strict//EN">`, true),
+  ("<html>", true),
+  ("<html\n  lang=\"en\">", true),
+  ("", false),
+  ("; <html>", false),
+  ("Notes on <!DOCTYPE html>", false),
+  ("<!DOCTYPE rfc>", false),
+  ("<h1>", false),
+]
+
+test "a file is refused just if it begins as a web page does" (seed: u64) {
+  var rng = random.new(seed), file: Text = pick(edit rng, ["", "\u{feff}"])
+  for _ in 0..rng.below(4) { file.add(pick(edit rng, preambles)) }
+  (opening, is_web_page) = pick(edit rng, openings)
+  for byte in opening.bytes {
+    file.push_char(Char(pick(edit rng, [byte.lower_ascii(), byte.upper_ascii()])))
+  }
+
+  code = exit_code_for(file + "\n<artwork>\ntag = \"&lt;\"\n\n</artwork>")
+  expect code == if is_web_page { 1 } else { 0 }
+  expect Log.lines.any(line => line.contains("use the draft's text or XML")) == is_web_page
+  expect Stdout.out.contains("tag") == not is_web_page
 }
