@@ -14,7 +14,6 @@
   most. Listing them would add lines such as `0x01 = reserved`, and all of any ASN.1.
 - Should `<artwork type="ascii-art">` be read? It's left out as a picture, so ABNF in one isn't found.
   Reading it would take a picture's `x = 1` for a rule, as happens in plain text.
-- Should HTML be read? A draft's web page is taken for plain text, so `"&lt;"` is four characters.
 - Should less be taken for part of a rule? Indented text after a blank line or a page break is kept
   unless it's plainly English, so a picture or a caption with no number can be read as part of the
   rule above it. That shows up as a problem or as undefined names. Guessing more could silently drop
@@ -67,7 +66,9 @@ Reading a draft:
 - A rule is unreadable if it has an underscore in its name, a count above 2^63 - 1, a value above 32
   bits, or brackets 100 deep. The defined names in an unreadable rule still count as used.
 - A `#` list is read as a sender must write it, with a comma between items and optional blanks.
-- A draft that can't be read, or has no rules, gives a message and exit code 1.
+- A draft that can't be read, or has no rules, gives a message and exit code 1. So does a web page,
+  which is a file that begins with `<!DOCTYPE html` or `<html`, in any case, after any byte order
+  mark, white space or `<!-- -->` comments. Its message says to use the draft's text or XML.
 
 Examples and first characters:
 - Undefined names, prose and unreadable rules are *gaps*. An example is marked "shortest known" if a

@@ -7,6 +7,7 @@ import screen_io { ScreenIo }
 import terminal
 import extra/term_ui as ui
 import ./catalog { Catalog }
+import ./markup
 import ./view
 
 // Explores the ABNF grammar in a draft standard.
@@ -40,7 +41,12 @@ fn main() -> u8 {
 
   // Older drafts have Latin-1 in their authors' names, which shouldn't keep the rules from being
   // read.
-  rules = catalog.read(bytes.utf8_lossy())
+  draft = bytes.utf8_lossy()
+  if markup.is_web_page(draft) {
+    return io.report(1, "grammar-browser: this is a web page, so use the draft's text or XML")
+  }
+
+  rules = catalog.read(draft)
   if rules.grammar.rules.is_empty() {
     return io.report(1, "grammar-browser: the draft has no ABNF rules, such as: name = 1*ALPHA")
   }

@@ -14,6 +14,20 @@ pub fn lines_of(draft: Str) -> List<Line> {
   if is_xml(draft) { code_in_xml(draft) } else { without_other_code(draft) }
 }
 
+// A web page isn't read, since its character references would be taken for a rule's own text.
+pub fn is_web_page(file: Str) -> Bool {
+  var input = scan.new(file.trim_prefix("\u{feff}"))
+  loop {
+    _ = input.eat_chars_while(char => char.is_space())
+    if not input.eat("<!--") { break }
+    _ = eat_through(edit input, "-->")
+  }
+
+  ["<!doctype html", "<html"].any(opening => {
+    input.rest.first_bytes(opening.size).equals_no_case_ascii(opening)
+  })
+}
+
 fn is_xml(draft: Str) -> Bool {
   var input = scan.new(draft.trim_prefix("\u{feff}"))
   while input.eat_token("<!--") { _ = eat_through(edit input, "-->") }
