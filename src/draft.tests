@@ -35,6 +35,26 @@ test "a page's footer and header may be worded in other ways" {
   expect found_in("a = b\n{footer}\n\x0c\n{header}\n\n  c") == "a [1, 6]"
 }
 
+const page_end = "   a = \"x\"\n\nAuthor      Expires July 2027      [Page 3]\n\x0c\n"
+
+test "after a footer, a header needs no date" {
+  draft = page_end + "Parcel Locker Protocol      Version 2\n\n       \"y\""
+  expect definitions(draft).map(found => found.source()) == ["   a = \"x\"\n       \"y\""]
+  expect found_in(draft) == "a [1, 7]"
+}
+
+test "a rule at the top of a page isn't a header" {
+  expect found_in(page_end + `b = "z"`) == "a [1], b [5]"
+  expect found_in(page_end + "b ; note\n\t= \"z\"") == "a [1], b [5, 6]"
+  expect found_in(page_end + "/ \"y\"") == "a [1, 5]"
+}
+
+test "only the first line after a footer is a header whatever it says" {
+  expect found_in(page_end + "{each("Tea", "Tea  May 2027")}\n\nSyntax\n       b") == "a [1]"
+  expect found_in(page_end + each(" Tea", "-- Tea") + "\n\n       b") == "a [1]"
+  expect found_in("a = b\n\x0c\nSyntax\n       c") == "a [1]"
+}
+
 test "an option named Page isn't a footer" { expect found_in("a = b [Page 4]") == "a [1]" }
 
 test "a comment that cites a page isn't a footer, and a rule's name isn't a header" {
