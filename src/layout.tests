@@ -94,6 +94,7 @@ type Writer {
   broken: Int? = none,  // which definition gets a mistake
   lines: List<Text> = [],
   written: List<Written> = [],
+  has_header: Bool = true,  // on the current page
 }
 
 fn Writer.one_in(edit self, odds: Int) -> Bool { @rng.below(odds) == 0 }
@@ -121,8 +122,14 @@ fn Writer.column(self) -> Int {
   column
 }
 
-// A header is known by its series or by its date.
+// A header is known by its series, by its date, or by its letter or digit in the first column.
 fn Writer.header(edit self) -> Text {
+  if @one_in(2) {
+    start = pick(edit @rng, ["Tea", "tea-2", "3GPP", "7", "Écoute", "茶", "a", "Tea; Milk"])
+    return start
+      + pick(edit @rng, ["", "      Version 2", " (a=tea", " / \"b\"", ": <Part 1.", " == b"])
+  }
+
   if @one_in(3) {
     return pick(edit @rng, ["RFC 9999      Tea      2027", "Internet-Draft   Tea; Milk   2027"])
   }
@@ -137,13 +144,16 @@ fn Writer.page_break(edit self) {
   for _ in 0..@rng.below(3) { @lines.push("") }
   page = "[{pick(edit @rng, ["Page", "page", "PAGE"])} {1 + @rng.below(20)}]"
   @add_line(pick(edit @rng, [0, 0, 3]), "O'Neil & Wu        Expires July 2027        {page}")
-  header = @header()
+  @has_header = not @one_in(6)
+  header = if @has_header { @header() } else { "" }
   match @rng.below(3) {
     0 => @lines.extend(["\x0c", header])
     1 => @lines.push("\x0c{header}")
     else => @lines.extend(["", header])
   }
 
+  // A name straight above an equals sign would begin a rule.
+  if header.cut(';').0.words().count() == 1 { @lines.push("") }
   for _ in 0..@rng.below(3) { @lines.push("") }
 }
 
@@ -181,7 +191,9 @@ fn Writer.definition(edit self, indent: Int, leaves: [Expression]) -> Int {
   if @one_in(6) {
     @maybe_comment()
     for _ in 0..@rng.below(3) { @add_line(@rng.below(12), pick(edit @rng, comments)) }
-    if @one_in(5) { @page_break() }
+
+    // A page with nothing but a name would be an empty one with that header.
+    if @has_header and @one_in(5) { @page_break() }
     @start_line(indent + 2)
   } else {
     @add(pick(edit @rng, ["", " ", "      ", "\t"]))
