@@ -53,8 +53,10 @@ Reading a draft:
   counts, brackets, slashes and comments. It's shown with the rule, as are further such lines, and
   their names count. The problem gives the first one's number, after any earlier mistake's. English,
   `<CODE ENDS>`, a name whose `=` follows a blank line, and any other text just end the rule.
-- A page's footer ends in `[Page 4]`, in any case. Its header ends in a month and year, or begins with
-  `RFC`, `Internet-Draft` or `draft-`. Any other header is read as text, so it can cut a rule short.
+- A page's footer ends in `[Page 4]`, in any case. The first line after it that isn't blank is the
+  header, whatever it says, if it has a letter or digit in the first column and begins no rule. After
+  a footer or a form feed, so is a line that ends in a month and year, or begins with `RFC`,
+  `Internet-Draft` or `draft-`. Any other header is read as text, so it can cut a rule short.
 - Names ignore case. The core rules, such as DIGIT, are supplied where they're used and not defined,
   or are defined as prose that cites RFC 5234.
 - A rule that's only extended with `=/` is undefined. One that's repeated unchanged is no problem.

@@ -75,15 +75,19 @@ fn width(text: Str) -> Size {
 // Drops each page's footer and header, with the blank lines around them, since a page can end in
 // the middle of a rule.
 fn without_page_breaks(lines: [Line]) -> List<Line> {
-  var kept = List<Line>(), is_in_break = false
-  for line in lines {
-    text = with_plain_indent(line.text.replace("\x0c", ""))
+  plain = lines.map(line => Line { ..line, text: with_plain_indent(line.text.replace("\x0c", "")) })
+  var kept = List<Line>(), is_in_break = false, is_after_footer = false
+  for at, line in lines {
+    text = plain[at].text
     if is_footer(text) or line.text.has('\x0c') {
       while kept.last() is some(last) and last.text.is_blank() { _ = kept.pop() }
       is_in_break = true
     }
 
-    if is_in_break and (text.is_blank() or is_footer(text) or is_header(text)) { continue }
+    if is_in_break and text.is_blank() { continue }
+    is_in_header_place = is_after_footer and may_be_header(plain[at..])
+    is_after_footer = is_footer(text)
+    if is_in_break and (is_after_footer or is_in_header_place or is_header(text)) { continue }
     kept.push(Line { number: line.number, text, starts_page: is_in_break })
     is_in_break = false
   }
@@ -98,6 +102,12 @@ fn is_footer(text: Str) -> Bool {
   // A rule's comment may cite a page too, but doesn't set it apart.
   if before.has(';') and not before.ends_with("  ") { return false }
   not text.has('=') and page.strip_suffix("]") is some(number) and number.to_u64() is not none
+}
+
+// Whether the first of these lines is the header, given that it's the first one after a footer.
+fn may_be_header(lines: [Line]) -> Bool {
+  start = lines[0].text.chars.first() else return false
+  (unicode.is_letter(start) or unicode.is_digit(start)) and definition_at(lines) is none
 }
 
 fn is_header(text: Str) -> Bool {
