@@ -1,23 +1,9 @@
 # Notes
 
 ## Open questions
-- The spec doesn't name a notation. Drafts of protocols use ABNF, so that's what is read: RFC
-  5234, with `%s` and `%i` from RFC 7405 and `#` lists from RFC 9110.
-- What should an undefined name, or prose such as `<see RFC 3986>`, stand for? Nothing is guessed.
-  No example goes through one, and a rule isn't called endless because of one.
-- Is a draft's top rule unused? A draft doesn't say which rule is its top, so it's listed with the
-  other rules that no other rule mentions. Rules that only use each other aren't listed.
-- Which of two different `=` definitions counts? Both do, and the second is listed as a problem. The
-  alternative is to count only one. A repeat that differs only in case is listed too.
-- Should more near misses be listed as problems? `my_rule = x` is, and so pseudocode of that shape is
-  too. `3gpp-id = x`, `a := x` and `a ::= x` are passed over, so such a name shows up as undefined at
-  most. Listing them would add lines such as `0x01 = reserved`, and all of any ASN.1.
-- Should `<artwork type="ascii-art">` be read? It's left out as a picture, so ABNF in one isn't found.
-  Reading it would take a picture's `x = 1` for a rule, as happens in plain text.
-- Should less be taken for part of a rule? Indented text after a blank line or a page break is kept
-  unless it's plainly English, so a picture or a caption with no number can be read as part of the
-  rule above it. That shows up as a problem or as undefined names. Guessing more could silently drop
-  a rule's own lines.
+- Should `SP version CRLF` be reported if it isn't indented, and a sentence is straight under it? The
+  two lines make a paragraph of English, as that's defined below, so they end the rule above with no
+  warning. To judge the line alone would report the first line of any wrapped sentence instead.
 
 ## Rules that must always hold
 1. Every example really follows its rule or alternative.
@@ -32,13 +18,19 @@
 7. A diagram's tracks say just what its rule says, at any width.
 8. A line of ABNF straight under a rule joins it, begins another, or is reported with its number.
 9. Adding a sample between rules changes no example, first character or link of any rule.
+10. The rules on unindented lines, samples, web pages and headers change nothing in a file of valid
+    ABNF that defines each name once by `=`.
 
 ## Other rules
 Reading a draft:
+- The notation is ABNF: RFC 5234, with `%s` and `%i` from RFC 7405 and `#` lists from RFC 9110.
 - Any line that begins `name =` or `name =/` starts a rule, so prose of that shape is taken for one.
   In XML only `<sourcecode>` and `<artwork>` are read. There and in Markdown, code that's marked as
   another language is left out. A rule ends with its element or its fence. XML's character
   references, such as `&#60;`, are decoded, and tags inside code are skipped.
+- `<artwork type="ascii-art">` is left out as a picture, so ABNF in one isn't found.
+- `my_rule = x` is listed as a problem, and so pseudocode of that shape is too. `3gpp-id = x`,
+  `a := x` and `a ::= x` are passed over, so such a name shows up as undefined at most.
 - Fences count in plain text too, so a picture's `~~~ word` hides what's between it and a later `~~~`.
 - A rule goes on over page breaks, and over lines that are indented further or begin with `/`, `)` or
   `]`. No-break spaces count as indent.
@@ -47,7 +39,8 @@ Reading a draft:
   indented past the rule's `=` and the one space that may follow it.
 - After a blank line or a page break, English ends a finished rule however far it's indented. That's
   a caption such as `Figure 1`, or a paragraph that begins with a letter and has a word ending in `.`
-  or `:` outside of any string, `< >` or comment.
+  or `:` outside of any string, `< >` or comment. Indented text that's in doubt stays with the rule
+  above, so a picture or a caption with no number can show up as a problem or as undefined names.
 - A line that follows a rule with no blank line or page break between, isn't indented further and
   begins no rule, makes the rule unreadable if it has only ABNF's names, strings, values, prose,
   counts, brackets, slashes and comments. It's shown with the rule, as are further such lines, and
@@ -60,6 +53,10 @@ Reading a draft:
 - Names ignore case. The core rules, such as DIGIT, are supplied where they're used and not defined,
   or are defined as prose that cites RFC 5234.
 - A rule that's only extended with `=/` is undefined. One that's repeated unchanged is no problem.
+- Two different `=` definitions both count, and the second is listed as a problem, even if they
+  differ only in case.
+- A rule is unused if no other rule mentions it, so a draft's top rule is listed. Rules that only use
+  each other aren't.
 - A definition with no blank on either side of its `=` is a *sample* if the draft has a definition of
   that name with a blank beside its `=`, earlier or later. A line's end isn't a blank, and a `=/`
   counts as neither. A sample's text is shown with the rule, but it adds nothing to the rule's
@@ -73,8 +70,9 @@ Reading a draft:
   mark, white space or `<!-- -->` comments. Its message says to use the draft's text or XML.
 
 Examples and first characters:
-- Undefined names, prose and unreadable rules are *gaps*. An example is marked "shortest known" if a
-  gap might allow a shorter one. A rule that can't avoid a gap gets an outline in place of an example.
+- Undefined names, prose and unreadable rules are *gaps*. What one stands for is never guessed, so no
+  example goes through it. An example is marked "shortest known" if a gap might allow a shorter one.
+  A rule that can't avoid a gap gets an outline in place of an example.
 - First characters take each gap for some text that isn't empty, and name the gaps that can come
   first. If empty gaps would allow more characters, those are shown too.
 - A rule is endless if it couldn't finish whatever its gaps stood for. That includes a rule that

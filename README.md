@@ -36,6 +36,17 @@ always takes just two digits.
 | `<` `>` | | Scroll a wide diagram sideways |
 | `q` | Quit | Quit |
 
+## Limits of reading
+A draft doesn't mark which of its lines are grammar, so they're told by their shape. NOTES.md has the
+exact rules.
+- A line such as `realm="x"` is taken for a sample only if it has no blank beside its `=`, and another
+  definition of that name does. Any other sample of a rule's shape is read as a rule.
+- In plain text, a picture's `x = 1` is read as a rule, and an indented picture can be read as part of
+  the rule above it. In XML, `<artwork type="ascii-art">` isn't read, even if it holds ABNF.
+- A web page is refused, so use the draft's text or XML. One that doesn't begin with `<!DOCTYPE html`
+  or `<html` isn't known for one.
+- `~~~ word` opens a block of Markdown even in plain text, and hides any rules up to a later `~~~`.
+
 ## What's proved
 The proofs start from a draft's rules once they've been found, parsed and gathered by name, and end at
 the results that are handed to the screen. src/meaning.stet says what it means for a text to follow
@@ -66,7 +77,7 @@ network allows just the texts that the rules do.
 ## What's only tested
 | What | How, beside fixed cases | In src/ |
 |-|-|-|
-| Finding and parsing the rules | Random rules are laid out among prose, captions, comments and page breaks, as plain text, Markdown and XML, and have to be read back the same | layout.tests |
+| Finding and parsing the rules | Random rules are laid out among prose, captions, comments and page breaks with any header, as plain text, Markdown and XML, and have to be read back the same | layout.tests |
 | Reporting a rule that can't be read | One of those rules is broken, or has a line that isn't indented, and that line has to be reported | layout.tests |
 | Telling samples from definitions | Samples are put between random rules, and have to be reported and to change nothing else | samples.tests |
 | Refusing a web page | The program is run on files that begin in random ways | main.tests |
