@@ -1,9 +1,10 @@
 # Notes
 
 ## Open questions
-- Should `SP version CRLF` be reported if it isn't indented, and a sentence is straight under it? The
-  two lines make a paragraph of English, as that's defined below, so they end the rule above with no
-  warning. To judge the line alone would report the first line of any wrapped sentence instead.
+- Should a cited document's `WSP =/ "_"` change WSP for the draft too? It does, since the core rules
+  are shared and only a `=` is said to leave them alone.
+- Does a document that has `x = <x, see [Q]>` and also `x =/ "more"` "only import" `x`? It's taken
+  not to, since its `x` differs from Q's. So a bare `x` elsewhere is undefined, and names them both.
 
 ## Rules that must always hold
 1. Every example really follows its rule or alternative.
@@ -20,6 +21,10 @@
 9. Adding a sample between rules changes no example, first character or link of any rule.
 10. The rules on unindented lines, samples, web pages and headers change nothing in a file of valid
     ABNF that defines each name once by `=`.
+11. Rules 1 to 5 hold across documents, as they do within one.
+12. A rule means what its own document says. Another document's rule of the same name changes
+    nothing, except by an import or a `=/`.
+13. The order of the cited documents changes no example's length, no first character and no link.
 
 ## Other rules
 Reading a draft:
@@ -51,8 +56,11 @@ Reading a draft:
   a footer or a form feed, so is a line that ends in a month and year, or begins with `RFC`,
   `Internet-Draft` or `draft-`. Any other header is read as text, so it can cut a rule short.
 - Names ignore case. The core rules, such as DIGIT, are supplied where they're used and not defined,
-  or are defined as prose that cites RFC 5234.
-- A rule that's only extended with `=/` is undefined. One that's repeated unchanged is no problem.
+  or are defined as prose that cites RFC 5234, even if that's a given document. All documents share
+  them. Any other `=` makes a rule of the document's own, so the draft's `cr` and the core CR can both
+  be listed.
+- A rule that's only extended with `=/` is undefined, unless it's core or imported by name. One that's
+  repeated unchanged is no problem.
 - Two different `=` definitions both count, and the second is listed as a problem, even if they
   differ only in case.
 - A rule is unused if no other rule mentions it, so a draft's top rule is listed. Rules that only use
@@ -68,6 +76,31 @@ Reading a draft:
 - A draft that can't be read, or has no rules, gives a message and exit code 1. So does a web page,
   which is a file that begins with `<!DOCTYPE html` or `<html`, in any case, after any byte order
   mark, white space or `<!-- -->` comments. Its message says to use the draft's text or XML.
+
+Cited documents:
+- Each is given as `URI=FILE` or `URI,RFC3986=FILE`. A label is a letter and then letters, digits, `-`
+  or `.`, and ignores case. A malformed argument or a repeated label gives exit code 2, before any file
+  is read. Each file is read alone, and refused as a draft is. If there are several, the message names it.
+- Each document keeps its own names, even undefined ones. A cited rule is shown with its document's
+  first label, as `URI:host`, in diagrams and alternatives too. Cited documents import from each other,
+  but never from the draft.
+- An *import by prose* is a `=` definition that's just one prose, which cites a given label as `[URI]`,
+  or a label like RFC3986 by the whole words `RFC3986` or `RFC 3986`. Words that are joined by `-` or
+  `_` are one word. The first citation counts.
+- It stands for the rule that's named by its first word, if that comes before the citation, and a comma
+  follows it or the document has a `=` for it. Punctuation around the word is ignored. Otherwise it
+  stands for the rule of its own name. If the document has no `=` for that, the prose stays a gap and is
+  a problem, at the first line that has it. Prose that would stand for its own rule is just a gap.
+- A name that a document uses or extends, that it has no `=` for and that isn't core, is *imported by
+  name* from the one cited document that defines it. One isn't counted if all that it says of the name
+  is to import the same name by prose from another. If several remain, the name is undefined, and has a
+  problem at the first definition that mentions it. The names in an unreadable rule are imported too.
+- A `=/` on a core name, or one that's imported by name, adds to that rule for all of its users. The
+  rule's own alternatives come first, then the draft's, and then those of the cited documents as they
+  were given, even if they repeat another document's.
+- Only the cited rules that the draft extends or reaches are listed or linked, and never as unused.
+  They come after the draft's own, each document's in its order, and before the other core rules.
+- A problem's line is in its rule's own document, unless it says otherwise, as in "line 3 of the draft".
 
 Examples and first characters:
 - Undefined names, prose and unreadable rules are *gaps*. What one stands for is never guessed, so no
