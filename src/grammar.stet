@@ -1,25 +1,15 @@
-// Gathers definitions into rules, and links each rule to those that it uses and that use it.
-import ./abnf
+// Puts each rule together from its parts, and links it to those that it uses and that use it.
+import ./document { Entry, Origin, Problem }
 import ./draft { Definition }
 import ./expression { Expression }
-import ./tokens
-
-// The rules of RFC 5234's appendix B, which any draft may use without defining them.
-const core_source: Str = embed "core.abnf"
+import ./imports
 
 // A rule's position in `Grammar.rules`.
 pub type RuleId = Size
 
-pub type Origin =
-  | draft
-  | core
-  | undefined  // It's used, or extended with `=/`, but never defined with `=`.
-
-pub data Problem { line: Int, message: Text }
-
 pub data Rule {
   name: Text,
-  origin: Origin = :undefined,
+  origin: Origin,
   definitions: List<Definition> = [],
   samples: List<Definition> = [],       // These only look like definitions, and are just shown.
   alternatives: List<Expression> = [],  // from all of the definitions that could be read
@@ -28,11 +18,6 @@ pub data Rule {
   uses: List<RuleId> = [],
   used_by: List<RuleId> = [],
 }
-
-type Unreadable { problems: List<Problem> }
-
-// The notation of a rule's alternatives so far, and of those in its first definition with `=`.
-type Written { all: Set<Text> = Set(), base: Set<Text> = Set() }
 
 // The draft's rules come first, in its order, and then the other names that they use.
 pub type Grammar { pub readonly rules: List<Rule> = [], ids: Map<Text, RuleId> = Map() }
@@ -47,52 +32,15 @@ pub type Grammar { pub readonly rules: List<Rule> = [], ids: Map<Text, RuleId> =
   }
 
 pub fn read(text: Str) -> Grammar {
-  core = Map.of(draft.definitions(core_source), rule => (rule.name.lower_ascii(), rule))
-  var grammar = Grammar {}, written = Map<RuleId, Written>()
-  (definitions, samples) = split_off_samples(draft.definitions(text))
-  for definition in definitions {
-    id = grammar.find_or_add(definition.name)
-    is_core_name = core.has(definition.name.lower_ascii())
-    grammar.rules[id].define(definition, is_core_name, edit written.get_or_insert(id, Written {}))
+  var grammar = Grammar {}, uses = Map<RuleId, List<Text>>()
+  for each in take imports.resolve(document.read(text)) {
+    id = grammar.find_or_add(each.entry)
+    grammar.rules[id].add(each.entry)
+    uses.get_or_insert(id, []).append(each.uses)
   }
 
-  // Linking a rule adds the names that it uses to the end of the list.
-  var id: RuleId = 0
-  while id < grammar.rules.size {
-    edit rule = grammar.rules[id]
-    if rule.origin is :undefined and core.get(rule.name.lower_ascii()) is some(definition) {
-      rule.start_from_core(definition, edit written.get_or_insert(id, Written {}))
-    }
-
-    grammar.link(id)
-    id += 1
-  }
-
-  // Samples come last, so that they can't change a rule's place or spelling.
-  for sample in samples {
-    owner = grammar.find(sample.name) else panic("a sample's name has a definition")
-    grammar.rules[owner].add_sample(sample, written[owner])
-  }
-
-  for edit rule in grammar.rules { rule.problems.sort_by(problem => problem.line) }
+  for id, names in uses { grammar.link(id, names) }
   grammar
-}
-
-// What looks like a sample is one if its name also has a `=` with a blank beside it.
-fn split_off_samples(take found: List<Definition>) -> (List<Definition>, List<Definition>) {
-  var spaced = Set<Text>(), definitions = List<Definition>(), samples = List<Definition>()
-  for each in found {
-    if not each.is_extension and not each.looks_like_sample() {
-      spaced.add(each.name.lower_ascii())
-    }
-  }
-
-  for each in take found {
-    is_sample = each.looks_like_sample() and spaced.has(each.name.lower_ascii())
-    if is_sample { samples.push(each) } else { definitions.push(each) }
-  }
-
-  (definitions, samples)
 }
 
 // Names are the same whatever their case.
@@ -111,117 +59,25 @@ pub fn Grammar.is_unused(self, id: RuleId) -> Bool { @rules[id].used_by.all(user
 // Whether the rule may have alternatives that aren't known.
 pub fn Rule.is_incomplete(self) -> Bool { @origin is :undefined or @is_unreadable }
 
-fn Grammar.find_or_add(edit self, name: Str) -> RuleId {
-  if @find(name) is some(id) { return id }
-  @ids[name.lower_ascii()] = @rules.size
-  @rules.push(Rule { name })
+fn Grammar.find_or_add(edit self, entry: Entry) -> RuleId {
+  if @find(entry.name) is some(id) { return id }
+  @ids[entry.name.lower_ascii()] = @rules.size
+  @rules.push(Rule { name: entry.name, origin: entry.origin })
   @rules.size - 1
 }
 
-fn Rule.define(edit self, definition: Definition, is_core_name: Bool, edit written: Written) {
-  @definitions.push(definition)
-  body = body_of(definition) catch e {
-    @problems.extend(e.problems)
-    @is_unreadable = true
-    if not definition.is_extension { @origin = :draft }
-    return
-  }
-
-  if is_core_name and cites_core(body) { return }
-
-  // Drafts often repeat their rules in an appendix, which adds nothing.
-  alternatives = body.alternatives()
-  notations = notations_of(alternatives)
-  if not definition.is_extension {
-    if @origin is not :draft {
-      @origin = :draft
-      written.base = notations
-    } else if not written.is_repeated_by(notations) {
-      message = "it's defined again differently, and is read as allowing both"
-      @problems.push(Problem { line: definition.lines[0].number, message })
-    }
-  }
-
-  @alternatives.extend(alternatives.filter(each => not written.all.has(each.notation())))
-  written.all.add_all(notations)
+fn Rule.add(edit self, take entry: Entry) {
+  @definitions.append(entry.definitions)
+  @samples.append(entry.samples)
+  @alternatives.append(entry.alternatives)
+  @problems.append(entry.problems.sorted_by(problem => problem.line))
+  if entry.is_unreadable { @is_unreadable = true }
 }
 
-fn Rule.add_sample(edit self, sample: Definition, written: Written) {
-  @samples.push(sample)
-  body: Expression? = body_of(sample) catch _ { none }
-  if body is some(readable) and not written.base.is_empty() {
-    if @origin is :core and cites_core(readable) { return }
-    if written.is_repeated_by(notations_of(readable.alternatives())) { return }
-  }
-
-  message = "this was taken for a sample, and not for a definition"
-  @problems.push(Problem { line: sample.lines[0].number, message })
-}
-
-// Drafts import a core rule by writing DIGIT = <see RFC 5234>.
-fn cites_core(body: Expression) -> Bool { body is :prose(text) and text.contains("5234") }
-
-fn notations_of(alternatives: [Expression]) -> Set<Text> {
-  Set.of(alternatives.map(alternative => alternative.notation()))
-}
-
-fn Written.is_repeated_by(self, notations: Set<Text>) -> Bool {
-  notations.has_all(@base) and @all.has_all(notations)
-}
-
-fn body_of(definition: Definition) -> Expression {
-  var problems = List<Problem>()
-  if definition.unindented_line is some(line) {
-    problems.push(Problem { line, message: "this line isn't indented further than its rule" })
-  }
-
-  body = abnf.parse(definition) catch e {
-    // Only the first mistake that's parsed is reported, and none after a line that isn't indented.
-    if problems.all(problem => e.line < problem.line) {
-      problems.insert(0, Problem { line: e.line, message: e.message })
-    }
-
-    fail Unreadable { problems }
-  }
-
-  if not problems.is_empty() { fail Unreadable { problems } }
-  body
-}
-
-fn Rule.start_from_core(edit self, definition: Definition, edit written: Written) {
-  body = abnf.parse(definition) catch _ { panic("the core rules are valid ABNF") }
-  @name = definition.name
-  @origin = :core
-  @alternatives = body.alternatives() + @alternatives
-  written.base = notations_of(body.alternatives())
-  written.all.add_all(written.base)
-}
-
-fn Grammar.link(edit self, id: RuleId) {
-  var used = Set<RuleId>()
-  for name in @names_in(@rules[id]) { used.add(@find_or_add(name)) }
+fn Grammar.link(edit self, id: RuleId, names: [Text]) {
+  used = Set.of(names.map(name => @find(name) else panic("every name that's used has a rule")))
   for other in used {
     @rules[id].uses.push(other)
     @rules[other].used_by.push(id)
   }
-}
-
-fn Grammar.names_in(self, rule: Rule) -> List<Text> {
-  var names = List<Text>()
-  for alternative in rule.alternatives {
-    alternative.walk(part => if part is :name(name) { names.push(name) })
-  }
-
-  // One typo shouldn't make all that a rule mentions look unused. But an unreadable rule may really
-  // be prose, so its other words aren't reported as undefined.
-  if rule.is_unreadable {
-    for definition in rule.definitions {
-      for token in tokens.of(definition) {
-        :name(word) = token else continue
-        if @find(word) is some(id) and not @rules[id].definitions.is_empty() { names.push(word) }
-      }
-    }
-  }
-
-  names
 }

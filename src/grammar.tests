@@ -12,7 +12,7 @@ test "links go both ways, once each, whatever the case of a name" {
 
 test "a name that's never defined with = is undefined" {
   grammar = read("a = b c\nc =/ \"x\"")
-  expect grammar.rules.map(rule => rule.origin) == [:draft, :undefined, :undefined]
+  expect grammar.rules.map(rule => rule.origin) == [:defined, :undefined, :undefined]
   expect grammar.rule("c").notation() == `"x"` and grammar.rule("c").is_incomplete()
 }
 
@@ -23,7 +23,7 @@ test "a rule that only uses itself is unused" {
 
 test "=/ adds alternatives, even before the rule is defined" {
   rule = read("a =/ b\na = c / d\na =/ e").rule("a")
-  expect rule.notation() == "b / c / d / e" and rule.origin is :draft and rule.problems.is_empty()
+  expect rule.notation() == "b / c / d / e" and rule.origin is :defined and rule.problems.is_empty()
 }
 
 test "core rules are added as they're needed" {
@@ -33,7 +33,7 @@ test "core rules are added as they're needed" {
 }
 
 test "every core rule is complete" {
-  names = draft.definitions(core_source).map(definition => definition.name)
+  names = document.core.entries.keys()
   grammar = read("a = {names.join(" ")}")
   expect names.size == 16 and grammar.rules[1..].all(rule => rule.origin is :core)
 }

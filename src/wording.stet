@@ -1,9 +1,10 @@
 // How examples, characters and links are written. Text is quoted, with C's escapes, so that spaces
 // and control characters can be seen.
 import ./catalog { Catalog, Finding }
+import ./document { Problem }
 import ./example { Example, huge }
 import ./expression { hex }
-import ./grammar { Problem, RuleId }
+import ./grammar { RuleId }
 import ./network { Range, Symbol }
 import ./span { Row, Span, words }
 

@@ -1,0 +1,163 @@
+// Gathers one document's definitions by name, without looking up the names that they use.
+import ./abnf
+import ./draft { Definition }
+import ./expression { Expression }
+
+// The rules of RFC 5234's appendix B, which any document may use without defining them.
+const core_source: Str = embed "core.abnf"
+
+pub const core: Document = read_core()
+
+pub type Origin =
+  | defined
+  | core
+  | undefined  // It's used, or extended with `=/`, but never defined with `=`.
+
+pub data Problem { line: Int, message: Text }
+
+// All that one document says about a name.
+pub data Entry {
+  name: Text,
+  origin: Origin = :undefined,
+  definitions: List<Definition> = [],
+  samples: List<Definition> = [],       // These only look like definitions, and are just shown.
+  alternatives: List<Expression> = [],  // from all of the definitions that could be read
+  is_unreadable: Bool = false,          // Some definition couldn't be read.
+  problems: List<Problem> = [],
+}
+
+// The entries are in the document's order, and their keys are their names in lower case.
+pub data Document { entries: Map<Text, Entry> }
+
+type Unreadable { problems: List<Problem> }
+
+// The notation of a rule's alternatives so far, and of those in its first definition with `=`.
+type Written { all: Set<Text> = Set(), base: Set<Text> = Set() }
+
+pub fn read(text: Str) -> Document {
+  var entries = Map<Text, Entry>(), written = Map<Text, Written>()
+  (definitions, samples) = split_off_samples(draft.definitions(text))
+  for definition in definitions {
+    key = definition.name.lower_ascii()
+    edit entry = entries.get_or_insert(key, Entry { name: definition.name })
+    entry.define(definition, core.entries.has(key), edit written.get_or_insert(key, Written {}))
+  }
+
+  for key, supplied in core.entries {
+    if edit entries.get(key) is some(entry) and entry.origin is :undefined {
+      entry.origin = :core
+      written[key].base = notations_of(supplied.alternatives)
+      written[key].all.add_all(notations_of(supplied.alternatives))
+    }
+  }
+
+  // Samples come last, so that they can't change a rule's place or spelling.
+  for sample in samples {
+    key = sample.name.lower_ascii()
+    entries[key].add_sample(sample, written[key])
+  }
+
+  Document { entries }
+}
+
+fn read_core() -> Document {
+  entries = Map.of(draft.definitions(core_source), definition => {
+    body = abnf.parse(definition) catch _ { panic("the core rules are valid ABNF") }
+    entry = Entry { name: definition.name, origin: :core, alternatives: body.alternatives() }
+    (definition.name.lower_ascii(), entry)
+  })
+
+  Document { entries }
+}
+
+pub fn Document.entry(self, name: Str) -> read Entry? { @entries.get(name.lower_ascii()) }
+
+// Whether the document has a rule of its own by that name.
+pub fn Document.defines(self, name: Str) -> Bool { @entry(name)?.origin == :defined }
+
+// What looks like a sample is one if its name also has a `=` with a blank beside it.
+fn split_off_samples(take found: List<Definition>) -> (List<Definition>, List<Definition>) {
+  var spaced = Set<Text>(), definitions = List<Definition>(), samples = List<Definition>()
+  for each in found {
+    if not each.is_extension and not each.looks_like_sample() {
+      spaced.add(each.name.lower_ascii())
+    }
+  }
+
+  for each in take found {
+    is_sample = each.looks_like_sample() and spaced.has(each.name.lower_ascii())
+    if is_sample { samples.push(each) } else { definitions.push(each) }
+  }
+
+  (definitions, samples)
+}
+
+fn Entry.define(edit self, definition: Definition, is_core_name: Bool, edit written: Written) {
+  @definitions.push(definition)
+  body = body_of(definition) catch e {
+    @problems.extend(e.problems)
+    @is_unreadable = true
+    if not definition.is_extension { @origin = :defined }
+    return
+  }
+
+  if is_core_name and cites_core(body) { return }
+
+  // Drafts often repeat their rules in an appendix, which adds nothing.
+  alternatives = body.alternatives()
+  notations = notations_of(alternatives)
+  if not definition.is_extension {
+    if @origin is not :defined {
+      @origin = :defined
+      written.base = notations
+    } else if not written.is_repeated_by(notations) {
+      message = "it's defined again differently, and is read as allowing both"
+      @problems.push(Problem { line: definition.lines[0].number, message })
+    }
+  }
+
+  @alternatives.extend(alternatives.filter(each => not written.all.has(each.notation())))
+  written.all.add_all(notations)
+}
+
+fn Entry.add_sample(edit self, sample: Definition, written: Written) {
+  @samples.push(sample)
+  body: Expression? = body_of(sample) catch _ { none }
+  if body is some(readable) and not written.base.is_empty() {
+    if @origin is :core and cites_core(readable) { return }
+    if written.is_repeated_by(notations_of(readable.alternatives())) { return }
+  }
+
+  message = "this was taken for a sample, and not for a definition"
+  @problems.push(Problem { line: sample.lines[0].number, message })
+}
+
+// Drafts import a core rule by writing DIGIT = <see RFC 5234>.
+fn cites_core(body: Expression) -> Bool { body is :prose(text) and text.contains("5234") }
+
+fn notations_of(alternatives: [Expression]) -> Set<Text> {
+  Set.of(alternatives.map(alternative => alternative.notation()))
+}
+
+fn Written.is_repeated_by(self, notations: Set<Text>) -> Bool {
+  notations.has_all(@base) and @all.has_all(notations)
+}
+
+fn body_of(definition: Definition) -> Expression {
+  var problems = List<Problem>()
+  if definition.unindented_line is some(line) {
+    problems.push(Problem { line, message: "this line isn't indented further than its rule" })
+  }
+
+  body = abnf.parse(definition) catch e {
+    // Only the first mistake that's parsed is reported, and none after a line that isn't indented.
+    if problems.all(problem => e.line < problem.line) {
+      problems.insert(0, Problem { line: e.line, message: e.message })
+    }
+
+    fail Unreadable { problems }
+  }
+
+  if not problems.is_empty() { fail Unreadable { problems } }
+  body
+}
