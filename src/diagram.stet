@@ -47,7 +47,9 @@ fn piece_for(grammar: Grammar, expression: Expression, room: Int) -> Piece {
       station(Span { text: expression.notation(), tone: :literal }, room)
     }
     :prose(_) => station(Span { text: expression.notation(), tone: :gap }, room)
-    :name(name) => station(Span { text: name, tone: :rule, link: grammar.find(name) }, room)
+    :name(name) => {
+      station(Span { text: expression.notation(), tone: :rule, link: grammar.find(name) }, room)
+    }
     :sequence(parts) => chain(parts.map(part => piece_for(grammar, part, inner_room)), room)
     :choice(parts) => branches(parts.map(part => piece_for(grammar, part, inner_room)))
     :repeat(count, item) => repeat(grammar, count, item, "", room)

@@ -39,6 +39,25 @@ pub fn Expression.walk(self, visit: fn(Expression)) {
   }
 }
 
+// Returns the same expression with each name replaced.
+pub fn Expression.renamed(self, rename: fn(Str) -> Text) -> Expression {
+  match self {
+    :name(name) => :name(rename(name))
+    :sequence(parts) => :sequence(parts.map(part => part.renamed(rename)))
+    :choice(parts) => :choice(parts.map(part => part.renamed(rename)))
+    :repeat(count, item) => :repeat(count, item.renamed(rename))
+    :list(count, item) => :list(count, item.renamed(rename))
+    :string(_, _) | :values(_) | :range(_, _) | :prose(_) => self
+  }
+}
+
+// If the draft defines its own `cr`, the core rule's full name is `:CR`, which no document can
+// write.
+pub fn shadowed(core_name: Str) -> Text { ":{core_name}" }
+
+// A core rule is shown by its plain name, even if it's shadowed.
+pub fn shown(full_name: Str) -> Str { full_name.trim_prefix(":") }
+
 // Writes the expression in ABNF.
 pub fn Expression.notation(self) -> Text {
   match self {
@@ -46,7 +65,7 @@ pub fn Expression.notation(self) -> Text {
     :string(text, :exact_case) => "%s\"{text}\""
     :values(values) => "%x{values.map(value => hex(value)).join(".")}"
     :range(low, high) => "%x{hex(low)}-{hex(high)}"
-    :name(name) => name
+    :name(name) => shown(name)
     :prose(text) => "<{text}>"
     :choice(parts) => parts.map(part => part.grouped_if(part is :choice(_))).join(" / ")
     :sequence(parts) => {

@@ -1,7 +1,7 @@
 // Puts each rule together from its parts, and links it to those that it uses and that use it.
 import ./document { Entry, Origin, Problem }
 import ./draft { Definition }
-import ./expression { Expression }
+import ./expression { Expression, shown }
 import ./imports
 
 // A rule's position in `Grammar.rules`.
@@ -9,6 +9,7 @@ pub type RuleId = Size
 
 pub data Rule {
   name: Text,
+  full_name: Text,  // No other rule has this, so it's what alternatives refer to.
   origin: Origin,
   definitions: List<Definition> = [],
   samples: List<Definition> = [],       // These only look like definitions, and are just shown.
@@ -21,9 +22,12 @@ pub data Rule {
 
 // The draft's rules come first, in its order, and then the other names that they use.
 pub type Grammar { pub readonly rules: List<Rule> = [], ids: Map<Text, RuleId> = Map() }
-  // A name leads to the rule that has it, and each rule's name leads to it.
-  claim every key, id in @ids { id < @rules.size and @rules[id].name.lower_ascii() == key }
-  claim every id, rule in @rules { @ids.get(rule.name.lower_ascii()) == id }
+  // A full name leads to the rule that has it, and each rule's full name leads to it.
+  claim every key, id in @ids {
+    id < @rules.size and @rules[id].full_name.lower_ascii() == key
+  }
+  claim every id, rule in @rules { @ids.get(rule.full_name.lower_ascii()) == id }
+  claim every rule in @rules { rule.name == shown(rule.full_name) }
 
   // Links go both ways.
   claim every id, rule in @rules {
@@ -43,11 +47,11 @@ pub fn read(text: Str) -> Grammar {
   grammar
 }
 
-// Names are the same whatever their case.
+// Finds a rule by its full name, whatever the case.
 pub fn Grammar.find(self, name: Str) -> RuleId? {
   claim if result is some(id) { id < @rules.size }
   claim every id, rule in @rules {
-    (result == id) == (rule.name.lower_ascii() == name.lower_ascii())
+    (result == id) == (rule.full_name.lower_ascii() == name.lower_ascii())
   }
 
   @ids.get(name.lower_ascii())
@@ -62,7 +66,7 @@ pub fn Rule.is_incomplete(self) -> Bool { @origin is :undefined or @is_unreadabl
 fn Grammar.find_or_add(edit self, entry: Entry) -> RuleId {
   if @find(entry.name) is some(id) { return id }
   @ids[entry.name.lower_ascii()] = @rules.size
-  @rules.push(Rule { name: entry.name, origin: entry.origin })
+  @rules.push(Rule { name: shown(entry.name), full_name: entry.name, origin: entry.origin })
   @rules.size - 1
 }
 
