@@ -1,5 +1,6 @@
 // All that's known about a draft's rules. The draft may leave gaps, such as undefined names, so
 // each question is put to the reading of those that makes its answer safe.
+import ./document { Document }
 import ./example { Example, huge }
 import ./expression { Expression }
 import ./first { can_begin, covers }
@@ -36,10 +37,10 @@ pub data FirstCharacters {
   ranges_if_gaps_are_empty: List<Range>,
 }
 
-pub fn read(draft: Str) -> Catalog {
-  claim identical(result.grammar, grammar.read(draft))
+pub fn read(draft: Str, cited: [Document] = []) -> Catalog {
+  claim identical(result.grammar, grammar.read(draft, cited))
 
-  rules = grammar.read(draft)
+  rules = grammar.read(draft, cited)
   translated = translation.translate(rules)
   Catalog {
     without_gaps: shortest.solve(translated.network(:impossible)),

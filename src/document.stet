@@ -26,15 +26,17 @@ pub data Entry {
   problems: List<Problem> = [],
 }
 
-// The entries are in the document's order, and their keys are their names in lower case.
-pub data Document { entries: Map<Text, Entry> }
+pub data Document {
+  labels: List<Text> = [],    // Only a cited document has any.
+  entries: Map<Text, Entry>,  // in the document's order, by their names in lower case
+}
 
 type Unreadable { problems: List<Problem> }
 
 // The notation of a rule's alternatives so far, and of those in its first definition with `=`.
 type Written { all: Set<Text> = Set(), base: Set<Text> = Set() }
 
-pub fn read(text: Str) -> Document {
+pub fn read(text: Str, labels: [Text] = []) -> Document {
   var entries = Map<Text, Entry>(), written = Map<Text, Written>()
   (definitions, samples) = split_off_samples(draft.definitions(text))
   for definition in definitions {
@@ -57,7 +59,7 @@ pub fn read(text: Str) -> Document {
     entries[key].add_sample(sample, written[key])
   }
 
-  Document { entries }
+  Document { labels, entries }
 }
 
 fn read_core() -> Document {
@@ -68,6 +70,14 @@ fn read_core() -> Document {
   })
 
   Document { entries }
+}
+
+// The label that the document is shown by.
+pub fn Document.label(self) -> Text? { @labels.first() }
+
+// Returns the full name of one of the document's own rules.
+pub fn Document.qualified(self, name: Str) -> Text {
+  if @labels.first() is some(label) { "{label}:{name}" } else { name }
 }
 
 pub fn Document.entry(self, name: Str) -> read Entry? { @entries.get(name.lower_ascii()) }

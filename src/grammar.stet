@@ -1,5 +1,5 @@
 // Puts each rule together from its parts, and links it to those that it uses and that use it.
-import ./document { Entry, Origin, Problem }
+import ./document { Document, Entry, Origin, Problem }
 import ./draft { Definition }
 import ./expression { Expression, shown }
 import ./imports
@@ -10,6 +10,7 @@ pub type RuleId = Size
 pub data Rule {
   name: Text,
   full_name: Text,  // No other rule has this, so it's what alternatives refer to.
+  document: Text?,  // the label of its own document, if that's a cited one
   origin: Origin,
   definitions: List<Definition> = [],
   samples: List<Definition> = [],       // These only look like definitions, and are just shown.
@@ -20,7 +21,7 @@ pub data Rule {
   used_by: List<RuleId> = [],
 }
 
-// The draft's rules come first, in its order, and then the other names that they use.
+// The draft's rules come first, in its order, then the cited ones, and then the other names in use.
 pub type Grammar { pub readonly rules: List<Rule> = [], ids: Map<Text, RuleId> = Map() }
   // A full name leads to the rule that has it, and each rule's full name leads to it.
   claim every key, id in @ids {
@@ -35,10 +36,10 @@ pub type Grammar { pub readonly rules: List<Rule> = [], ids: Map<Text, RuleId> =
       and (every user in rule.used_by { user < @rules.size and @rules[user].uses.has(id) })
   }
 
-pub fn read(text: Str) -> Grammar {
+pub fn read(text: Str, cited: [Document] = []) -> Grammar {
   var grammar = Grammar {}, uses = Map<RuleId, List<Text>>()
-  for each in take imports.resolve(document.read(text)) {
-    id = grammar.find_or_add(each.entry)
+  for each in take imports.resolve(document.read(text), cited) {
+    id = grammar.find_or_add(each.entry, each.document)
     grammar.rules[id].add(each.entry)
     uses.get_or_insert(id, []).append(each.uses)
   }
@@ -63,10 +64,16 @@ pub fn Grammar.is_unused(self, id: RuleId) -> Bool { @rules[id].used_by.all(user
 // Whether the rule may have alternatives that aren't known.
 pub fn Rule.is_incomplete(self) -> Bool { @origin is :undefined or @is_unreadable }
 
-fn Grammar.find_or_add(edit self, entry: Entry) -> RuleId {
+fn Grammar.find_or_add(edit self, entry: Entry, label: Text?) -> RuleId {
   if @find(entry.name) is some(id) { return id }
   @ids[entry.name.lower_ascii()] = @rules.size
-  @rules.push(Rule { name: shown(entry.name), full_name: entry.name, origin: entry.origin })
+  @rules.push(Rule {
+    name: shown(entry.name),
+    full_name: entry.name,
+    document: label,
+    origin: entry.origin,
+  })
+
   @rules.size - 1
 }
 

@@ -4,39 +4,89 @@ import ./expression { shadowed }
 import ./tokens
 
 // What one document gives to a rule, and the rules that it uses. All of its names are full ones.
-pub data Part { entry: Entry, uses: List<Text> = [] }
+pub data Part {
+  entry: Entry,
+  document: Text?,  // its label, if it's a cited one
+  uses: List<Text> = [],
+}
 
-type Documents { draft: read Document }
+type Documents {
+  draft: read Document,
+  cited: [Document],
+  definers: Map<Text, List<Size>> = Map(),  // those in `cited` that each name can be imported from
+}
 
-// Returns the parts of the draft's rules, in its order, and then those of the rules that they
-// reach. Each rule's own part comes before any that extend it.
-pub fn resolve(draft: Document) -> List<Part> {
-  documents = Documents { draft }
+// Returns the parts of all the rules that the draft has, extends or reaches. The draft's rules come
+// first, then the cited ones, and then the other names. A rule's own part comes before any others.
+pub fn resolve(draft: Document, cited: [Document]) -> List<Part> {
+  documents = Documents(draft, cited)
   var rules = Map<Text, List<Part>>()
   documents.add_parts(core, edit rules)
   documents.add_parts(draft, edit rules)
+  for each in cited { documents.add_parts(each, edit rules) }
+  add_undefined(edit rules)
 
+  roots = draft.entries.map((name, _) => documents.full_name(draft, name).lower_ascii())
+  wanted = reached(rules, roots)
+  var order = Set.of(roots.filter(key => rules[key][0].document is none))
+  for each in cited {
+    keys = each.entries.map((name, _) => each.qualified(name).lower_ascii())
+    order.extend(keys.filter(key => wanted.has(key)))
+  }
+
+  order.add_all(wanted)
   var parts = List<Part>()
-  for key in reached(rules, draft.entries.keys()) { parts.append(replace(edit rules[key], [])) }
+  for key in order { parts.append(replace(edit rules[key], [])) }
   parts
+}
+
+fn Documents.new(draft: Document, cited: [Document]) -> Documents {
+  var documents = Documents { draft, cited }
+  for at, each in cited {
+    for key, entry in each.entries {
+      if entry.origin is :defined and not core.entries.has(key) {
+        documents.definers.get_or_insert(key, []).push(at)
+      }
+    }
+  }
+
+  documents
+}
+
+// Returns the one cited document that defines the name, if there's just one.
+fn Documents.definer(self, name: Str) -> read Document? {
+  some([only]) = @definers.get(name.lower_ascii()) else return none
+  @cited[only]
 }
 
 // Returns the full name of the rule that a name means in a document.
 fn Documents.full_name(self, from: Document, name: Str) -> Text {
-  if from.defines(name) { return name }
-  if core.entry(name) is not none and @draft.defines(name) { shadowed(name) } else { name }
+  if from.defines(name) { return from.qualified(name) }
+  if core.entry(name) is none { return (@definer(name) else from).qualified(name) }
+  if @draft.defines(name) { shadowed(name) } else { name }
 }
 
 fn Documents.add_parts(self, from: Document, edit rules: Map<Text, List<Part>>) {
-  var used = List<Text>()
   for _, entry in from.entries {
     found = @part_for(from, entry)
-    used.extend(found.uses)
-    rules.get_or_insert(found.entry.name.lower_ascii(), []).push(found)
+    edit parts = rules.get_or_insert(found.entry.name.lower_ascii(), [])
+    if entry.origin is :defined { parts.insert(0, found) } else { parts.push(found) }
+  }
+}
+
+// Gives an empty part to each name that's only used.
+fn add_undefined(edit rules: Map<Text, List<Part>>) {
+  var missing = List<Part>()
+  for _, parts in rules {
+    for user in parts {
+      for name in user.uses.filter(name => not rules.has(name.lower_ascii())) {
+        missing.push(Part { entry: Entry { name }, document: user.document })
+      }
+    }
   }
 
-  for name in used {
-    _ = rules.get_or_insert_by(name.lower_ascii(), () => [Part { entry: Entry { name } }])
+  for each in missing {
+    _ = rules.get_or_insert(each.entry.name.lower_ascii(), [each])
   }
 }
 
@@ -53,14 +103,15 @@ fn Documents.part_for(self, from: Document, take entry: Entry) -> Part {
   if entry.is_unreadable {
     for definition in entry.definitions {
       for token in tokens.of(definition) {
-        if token is :name(word) and from.entry(word) is not none {
+        :name(word) = token else continue
+        if from.entry(word) is not none or @definer(word) is not none {
           uses.push(@full_name(from, word))
         }
       }
     }
   }
 
-  Part { entry, uses }
+  Part { entry, document: from.label(), uses }
 }
 
 // Returns the roots and the keys of all that they use, nearest first.

@@ -1,11 +1,34 @@
 // Fixed cases of what a name means, judged by what's shown.
 import ./catalog { Catalog }
-import ./listing { Listing, Tab }
+import ./document
+import ./listing { Filter, Listing, Tab }
 import ./page { Page }
 import ./span
 
-fn listed(found: Catalog, tab: Tab) -> Text {
-  Listing(found).rules_in(tab).map(id => found.grammar.rules[id].name).join(" ")
+const uri = """
+  authority = host [ ":" port ]
+  host = "h" token
+  token = "u"
+  port = 1*DIGIT
+  spare = missing
+  """
+
+const base = """
+  line = command CRLF
+  command = "NOOP" / "(" line ")"
+  """
+
+// Each cited document is given by its labels and its text.
+fn citing(draft: Str, cited: [(Str, Str)]) -> Catalog {
+  catalog.read(draft, cited.map(((labels, text)) => {
+    document.read(text, labels.split(',').map(label => "{label}"))
+  }))
+}
+
+fn listed(found: Catalog, tab: Tab, filter: Filter = Filter {}) -> Text {
+  var listing = Listing(found)
+  listing.set_filter(found, filter)
+  listing.rules_in(tab).map(id => found.grammar.rules[id].name).join(" ")
 }
 
 fn page_of(found: Catalog, name: Str) -> Text {
@@ -27,9 +50,62 @@ test "a draft's own cr doesn't change CRLF" {
   expect listed(found, :rules) == "a cr CRLF CR LF" and fact(found, "cr", "Used by") == "a"
   expect page_of(found, "CRLF").contains("●─ CR ── LF ─●")
   expect Page(found, 2, 80).links.map(link => link.target) == [0, 3, 4, 3, 4]
+
+  with_base = citing("a = cr line\ncr = \"carriage\"", [("B", base)])
+  expect example(with_base, "a") == `"carriageNOOP\r\n"`
 }
 
 test "a =/ on a core rule still changes the core rules that use it" {
   found = catalog.read("a = CRLF\ncr =/ \"\"")
   expect example(found, "a") == `"\n"` and listed(found, :rules) == "a CR CRLF LF"
+}
+
+test "a cited document's = on a core name is its own, but its =/ is shared" {
+  found = citing("a = x DIGIT BIT", [("P", "x = DIGIT HEXDIG\nDIGIT = \"dd\"\nBIT =/ \"\"")])
+  expect example(found, "a") == `"dd00"`
+  expect listed(found, :rules) == "a P:x P:DIGIT DIGIT BIT HEXDIG"
+}
+
+test "a name that the draft doesn't define means the rule of the one document that does" {
+  found = citing("a = authority\nb = token", [("URI,RFC3986", uri)])
+  expect example(found, "a") == `"hu"` and fact(found, "a", "Uses") == "URI:authority"
+  expect example(found, "b") == `"u"` and listed(found, :undefined) == ""
+  expect listed(found, :rules) == "a b URI:authority URI:host URI:token URI:port DIGIT"
+  expect listed(found, :rules, Filter { kind: :literal, text: "h" }) == "URI:host"
+}
+
+test "a =/ adds to a cited rule, for every rule that uses it" {
+  found = citing("command =/ \"Z\"\nbatch = 2line", [("B", base)])
+  expect example(found, "batch") == `"Z\r\nZ\r\n"`
+  expect fact(found, "batch", "First characters") == `"(" "N" "Z" "n" "z"`
+  expect page_of(found, "B:command").contains("""
+    Alternatives
+      1  "NOOP"
+         → "NOOP"
+      2  "(" B:line ")"
+         → "(Z\\r\\n)"
+      3  "Z"
+         → "Z"
+
+    """)
+  expect listed(found, :undefined) == "" and listed(found, :unused) == "batch"
+  expect listed(found, :rules) == "batch B:line B:command CRLF CR LF"
+}
+
+test "a = leaves a cited rule of the same name alone" {
+  found = citing("command = \"Z\"\nbatch = 2line", [("B", base)])
+  expect example(found, "batch") == `"NOOP\r\nNOOP\r\n"`
+  expect listed(found, :unused) == "command batch" and listed(found, :problems) == ""
+}
+
+test "a cited rule that's only extended is listed, but not as unused" {
+  found = citing("spare =/ \"s\"", [("URI", uri)])
+  expect listed(found, :rules) == "URI:spare" and listed(found, :unused) == ""
+  expect listed(found, :undefined) == "URI:missing"
+}
+
+test "an unreadable rule uses the cited rules that it names" {
+  found = citing("a = x | other words", [("P", "x = y,\ny = SP\nz = ,")])
+  expect listed(found, :rules) == "a P:x P:y SP" and listed(found, :undefined) == ""
+  expect listed(found, :problems) == "a P:x"
 }

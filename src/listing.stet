@@ -75,7 +75,7 @@ fn belongs(catalog: Catalog, tab: Tab, id: RuleId) -> Bool {
   match tab {
     :rules => rule.origin is not :undefined or not rule.definitions.is_empty()
     :undefined => rule.origin is :undefined
-    :unused => catalog.grammar.is_unused(id)
+    :unused => rule.document is none and catalog.grammar.is_unused(id)
     :endless => catalog.is_endless(id)
     :problems => not rule.problems.is_empty()
   }
