@@ -13,7 +13,8 @@ pub type Origin =
   | core
   | undefined  // It's used, or extended with `=/`, but never defined with `=`.
 
-pub data Problem { line: Int, message: Text }
+// Once it's part of a rule, a problem in a cited document has that document's label.
+pub data Problem { line: Int, message: Text, document: Text? = none }
 
 // All that one document says about a name.
 pub data Entry {

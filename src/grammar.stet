@@ -7,13 +7,15 @@ import ./imports
 // A rule's position in `Grammar.rules`.
 pub type RuleId = Size
 
+// A rule's text in one document, which has a label if it's a cited one.
+pub data Source { document: Text?, definitions: List<Definition>, samples: List<Definition> }
+
 pub data Rule {
   name: Text,
   full_name: Text,  // No other rule has this, so it's what alternatives refer to.
   document: Text?,  // the label of its own document, if that's a cited one
   origin: Origin,
-  definitions: List<Definition> = [],
-  samples: List<Definition> = [],       // These only look like definitions, and are just shown.
+  sources: List<Source> = [],
   alternatives: List<Expression> = [],  // from all of the definitions that could be read
   is_unreadable: Bool = false,          // Some definition couldn't be read.
   problems: List<Problem> = [],
@@ -40,7 +42,7 @@ pub fn read(text: Str, cited: [Document] = []) -> Grammar {
   var grammar = Grammar {}, uses = Map<RuleId, List<Text>>()
   for each in take imports.resolve(document.read(text), cited) {
     id = grammar.find_or_add(each.entry, each.document)
-    grammar.rules[id].add(each.entry)
+    grammar.rules[id].add(each.entry, each.document)
     uses.get_or_insert(id, []).append(each.uses)
   }
 
@@ -61,6 +63,10 @@ pub fn Grammar.find(self, name: Str) -> RuleId? {
 // A rule that only uses itself is still unused.
 pub fn Grammar.is_unused(self, id: RuleId) -> Bool { @rules[id].used_by.all(user => user == id) }
 
+pub fn Rule.definitions(self) -> List<Definition> {
+  @sources.flat_map(source => source.definitions)
+}
+
 // Whether the rule may have alternatives that aren't known.
 pub fn Rule.is_incomplete(self) -> Bool { @origin is :undefined or @is_unreadable }
 
@@ -77,12 +83,20 @@ fn Grammar.find_or_add(edit self, entry: Entry, label: Text?) -> RuleId {
   @rules.size - 1
 }
 
-fn Rule.add(edit self, take entry: Entry) {
-  @definitions.append(entry.definitions)
-  @samples.append(entry.samples)
+fn Rule.add(edit self, take entry: Entry, label: Text?) {
+  if not entry.definitions.is_empty() {
+    @sources.push(Source {
+      document: label,
+      definitions: entry.definitions,
+      samples: entry.samples,
+    })
+  }
+
   @alternatives.append(entry.alternatives)
-  @problems.append(entry.problems.sorted_by(problem => problem.line))
   if entry.is_unreadable { @is_unreadable = true }
+
+  problems = entry.problems.sorted_by(problem => problem.line)
+  @problems.append(problems.map(problem => Problem { ..problem, document: label }))
 }
 
 fn Grammar.link(edit self, id: RuleId, names: [Text]) {

@@ -109,3 +109,24 @@ test "an unreadable rule uses the cited rules that it names" {
   expect listed(found, :rules) == "a P:x P:y SP" and listed(found, :undefined) == ""
   expect listed(found, :problems) == "a P:x"
 }
+
+test "a rule's source lines are under the label of the document that they're in" {
+  found = citing("command =/ \"Z\"\nbatch = 2line", [("X", "\n\ncommand =/ \"XX\""), ("B", base)])
+  expect page_of(found, "B:command").ends_with("""
+    In B
+      2  command = "NOOP" / "(" line ")"
+
+    In the draft
+      1  command =/ "Z"
+
+    In X
+      3  command =/ "XX"
+    """)
+}
+
+test "a warning says which document it's about" {
+  found = citing("x =/ (", [("P", "\nx = y\nx =/ ("), ("Q", "\nx =/ (")])
+  expect fact(found, "P:x", "Problem").split(';').map(problem => problem.cut(':').0.trim())
+    == ["line 3", "line 1 of the draft", "line 2 of Q"]
+  expect fact(found, "P:y", "Undefined") == "P uses this name, but never defines it."
+}

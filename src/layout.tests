@@ -416,7 +416,7 @@ fn Writer.draft(edit self, format: Format) -> Text {
 }
 
 fn check_rules(found: Catalog, written: [Written]) {
-  defined = found.grammar.rules.filter(rule => not rule.definitions.is_empty())
+  defined = found.grammar.rules.filter(rule => not rule.definitions().is_empty())
   expect defined.map(rule => rule.name) == Set.of(written.map(each => each.name)).keys()
   for rule in defined {
     own = written.filter(each => each.name == rule.name)
@@ -428,7 +428,7 @@ fn check_rules(found: Catalog, written: [Written]) {
     expect rule.problems.map(problem => problem.line) == own.filter_map(each => each.mistake_line)
     expect rule.is_incomplete() == not rule.problems.is_empty()
     expect rule.alternatives == expected
-    expect rule.definitions.map(each => each.lines[0].number) == own.map(each => each.line)
+    expect rule.definitions().map(each => each.lines[0].number) == own.map(each => each.line)
   }
 }
 
@@ -458,7 +458,7 @@ test "a broken rule is reported with its line, and the others can still be brows
     expect page.contains("Problem           line {line}: ") == (rule.name == name)
 
     // The draft's own words are all there, however their lines were indented or are wrapped.
-    source = rule.definitions.flat_map(each => each.lines).map(each => "{each.number}{each.text}")
+    source = rule.definitions().flat_map(each => each.lines).map(each => "{each.number}{each.text}")
     expect without_spaces(page).ends_with(without_spaces(source.join("")))
   }
 }
@@ -482,7 +482,7 @@ test "however a rule's lines are indented, it's read whole or reported" (seed: u
 
   grammar = catalog.read((lines + names.map(name => "   {name} = \"x\"")).join("\n")).grammar
   top = grammar.rules[0]
-  expect top.definitions[0].lines.map(line => line.text) == lines
+  expect top.definitions()[0].lines.map(line => line.text) == lines
   expect top.uses.map(id => grammar.rules[id].name).sorted()
     == names.filter(name => drawn.all_in(body).has(:name(name))).sorted()
   if first_unindented is some(line) {

@@ -73,7 +73,7 @@ fn matches_for(catalog: Catalog, filter: Filter) -> List<List<RuleId>> {
 fn belongs(catalog: Catalog, tab: Tab, id: RuleId) -> Bool {
   rule = catalog.grammar.rules[id]
   match tab {
-    :rules => rule.origin is not :undefined or not rule.definitions.is_empty()
+    :rules => rule.origin is not :undefined or not rule.sources.is_empty()
     :undefined => rule.origin is :undefined
     :unused => rule.document is none and catalog.grammar.is_unused(id)
     :endless => catalog.is_endless(id)
@@ -93,7 +93,7 @@ fn Filter.passes(self, rule: Rule) -> Bool {
 
   // Parsing keeps neither the base of a value, nor anything of a definition that can't be read.
   if is_found or not (rule.is_unreadable or wanted.starts_with("%")) { return is_found }
-  rule.definitions.any(each => tokens.of(each).any(token => is_written(token, wanted)))
+  rule.definitions().any(each => tokens.of(each).any(token => is_written(token, wanted)))
 }
 
 fn is_written(token: Token, wanted: Str) -> Bool {
@@ -130,6 +130,7 @@ pub fn Tab.detail(self, catalog: Catalog, id: RuleId) -> Row {
     :undefined if rule.used_by.is_empty() => words("nothing, but it's extended with =/", :muted)
     :undefined => wording.links(catalog, rule.used_by)
     :endless => wording.links(catalog, catalog.endless_parts(id))
-    :problems => words(rule.problems.map(problem => wording.problem(problem)).join("; "), :warning)
+    :problems =>
+      words(rule.problems.map(problem => wording.problem(rule, problem)).join("; "), :warning)
   }
 }

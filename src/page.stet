@@ -1,7 +1,7 @@
 // Everything that's shown about one rule, as rows for a screen of some width.
 import ./catalog { Catalog }
 import ./diagram
-import ./grammar { Rule, RuleId }
+import ./grammar { Rule, RuleId, Source }
 import ./span { Row, Span, words }
 import ./translation { Alternative }
 import ./wording
@@ -36,18 +36,19 @@ pub fn Page.new(catalog: Catalog, id: RuleId, width: Int) -> Page {
     page.add_alternatives(catalog, "Alternatives in ( {notation} )", nested)
   }
 
-  page.add_source(rule)
+  for source in rule.sources { page.add_source(source) }
   page
 }
 
 fn Page.add_warnings(edit self, rule: Rule) {
   if rule.origin is :undefined {
-    how = if rule.definitions.is_empty() { "uses this name" } else { "extends this rule with =/" }
-    @add_labeled("Undefined", words("The draft {how}, but never defines it.", :warning))
+    how = if rule.sources.is_empty() { "uses this name" } else { "extends this rule with =/" }
+    who = rule.document else "The draft"
+    @add_labeled("Undefined", words("{who} {how}, but never defines it.", :warning))
   }
 
   for problem in rule.problems {
-    @add_labeled("Problem", words(wording.problem(problem), :warning))
+    @add_labeled("Problem", words(wording.problem(rule, problem), :warning))
   }
 }
 
@@ -115,12 +116,12 @@ fn Page.add_alternatives(edit self, catalog: Catalog, title: Str, alternatives: 
   }
 }
 
-fn Page.add_source(edit self, rule: Rule) {
-  sources = (rule.definitions + rule.samples).sorted_by(each => each.lines[0].number)
-  last = sources.last()?.lines.last() else return
-  @add_heading("In the draft")
+fn Page.add_source(edit self, source: Source) {
+  written = (source.definitions + source.samples).sorted_by(each => each.lines[0].number)
+  last = written.last()?.lines.last() else panic("a source has a definition")
+  @add_heading("In {wording.document_name(source.document)}")
   number_width = "{last.number}".size
-  for definition in sources {
+  for definition in written {
     indents = definition.lines.map(line => line.text.skip(0, " "))
     indent = indents.min() else panic("a definition has a line")
     for line in definition.lines {

@@ -84,7 +84,7 @@ test "a sample between rules is reported, and changes nothing else about any rul
   expect found.grammar.rules.map(rule => rule.name) == expected.grammar.rules.map(rule => rule.name)
   for id, rule in expected.grammar.rules {
     expect facts(found, id) == facts(expected, id)
-    expect found.grammar.rules[id].definitions == rule.definitions
+    expect found.grammar.rules[id].definitions() == rule.definitions()
 
     problems = found.grammar.rules[id].problems
     expect problems.filter(problem => not problem.message.contains("sample")) == rule.problems

@@ -140,7 +140,10 @@ fn rule_table(catalog: Catalog, edit listing: Listing) {
 }
 
 fn place_of(rule: Rule) -> Text {
-  if rule.definitions.first() is some(definition) { return "{definition.lines[0].number}" }
+  if rule.sources.first() is some(source) and source.document == rule.document {
+    return "{source.definitions[0].lines[0].number}"
+  }
+
   if rule.origin is :core { "core" } else { "" }
 }
 

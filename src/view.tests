@@ -1,5 +1,6 @@
 // A Session runs the view with no terminal.
 import ./catalog
+import ./document { Document }
 
 const sample = """
   request = verb SP target CRLF
@@ -15,8 +16,13 @@ const left = "\x1b[D"
 
 type Screen { text: Text, highlighted: Text, has_quit: Bool }
 
-fn screen_after(keys: Str, draft: Str = sample, size: (Int, Int) = (72, 24)) -> Screen {
-  rules = catalog.read(draft)
+fn screen_after(
+  keys: Str,
+  draft: Str = sample,
+  size: (Int, Int) = (72, 24),
+  cited: [Document] = [],
+) -> Screen {
+  rules = catalog.read(draft, cited)
   var state = State(rules), session = ui.Session.new(size)
   session.send_keys(keys, uses_alt: false)
   frame =
@@ -121,4 +127,16 @@ test "a sample that comes first doesn't give its rule a line, a spelling or a li
   page = screen_after("\r", draft, (100, 24)).text
   expect page.contains("Uses              ALPHA\n")
   expect [1, 2].all(line => page.contains("line {line}: this was taken for a sample"))
+}
+
+test "a cited rule is listed with its label and its own line, and can be opened" {
+  cited = [document.read("SP = <see RFC 5234>\nx = \"x\" SP", ["P"])]
+  draft = "x =/ \"long\"\n\na = x"
+  expect screen_after("", draft, cited: cited).text.contains("""
+     Rule Line Shortest example
+     a       3 "x "
+     P:x     2 "x "
+     SP   core " "
+    """)
+  expect screen_after("/p:X\r\r", draft, cited: cited).text.starts_with(" a ‹ P:x\n")
 }

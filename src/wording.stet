@@ -4,7 +4,7 @@ import ./catalog { Catalog, Finding }
 import ./document { Problem }
 import ./example { Example, huge }
 import ./expression { hex }
-import ./grammar { RuleId }
+import ./grammar { Rule, RuleId }
 import ./network { Range, Symbol }
 import ./span { Row, Span, words }
 
@@ -98,4 +98,9 @@ pub fn links(catalog: Catalog, ids: [RuleId]) -> Row {
   }))
 }
 
-pub fn problem(found: Problem) -> Text { "line {found.line}: {found.message}" }
+pub fn problem(rule: Rule, found: Problem) -> Text {
+  place = if found.document == rule.document { "" } else { " of {document_name(found.document)}" }
+  "line {found.line}{place}: {found.message}"
+}
+
+pub fn document_name(label: Text?) -> Text { label else "the draft" }
