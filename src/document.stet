@@ -20,11 +20,14 @@ pub data Problem { line: Int, message: Text, document: Text? = none }
 pub data Entry {
   name: Text,
   origin: Origin = :undefined,
+  has_equals: Bool = false,  // A core rule can have one too, as in DIGIT = <see RFC 5234>.
   definitions: List<Definition> = [],
   samples: List<Definition> = [],       // These only look like definitions, and are just shown.
   alternatives: List<Expression> = [],  // from all of the definitions that could be read
   is_unreadable: Bool = false,          // Some definition couldn't be read.
   problems: List<Problem> = [],
+  // The words of each `=` definition that's just one prose, and the first line that has them.
+  lone_prose: Map<Text, Int> = Map(),
 }
 
 pub data Document {
@@ -83,6 +86,8 @@ pub fn Document.qualified(self, name: Str) -> Text {
 
 pub fn Document.entry(self, name: Str) -> read Entry? { @entries.get(name.lower_ascii()) }
 
+pub fn Document.has_equals_for(self, name: Str) -> Bool { @entry(name)?.has_equals == true }
+
 // Whether the document has a rule of its own by that name.
 pub fn Document.defines(self, name: Str) -> Bool { @entry(name)?.origin == :defined }
 
@@ -105,6 +110,7 @@ fn split_off_samples(take found: List<Definition>) -> (List<Definition>, List<De
 
 fn Entry.define(edit self, definition: Definition, is_core_name: Bool, edit written: Written) {
   @definitions.push(definition)
+  if not definition.is_extension { @has_equals = true }
   body = body_of(definition) catch e {
     @problems.extend(e.problems)
     @is_unreadable = true
@@ -118,6 +124,10 @@ fn Entry.define(edit self, definition: Definition, is_core_name: Bool, edit writ
   alternatives = body.alternatives()
   notations = notations_of(alternatives)
   if not definition.is_extension {
+    if body is :prose(words) {
+      _ = @lone_prose.get_or_insert(words, definition.lines[0].number)
+    }
+
     if @origin is not :defined {
       @origin = :defined
       written.base = notations

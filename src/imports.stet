@@ -1,6 +1,7 @@
 // Works out which rule each name means, and which rules the draft reaches.
-import ./document { Document, Entry, core }
-import ./expression { shadowed }
+import ./citation
+import ./document { Document, Entry, Problem, core }
+import ./expression { Expression, shadowed }
 import ./tokens
 
 // What one document gives to a rule, and the rules that it uses. All of its names are full ones.
@@ -13,8 +14,12 @@ pub data Part {
 type Documents {
   draft: read Document,
   cited: [Document],
-  definers: Map<Text, List<Size>> = Map(),  // those in `cited` that each name can be imported from
+  by_label: Map<Text, Size> = Map(),        // positions in `cited`
+  definers: Map<Text, List<Size>> = Map(),  // those that each name can be imported from
 }
+
+// The rule that some prose stands for, if the document has it.
+type Import { from: read Document, name: Text, line: Int }
 
 // Returns the parts of all the rules that the draft has, extends or reaches. The draft's rules come
 // first, then the cited ones, and then the other names. A rule's own part comes before any others.
@@ -43,14 +48,43 @@ pub fn resolve(draft: Document, cited: [Document]) -> List<Part> {
 fn Documents.new(draft: Document, cited: [Document]) -> Documents {
   var documents = Documents { draft, cited }
   for at, each in cited {
+    for label in each.labels { documents.by_label[label.lower_ascii()] = at }
+  }
+
+  for at, each in cited {
     for key, entry in each.entries {
-      if entry.origin is :defined and not core.entries.has(key) {
+      if entry.origin is not :defined or core.entries.has(key) { continue }
+      if not documents.only_imports(each, entry) {
         documents.definers.get_or_insert(key, []).push(at)
       }
     }
   }
 
   documents
+}
+
+// Returns what one of an entry's alternatives stands for, if it's an import by prose.
+fn Documents.import_for(self, from: Document, entry: Entry, alternative: Expression) -> Import? {
+  :prose(words) = alternative else return none
+  line = try entry.lone_prose.get(words)
+  found = try citation.first_in(words, @by_label)
+  target = @cited[found.document]
+  name = match found.first_word {
+    some(word) if found.has_comma or target.has_equals_for(word) => word
+    else => entry.name
+  }
+
+  // Prose that points to its own document's text doesn't make its rule recursive.
+  if target.labels == from.labels and name.equals_no_case_ascii(entry.name) { return none }
+  Import { from: target, name, line }
+}
+
+// Whether all that the entry says is that it's another document's rule of the same name.
+fn Documents.only_imports(self, from: Document, entry: Entry) -> Bool {
+  not entry.is_unreadable and entry.alternatives.all(alternative => {
+    found = @import_for(from, entry, alternative) else return false
+    found.name.equals_no_case_ascii(entry.name) and found.from.defines(found.name)
+  })
 }
 
 // Returns the one cited document that defines the name, if there's just one.
@@ -92,10 +126,21 @@ fn add_undefined(edit rules: Map<Text, List<Part>>) {
 
 fn Documents.part_for(self, from: Document, take entry: Entry) -> Part {
   var uses = List<Text>()
-  entry.name = @full_name(from, entry.name)
-  for edit alternative in entry.alternatives {
-    alternative = alternative.renamed(name => @full_name(from, name))
-    alternative.walk(each => if each is :name(name) { uses.push(name) })
+  for alternative in take replace(edit entry.alternatives, []) {
+    var meant = alternative.renamed(name => @full_name(from, name))
+    match @import_for(from, entry, alternative) {
+      some(found) if found.from.has_equals_for(found.name) => {
+        meant = :name(@full_name(found.from, found.name))
+      }
+      some(found) => {
+        message = "{found.from.labels[0]} has no {found.name}"
+        entry.problems.push(Problem { line: found.line, message })
+      }
+      none => {}
+    }
+
+    meant.walk(each => if each is :name(name) { uses.push(name) })
+    entry.alternatives.push(meant)
   }
 
   // One typo shouldn't make all that a rule mentions look unused. But an unreadable rule may really
@@ -111,6 +156,7 @@ fn Documents.part_for(self, from: Document, take entry: Entry) -> Part {
     }
   }
 
+  entry.name = @full_name(from, entry.name)
   Part { entry, document: from.label(), uses }
 }
 

@@ -130,3 +130,86 @@ test "a warning says which document it's about" {
     == ["line 3", "line 1 of the draft", "line 2 of Q"]
   expect fact(found, "P:y", "Undefined") == "P uses this name, but never defines it."
 }
+
+const http = """
+  Host = uri-host ":" port token
+  uri-host = <host, see [URI], Section 3.2.2>
+  port = <Defined in RFC 3986>
+  token = "tt"
+  """
+
+test "prose that cites a given label stands for the rule there" {
+  found = citing(http, [("URI,RFC3986", uri)])
+  expect example(found, "Host") == `"hu:0tt"`
+  expect fact(found, "Host", "First characters") == `"H" "h"`
+  expect listed(found, :rules) == "Host uri-host port token URI:host URI:token URI:port DIGIT"
+  expect listed(found, :unused) == "Host"
+  expect listed(found, :undefined) == "" and listed(found, :problems) == ""
+  expect listed(found, :rules, Filter { text: "uri:" }) == "URI:host URI:token URI:port"
+
+  expect page_of(found, "uri-host").contains("●─ URI:host ─●")
+  expect page_of(found, "URI:host").ends_with("In URI\n  2  host = \"h\" token")
+  expect fact(found, "URI:host", "Uses") == "URI:token"
+  expect fact(found, "URI:host", "Used by") == "uri-host"
+}
+
+test "prose that cites no given label stays a gap, and is no problem" {
+  found = citing(http, [("URI", uri)])
+  expect example(found, "Host") == `none, but in outline: "hu:" <Defined in RFC 3986> "tt"`
+  expect listed(found, :problems) == ""
+}
+
+test "an import is named by its first word or by its own name, and is a problem if that's missing" {
+  draft = """
+    host = <hots, see [URI]>
+    b = <port as in [uri]>
+    token = <RFC3986, Section 2>
+    c = <any valid URI>
+    port = <see RFC 39860>
+    """
+  found = citing(draft, [("URI,RFC3986", uri)])
+  expect example(found, "b") == `"0"` and example(found, "token") == `"u"`
+  expect ["host", "c", "port"].all(name => example(found, name).contains("in outline"))
+  expect listed(found, :problems) == "host"
+  expect fact(found, "host", "Problem") == "line 1: URI has no hots"
+}
+
+test "only a = definition that's just one prose is an import" {
+  prose = "<host, see [URI]>"
+  draft = each("a =/ {prose}", "a = {prose} / \"\"", "a = [{prose}]", "a = \"\"\na={prose}")
+  expect listed(citing(draft, [("URI", uri)]), :rules) == "a"
+}
+
+test "an import needs a = in the document that it cites, and is reported once" {
+  found = citing("x = <see [P]>\nx = <see [P]>\ny = <SP, [P]>", [("P", "x =/ SP"), ("Q", "x = SP")])
+  expect fact(found, "x", "Problem") == "line 1: P has no x"
+  expect fact(found, "y", "Problem") == "line 3: P has no SP"
+}
+
+test "a =/ on a name that's imported by prose leaves the cited rule alone" {
+  found = citing("token = <see [URI]>\ntoken =/ \"\"\na = host token", [("URI", uri)])
+  expect example(found, "a") == `"hu"`
+}
+
+test "prose that cites RFC 5234 for a core rule still means the shared one" {
+  cited = [("RFC5234", "DIGIT = \"x\""), ("P", "SP = <see RFC 5234>")]
+  found = citing("DIGIT = <see RFC 5234>\nSP = <see [P]>\na = DIGIT SP", cited)
+  expect example(found, "a") == `"0 "` and listed(found, :rules) == "DIGIT SP a SP"
+}
+
+test "documents import from each other in a circle, but not from the draft" {
+  draft = "top = <x, see [P]>\nz = \"z\""
+  p = "x = \"a\" y\ny = <y, see [Q]>"
+  expect listed(citing(draft, [("P", p), ("Q", `y = "b" x`)]), :endless) == "top P:x P:y Q:y"
+
+  found = citing(draft, [("P", p), ("Q", `y = "b" x / z`)])
+  expect listed(found, :endless) == "" and listed(found, :undefined) == "Q:z"
+  expect example(found, "top") == `none, but in outline: "a" <Q:z>`
+  expect listed(found, :unused) == "top z"
+}
+
+test "a rule isn't endless because its prose cites its own document" {
+  found = citing("a = y", [("RFC1", "x = <as RFC 1 says above>\ny = <x, see RFC 1>")])
+  expect example(found, "a") == "none, but in outline: <as RFC 1 says above>"
+  expect listed(found, :endless) == "" and listed(found, :problems) == ""
+}
