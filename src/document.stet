@@ -2,6 +2,7 @@
 import ./abnf
 import ./draft { Definition }
 import ./expression { Expression }
+import ./tokens
 
 // The rules of RFC 5234's appendix B, which any document may use without defining them.
 const core_source: Str = embed "core.abnf"
@@ -90,6 +91,23 @@ pub fn Document.has_equals_for(self, name: Str) -> Bool { @entry(name)?.has_equa
 
 // Whether the document has a rule of its own by that name.
 pub fn Document.defines(self, name: Str) -> Bool { @entry(name)?.origin == :defined }
+
+// For each name in lower case, returns the line of the first definition that has it on either side.
+pub fn Document.first_mentions(self) -> Map<Text, Int> {
+  var lines = Map<Text, Int>()
+  for _, entry in @entries {
+    for definition in entry.definitions {
+      line = definition.lines[0].number
+      for token in tokens.of(definition) + [:name(definition.name)] {
+        :name(name) = token else continue
+        edit first = lines.get_or_insert(name.lower_ascii(), line)
+        first = min(first, line)
+      }
+    }
+  }
+
+  lines
+}
 
 // What looks like a sample is one if its name also has a `=` with a blank beside it.
 fn split_off_samples(take found: List<Definition>) -> (List<Definition>, List<Definition>) {

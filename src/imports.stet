@@ -30,6 +30,8 @@ pub fn resolve(draft: Document, cited: [Document]) -> List<Part> {
   documents.add_parts(draft, edit rules)
   for each in cited { documents.add_parts(each, edit rules) }
   add_undefined(edit rules)
+  documents.report_ambiguous(draft, edit rules)
+  for each in cited { documents.report_ambiguous(each, edit rules) }
 
   roots = draft.entries.map((name, _) => documents.full_name(draft, name).lower_ascii())
   wanted = reached(rules, roots)
@@ -158,6 +160,22 @@ fn Documents.part_for(self, from: Document, take entry: Entry) -> Part {
 
   entry.name = @full_name(from, entry.name)
   Part { entry, document: from.label(), uses }
+}
+
+// Reports each name that the document would import, if it weren't for several others defining it.
+fn Documents.report_ambiguous(self, from: Document, edit rules: Map<Text, List<Part>>) {
+  if @cited.size < 2 { return }
+
+  for key, line in from.first_mentions() {
+    definers = @definers.get(key) else continue
+    if definers.size == 1 or from.defines(key) { continue }
+
+    // A word that's only in an unreadable rule isn't taken for a name.
+    edit parts = rules.get(from.qualified(key).lower_ascii()) else continue
+    labels = definers.map(at => @cited[at].labels[0]).sorted().join(" and ")
+    message = "{labels} each define it, so it isn't imported"
+    parts[0].entry.problems.push(Problem { line, message })
+  }
 }
 
 // Returns the roots and the keys of all that they use, nearest first.

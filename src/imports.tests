@@ -213,3 +213,27 @@ test "a rule isn't endless because its prose cites its own document" {
   expect example(found, "a") == "none, but in outline: <as RFC 1 says above>"
   expect listed(found, :endless) == "" and listed(found, :problems) == ""
 }
+
+test "a name that several documents define is undefined, unless the others only import it" {
+  h = "token = \"t\"\nauthority = <authority, see [URI]>"
+  var cited: List<(Str, Str)> = [("URI,RFC3986", uri), ("H", h)]
+  if each(false, true) { cited.reverse() }
+  found = citing("a = authority\nb = token", cited)
+  expect example(found, "a") == `"hu"` and fact(found, "a", "Uses") == "URI:authority"
+  expect example(found, "b") == "none, but in outline: <token>"
+  expect listed(found, :undefined) == "token" and listed(found, :problems) == "token"
+  expect fact(found, "token", "Problem") == "line 2: H and URI each define it, so it isn't imported"
+}
+
+test "a document counts if its rule isn't just the other's of the same name" {
+  p = each("x = <y, see [Q]>", "x = <see [Q]>\nx =/ SP", "x = <see [Q]>\nx = ,", "x = <see [R]>")
+  found = citing("a = x", [("P", p), ("Q", "x = SP\ny = SP"), ("R", "z = SP")])
+  expect fact(found, "x", "Problem").starts_with("line 1: P and Q each")
+}
+
+test "a =/ on a name that several documents define extends none of them" {
+  cited = [("P", "x = \"p\"\np = x"), ("Q", "x = \"q\"\nq = x"), ("R", "r = SP\nx =/ \"\"\nr =/ x")]
+  found = citing("a = p q\nb = r | x", cited)
+  expect example(found, "a") == `"pq"` and listed(found, :undefined) == "R:x"
+  expect fact(found, "R:x", "Problem").starts_with("line 2: P and Q each")
+}
