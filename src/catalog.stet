@@ -40,7 +40,12 @@ pub data FirstCharacters {
 pub fn read(draft: Str, cited: [Document] = []) -> Catalog {
   claim identical(result.grammar, grammar.read(draft, cited))
 
-  rules = grammar.read(draft, cited)
+  of(grammar.read(draft, cited))
+}
+
+pub fn of(take rules: Grammar) -> Catalog {
+  claim identical(result.grammar, old rules)
+
   translated = translation.translate(rules)
   Catalog {
     without_gaps: shortest.solve(translated.network(:impossible)),

@@ -12,6 +12,10 @@ pub data Citation {
   has_comma: Bool,    // after the first word
 }
 
+pub fn is_label(text: Str) -> Bool {
+  text.get(0) is some(first) and first.is_letter() and text.skip(0, label_bytes) == text.size
+}
+
 // Returns the first citation of any of the documents, whose keys are their labels in lower case.
 pub fn first_in(prose: Str, documents: Map<Text, Size>) -> Citation? {
   text = prose.replace("\u{a0}", " ")

@@ -38,9 +38,11 @@ pub type Grammar { pub readonly rules: List<Rule> = [], ids: Map<Text, RuleId> =
       and (every user in rule.used_by { user < @rules.size and @rules[user].uses.has(id) })
   }
 
-pub fn read(text: Str, cited: [Document] = []) -> Grammar {
+pub fn read(text: Str, cited: [Document] = []) -> Grammar { of(document.read(text), cited) }
+
+pub fn of(draft: Document, cited: [Document]) -> Grammar {
   var grammar = Grammar {}, uses = Map<RuleId, List<Text>>()
-  for each in take imports.resolve(document.read(text), cited) {
+  for each in take imports.resolve(draft, cited) {
     id = grammar.find_or_add(each.entry, each.document)
     grammar.rules[id].add(each.entry, each.document)
     uses.get_or_insert(id, []).append(each.uses)

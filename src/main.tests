@@ -111,3 +111,43 @@ test "a file is refused just if it begins as a web page does" (seed: u64) {
   expect Log.lines.any(line => line.contains("use the draft's text or XML")) == is_web_page
   expect Stdout.out.contains("tag") == not is_web_page
 }
+
+// Runs the program with more arguments after the draft, which uses a rule of each cited file.
+fn exit_code_citing(arguments: Str) -> u8 {
+  Env.arguments = "draft.txt {arguments}".split(' ').map(word => "{word}")
+  Fs.files["uri.abnf"] = concat(["By Ren", [0xe9], "\n\nhost = \"h\""])
+  Fs.files["base.abnf"] = copy `line = "NOOP"`.bytes
+  Fs.files["a=b,c.xml"] = copy `<rfc><artwork>line = "&lt;"</artwork></rfc>`.bytes
+  exit_code_for("a = b line\nb = <host, see RFC 3986>")
+}
+
+test "cited documents come after the draft, each with its labels" {
+  expect exit_code_citing("URI,rfc3986=uri.abnf I-D.b2=a=b,c.xml") == 0
+  expect [`"h<"`, "URI:host", "I-D.b2:line"].all(text => Stdout.out.contains(text))
+}
+
+test "a malformed argument or a repeated label is refused" {
+  (arguments, message) = each(
+    ("uri.abnf", "isn't LABEL=FILE"),
+    ("URI=", "isn't LABEL=FILE"),
+    ("URI=missing.txt base.abnf", "isn't LABEL=FILE"),
+    ("=uri.abnf", "a label is a letter"),
+    ("3986=uri.abnf", "a label is a letter"),
+    ("URI,=uri.abnf", "a label is a letter"),
+    ("URI,a:b=uri.abnf", "a label is a letter"),
+    ("URI=uri.abnf uri=base.abnf", "the label uri is repeated"),
+    ("URI,uri=uri.abnf", "the label uri is repeated"),
+  )
+  expect exit_code_citing(arguments) == 2 and Log.lines.any(line => line.contains(message))
+}
+
+test "a cited file is refused as a draft is, by a message that names it" {
+  (file, message) = each(
+    (none, "no such file"),
+    (some("Only prose."), "no ABNF rules"),
+    (some("<html>\na = b"), "this is a web page"),
+  )
+  if file is some(text) { Fs.files["other.txt"] = copy text.bytes }
+  expect exit_code_citing("B=base.abnf URI=other.txt") == 1
+  expect Log.lines.any(line => line.contains("other.txt") and line.contains(message))
+}

@@ -7,4 +7,11 @@ fn main() {
     ("\r", `●─ "HELLO" ── CRLF ─●`),
     ("\r", "CRLF (core rule of RFC 5234) ‹ greeting"),
   ])
+
+  // Only a real run is held to the limits on which files can be read.
+  browse(
+    "top = <x, see [P]>\n",
+    [("", `"ab"`), ("\r\r", "P:x ‹ top"), ("", `●─ "a" ── Q:y ─●`)],
+    cited: (`x = "a" y`, `y = "b"`),
+  )
 }

@@ -8,8 +8,9 @@ import extra/tui
 
 const patience = 60s
 
-// Opens the draft. For each step, it types the keys and waits until the screen shows the text.
-pub fn browse(draft: Str, steps: [(Str, Str)]) {
+// Opens the draft, with cited documents called P and Q if they're given. For each step, it types
+// the keys and waits until the screen shows the text.
+pub fn browse(draft: Str, steps: [(Str, Str)], cited: (Str, Str)? = none) {
   program = settings.program("PROGRAM") else panic("PROGRAM isn't set")
   options = exec.Start {
     input: :terminal,
@@ -20,7 +21,15 @@ pub fn browse(draft: Str, steps: [(Str, Str)]) {
   }
 
   io.save("draft.txt", draft)
-  :started(child) = exec.start("{program} draft.txt", options) else panic("it didn't start")
+  start = if cited is some((p, q)) {
+    io.save("p.txt", p)
+    io.save("q.txt", q)
+    exec.start("{program} draft.txt P=p.txt Q=q.txt", options)
+  } else {
+    exec.start("{program} draft.txt", options)
+  }
+
+  :started(child) = start else panic("it didn't start")
   terminal = Exec.stream(child, :input) else panic("it has no terminal")
   var screen = tui.Pane.new(80, 24, 0)
   for (keys, text) in steps {
