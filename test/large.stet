@@ -6,9 +6,9 @@ const size = 50_000
 fn lines(line: fn(Int) -> Text) -> Text { List.filled_by(size, at => line(at)).join("\n") + "\n" }
 
 // Opens the draft's first rule, and expects some text at the top and at the bottom of its page.
-fn open_first(title: Str, draft: Str, top: Str, bottom: Str) {
+fn open_first(title: Str, draft: Str, top: Str, bottom: Str, cited: (Str, Str)? = none) {
   start = Clock.monotonic()
-  running.browse(draft, [("", "Rules ("), ("\r", top), ("\x1b[F", bottom)])
+  running.browse(draft, [("", "Rules ("), ("\r", top), ("\x1b[F", bottom)], cited)
   Console.print("{title}: {Clock.monotonic() - start}")
 }
 
@@ -32,4 +32,12 @@ fn main() {
   open_first("many unindented lines", first + lines(_ => "SP DIGIT"), "line 2: this", "50001  ")
   open_first("many samples", first + lines(at => "a={at}"), "line 2: this", "50001  ")
   open_first("deep brackets", "a = {"*(SP / ".repeat(99)}SP{")".repeat(99)}", "(empty)", ")))")
+
+  by_prose = lines(at => "p{at} = <q{at}, see [Q]>")
+  by_name = lines(at => "q{at} = p{at + 1} \"x\"") + "p{size} = \"y\""
+  open_first("a chain of imports", "a = p0", "and 49,001 more", "1  a =", (by_prose, by_name))
+  extensions = lines(at => "a =/ \"{at}\"")
+  open_first("many cited extensions", "a =/ SP", `"0"-"9"`, "50000  a =/", (first, extensions))
+  users = first + lines(at => "  / r{at}")
+  open_first("many ambiguous names", users, "those of <r0>", "50001  ", (chain, chain))
 }
