@@ -39,15 +39,13 @@ pub fn Expression.walk(self, visit: fn(Expression)) {
   }
 }
 
-// Returns the same expression with each name replaced.
-pub fn Expression.renamed(self, rename: fn(Str) -> Text) -> Expression {
-  match self {
-    :name(name) => :name(rename(name))
-    :sequence(parts) => :sequence(parts.map(part => part.renamed(rename)))
-    :choice(parts) => :choice(parts.map(part => part.renamed(rename)))
-    :repeat(count, item) => :repeat(count, item.renamed(rename))
-    :list(count, item) => :list(count, item.renamed(rename))
-    :string(_, _) | :values(_) | :range(_, _) | :prose(_) => self
+// Replaces each name in the expression.
+pub fn Expression.rename(edit self, new_name: fn(Str) -> Text) {
+  match edit self {
+    :name(name) => name = new_name(name)
+    :sequence(parts) | :choice(parts) => for edit part in parts { part.rename(new_name) }
+    :repeat(_, item) | :list(_, item) => item.rename(new_name)
+    :string(_, _) | :values(_) | :range(_, _) | :prose(_) => {}
   }
 }
 

@@ -43,6 +43,7 @@ pub fn resolve(draft: Document, cited: [Document]) -> List<Part> {
 
   order.add_all(wanted)
   var parts = List<Part>()
+  parts.reserve(order.size)
   for key in order { parts.append(replace(edit rules[key], [])) }
   parts
 }
@@ -105,8 +106,12 @@ fn Documents.full_name(self, from: Document, name: Str) -> Text {
 fn Documents.add_parts(self, from: Document, edit rules: Map<Text, List<Part>>) {
   for _, entry in from.entries {
     found = @part_for(from, entry)
-    edit parts = rules.get_or_insert(found.entry.name.lower_ascii(), [])
-    if entry.origin is :defined { parts.insert(0, found) } else { parts.push(found) }
+    key = found.entry.name.lower_ascii()
+    if edit rules.get(key) is some(parts) {
+      parts.insert(if entry.origin is :defined { 0 } else { parts.size }, found)
+    } else {
+      rules[key] = [found]  // Most rules have one part, and a push would make room for several.
+    }
   }
 }
 
@@ -121,7 +126,7 @@ fn add_undefined(edit rules: Map<Text, List<Part>>) {
     }
   }
 
-  for each in missing {
+  for each in take missing {
     _ = rules.get_or_insert(each.entry.name.lower_ascii(), [each])
   }
 }
@@ -129,8 +134,9 @@ fn add_undefined(edit rules: Map<Text, List<Part>>) {
 fn Documents.part_for(self, from: Document, take entry: Entry) -> Part {
   var uses = List<Text>()
   for alternative in take replace(edit entry.alternatives, []) {
-    var meant = alternative.renamed(name => @full_name(from, name))
-    match @import_for(from, entry, alternative) {
+    var meant = alternative
+    meant.rename(name => @full_name(from, name))
+    match @import_for(from, entry, meant) {
       some(found) if found.from.has_equals_for(found.name) => {
         meant = :name(@full_name(found.from, found.name))
       }
