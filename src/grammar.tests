@@ -160,3 +160,7 @@ test "a sample is no problem just if it repeats its rule unchanged" {
   digit = read("DIGIT = <RFC 5234>\nDIGIT=<RFC 5234>\nDIGIT=%x30-39\ndigit=%x31").rule("DIGIT")
   expect digit.origin is :core and digit.problem_lines() == [4]
 }
+
+test "an undefined name is spelled as it's first used, even if a core rule's =/ uses it later" {
+  expect read("a = Missing\nSP =/ MISSING").rule("missing").name == "Missing"
+}

@@ -29,12 +29,12 @@ pub fn resolve(draft: Document, cited: [Document]) -> List<Part> {
   documents.add_parts(core, edit rules)
   documents.add_parts(draft, edit rules)
   for each in cited { documents.add_parts(each, edit rules) }
-  add_undefined(edit rules)
+
+  roots = draft.entries.map((name, _) => documents.full_name(draft, name).lower_ascii())
+  wanted = reach(edit rules, roots)
   documents.report_ambiguous(draft, edit rules)
   for each in cited { documents.report_ambiguous(each, edit rules) }
 
-  roots = draft.entries.map((name, _) => documents.full_name(draft, name).lower_ascii())
-  wanted = reached(rules, roots)
   var order = Set.of(roots.filter(key => rules[key][0].document is none))
   for each in cited {
     keys = each.entries.map((name, _) => each.qualified(name).lower_ascii())
@@ -115,22 +115,6 @@ fn Documents.add_parts(self, from: Document, edit rules: Map<Text, List<Part>>) 
   }
 }
 
-// Gives an empty part to each name that's only used.
-fn add_undefined(edit rules: Map<Text, List<Part>>) {
-  var missing = List<Part>()
-  for _, parts in rules {
-    for user in parts {
-      for name in user.uses.filter(name => not rules.has(name.lower_ascii())) {
-        missing.push(Part { entry: Entry { name }, document: user.document })
-      }
-    }
-  }
-
-  for each in take missing {
-    _ = rules.get_or_insert(each.entry.name.lower_ascii(), [each])
-  }
-}
-
 fn Documents.part_for(self, from: Document, take entry: Entry) -> Part {
   var uses = List<Text>()
   for alternative in take replace(edit entry.alternatives, []) {
@@ -176,7 +160,7 @@ fn Documents.report_ambiguous(self, from: Document, edit rules: Map<Text, List<P
     definers = @definers.get(key) else continue
     if definers.size == 1 or from.defines(key) { continue }
 
-    // A word that's only in an unreadable rule isn't taken for a name.
+    // It has no rule if it isn't reached, or is only a word in an unreadable one.
     edit parts = rules.get(from.qualified(key).lower_ascii()) else continue
     labels = definers.map(at => @cited[at].labels[0]).sorted().join(" and ")
     message = "{labels} each define it, so it isn't imported"
@@ -184,15 +168,24 @@ fn Documents.report_ambiguous(self, from: Document, edit rules: Map<Text, List<P
   }
 }
 
-// Returns the roots and the keys of all that they use, nearest first.
-fn reached(rules: Map<Text, List<Part>>, take roots: List<Text>) -> Set<Text> {
+// Returns the roots and the keys of all that they use, nearest first. A name that's only used is
+// given an empty part, with the spelling that it's first met in.
+fn reach(edit rules: Map<Text, List<Part>>, take roots: List<Text>) -> Set<Text> {
   var seen = Set.of(roots), queue = roots, at = 0
   while at < queue.size {
-    for each in rules[queue[at]] {
-      for name in each.uses {
-        key = name.lower_ascii()
-        if seen.add(key) { queue.push(key) }
+    var met = List<Part>()
+    for user in rules[queue[at]] {
+      for name in user.uses {
+        if seen.add(name.lower_ascii()) {
+          met.push(Part { entry: Entry { name }, document: user.document })
+        }
       }
+    }
+
+    for empty in take met {
+      key = empty.entry.name.lower_ascii()
+      _ = rules.get_or_insert(key, [empty])
+      queue.push(key)
     }
 
     at += 1
