@@ -103,9 +103,9 @@ Cited documents:
 - A problem's line is in its rule's own document, unless it says otherwise, as in "line 3 of the draft".
 
 Examples and first characters:
-- Undefined names, prose and unreadable rules are *gaps*. What one stands for is never guessed, so no
-  example goes through it. An example is marked "shortest known" if a gap might allow a shorter one.
-  A rule that can't avoid a gap gets an outline in place of an example.
+- Undefined names, unreadable rules and prose that imports nothing are *gaps*. What one stands for is
+  never guessed, so no example goes through it. An example is marked "shortest known" if a gap might
+  allow a shorter one. A rule that can't avoid a gap gets an outline in place of an example.
 - First characters take each gap for some text that isn't empty, and name the gaps that can come
   first. If empty gaps would allow more characters, those are shown too.
 - A rule is endless if it couldn't finish whatever its gaps stood for. That includes a rule that

@@ -36,6 +36,27 @@ always takes just two digits.
 | `<` `>` | | Scroll a wide diagram sideways |
 | `q` | Quit | Quit |
 
+## Cited documents
+To follow a draft's rules into the documents that it cites, give each after the draft with the label
+that it's cited by, as in `URI=rfc3986.txt`, or `URI,RFC3986=rfc3986.txt` if it has several.
+
+    tmp/main examples/draft-parcel-locker.txt RFC5322=examples/mail-addresses.txt
+
+The draft's `mailbox = <addr-spec, see [RFC5322], Section 3.4.1>` is no longer a gap. Type `/mailbox`
+and press Enter:
+
+     Shortest example  "0@0"
+     Its length        3 characters
+     First characters  "\"" "+" "-" "0"-"9" "A"-"Z" "_" "a"-"z"
+     Used by           contact
+     Uses              RFC5322:addr-spec
+
+     ●─ RFC5322:addr-spec ─●
+
+A name that a document uses or extends, but doesn't define, means the rule of the one cited document
+that does. Otherwise each keeps its own names, so `quoted` and `RFC5322:quoted` are different rules. Only
+the cited rules that the draft extends or reaches are shown.
+
 ## Limits of reading
 A draft doesn't mark which of its lines are grammar, so they're told by their shape. NOTES.md has the
 exact rules.
@@ -43,15 +64,22 @@ exact rules.
   definition of that name does. Any other sample of a rule's shape is read as a rule.
 - In plain text, a picture's `x = 1` is read as a rule, and an indented picture can be read as part of
   the rule above it. In XML, `<artwork type="ascii-art">` isn't read, even if it holds ABNF.
+- An unindented line with a sentence straight under it is taken for English, even if it's ABNF such as
+  `SP version CRLF`. It ends the rule above with no warning.
+- An import is a `=` definition that's just one prose. Only its first word and its first citation are
+  read, so its other words, such as a section number or an exception, are ignored.
 - A web page is refused, so use the draft's text or XML. One that doesn't begin with `<!DOCTYPE html`
   or `<html` isn't known for one.
 - `~~~ word` opens a block of Markdown even in plain text, and hides any rules up to a later `~~~`.
 
 ## What's proved
-The proofs start from a draft's rules once they've been found, parsed and gathered by name, and end at
-the results that are handed to the screen. src/meaning.stet says what it means for a text to follow
-such a rule. Undefined names, prose and unreadable rules are *gaps*, as NOTES.md explains. For every
-grammar, and for each of its rules and listed alternatives:
+The proofs start from the rules of a draft and its cited documents once they've been found, parsed and
+gathered into one grammar, and end at the results that are handed to the screen. So they hold across
+documents, but which rule a name or an import means is only tested.
+
+src/meaning.stet says what it means for a text to follow such a rule. Undefined names, unreadable rules
+and prose that imports nothing are *gaps*, as NOTES.md explains. For every grammar, and for each of its
+rules and listed alternatives:
 - An example follows it without going through a gap, and no shorter text does. The example's length
   is exact, and so are its first 1,000 characters, which are all that's shown.
 - It gets an example whenever there's one of fewer than 10^18 characters. That's marked "shortest
@@ -61,7 +89,8 @@ grammar, and for each of its rules and listed alternatives:
 - Otherwise it gets an outline, which follows it with a placeholder for each gap.
 
 And for each rule:
-- Its name, in any case, leads to it and to no other rule.
+- Its full name, in any case, leads to it and to no other rule. That's the name that's shown, except
+  that a core rule's has a hidden mark if the draft has taken its name.
 - Its first characters, and the gaps that it can begin with, are exactly those that a text following
   it can begin with, if each gap is a placeholder. So are those for when the gaps are empty.
 - It's among the users of a rule exactly when that rule is among those it uses. Which names it uses is
@@ -83,6 +112,8 @@ network allows just the texts that the rules do.
 | Refusing a web page | The program is run on files that begin in random ways | main.tests |
 | Gathering `=` and `=/`, listing nested alternatives, the list of endless rules and what holds them up | Random grammars, with and without gaps, go from text to results, which are compared with a slow model's | model.tests |
 | The links on a page, and the lists of undefined and unused rules | They're compared with the names that were written in a random draft | links.tests |
+| What a name or an import means, which cited rules are shown, and that the documents' order doesn't matter | Random documents, in different orders, are compared with one draft that a slow model merges from them | merging.tests |
+| The forms of a citation, the arguments, and which document a line is shown under | Only fixed cases check the answers | citation.tests, main.tests, imports.tests |
 | Diagrams | Random rules are read back by following the tracks | tracks.tests |
 | How examples and characters are written | Random ones are read back | wording.tests |
 | The literal filter | Random literals are looked for as they were written | listing.tests |
@@ -97,13 +128,15 @@ test/large.stet opens drafts of 50,000 rules. These were measured by hand:
 | Draft | Opens in | Memory |
 |-|-|-|
 | 50,000 lines, mostly prose, with 2,000 rules | 0.3 s | 55 MB |
-| A chain of 50,000 rules like `r1 = "a" r2 / "b" r2` | 1 s | 210 MB |
-| 50,000 rules, each with two keywords and six names | 6 to 8 s | 1.2 GB |
+| A chain of 50,000 rules like `r1 = "a" r2 / "b" r2` | 1 s | 230 MB |
+| 50,000 rules, each with two keywords and six names | 7 to 11 s | 1.2 GB |
+| A chain of 100,000 imports between two cited documents | 1.3 s | 210 MB |
 
 ## The code
 | In src/ | Job |
 |-|-|
-| markup, draft, abnf, tokens, expression, grammar | From a draft's text to linked rules |
+| markup, draft, abnf, tokens, expression, document | From one document's text to its definitions, by name |
+| citation, imports, grammar | From all the documents to linked rules |
 | meaning | What those rules mean, for claims |
 | translation, network, example, shortest, first, catalog | From rules to examples and first characters, with lemmas in proofs/ |
 | span, wording, canvas, diagram, page | From those to rows of text |
