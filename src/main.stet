@@ -52,7 +52,7 @@ fn usage_error(message: LogLine) -> Refusal { Refusal { exit_code: 2, message } 
 // The limits don't see a file in an argument such as URI=FILE. They allow these as `config`.
 fn cited_files() -> List<CitedFile> {
   settings.load(() => {
-    options = cli.given<Options>() catch _ { panic("main has read the options") }
+    options = cli.given<Options>() catch e { fail usage_error("{e}") }
     var files = List<CitedFile>(), seen = Set<Text>()
     for argument in options.cited {
       (written, file) = argument.cut('=')
