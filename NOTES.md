@@ -80,7 +80,8 @@ Reading a draft:
 Cited documents:
 - Each is given as `URI=FILE` or `URI,RFC3986=FILE`. A label is a letter and then letters, digits, `-`
   or `.`, and ignores case. A malformed argument or a repeated label gives exit code 2, before any file
-  is read. Each file is read alone, and refused as a draft is. If there are several, the message names it.
+  is read. Each file is read alone, and refused as a draft is. If there are several, the message
+  names it.
 - Each document keeps its own names, even undefined ones. A cited rule is shown with its document's
   first label, as `URI:host`, in diagrams and alternatives too. Cited documents import from each other,
   but never from the draft.

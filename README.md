@@ -54,8 +54,8 @@ and press Enter:
      ●─ RFC5322:addr-spec ─●
 
 A name that a document uses or extends, but doesn't define, means the rule of the one cited document
-that does. Otherwise each keeps its own names, so `quoted` and `RFC5322:quoted` are different rules. Only
-the cited rules that the draft extends or reaches are shown.
+that does. Otherwise each keeps its own names, so `quoted` and `RFC5322:quoted` are different rules.
+Only the cited rules that the draft extends or reaches are shown.
 
 ## Limits of reading
 A draft doesn't mark which of its lines are grammar, so they're told by their shape. NOTES.md has the
