@@ -1,14 +1,13 @@
 # Notes
 
 ## Open questions
-- Should a cited document's `WSP =/ "_"` change WSP for the draft too? It does, since the core rules
-  are shared and only a `=` is said to leave them alone.
-- Does a document that has `x = <x, see [Q]>` and also `x =/ "more"` "only import" `x`? It's taken
-  not to, since its `x` differs from Q's. So a bare `x` elsewhere is undefined, and names them both.
+- What should follow `"" (empty)` if every other text needs a gap, as in `a = [ missing ]`? There's no
+  second example then, so it gets an outline, as it would in place of a first:
+  `"" (empty), or else in outline: <missing>`.
 
 ## Rules that must always hold
 1. Every example really follows its rule or alternative.
-2. No shorter text follows it.
+2. No shorter text follows it, except that the empty text is shorter than a second example.
 3. A rule that can never finish expanding is reported and has no example, and no other rule is
    reported as endless.
 4. A rule's first characters are exactly those that a text following it can begin with, even after
@@ -94,11 +93,13 @@ Cited documents:
   a problem, at the first line that has it. Prose that would stand for its own rule is just a gap.
 - A name that a document uses or extends, that it has no `=` for and that isn't core, is *imported by
   name* from the one cited document that defines it. One isn't counted if all that it says of the name
-  is to import the same name by prose from another. If several remain, the name is undefined, and has a
-  problem at the first definition that mentions it. The names in an unreadable rule are imported too.
-- A `=/` on a core name, or one that's imported by name, adds to that rule for all of its users. The
-  rule's own alternatives come first, then the draft's, and then those of the cited documents as they
-  were given, even if they repeat another document's.
+  is to import the same name by prose from another, but it is if it also extends the name. If several
+  remain, the name is undefined, and has a problem at the first definition that mentions it. The names
+  in an unreadable rule are imported too.
+- A `=/` on a core name, or one that's imported by name, adds to that rule for all of its users, so a
+  cited document's changes a core rule for the draft too. The rule's own alternatives come first, then
+  the draft's, and then those of the cited documents as they were given, even if they repeat another
+  document's.
 - Only the cited rules that the draft extends or reaches are listed or linked, and never as unused.
   They come after the draft's own, each document's in its order, and before the other core rules.
 - A problem's line is in its rule's own document, unless it says otherwise, as in "line 3 of the draft".
@@ -117,6 +118,11 @@ Examples and first characters:
 - Only the first 1,000 characters of an example are shown, with its whole length. If that would be
   10^18 or more, the rule is only said to be too long. But if a gap might allow less, it gets an
   outline.
+- Wherever an empty example is shown, it's followed by a *second*, the shortest that isn't empty, as in
+  `"" (empty), or else "GET"`. There's none if only the empty text follows the rule or alternative,
+  whatever its gaps stand for. "Its length" and the remarks under it are about the first.
+- A second is chosen, written and cut short like any example. It too can be an outline, or too long.
+  It's marked "shortest known" if a gap might allow a shorter text that isn't empty.
 
 Filters:
 - A filter ignores case, finds any part of a name or a string, and applies to all of the lists.
