@@ -83,19 +83,19 @@ pub fn Catalog.finding(self, node: NodeId) -> Finding {
     network.stays_valid(real, emptied, expansion)
   }
 
-  least = @with_empty_gaps.examples[node] else return :endless
+  least = @with_empty_gaps.example(node) else return :endless
   if least.size == huge { return :too_long }
-  if @without_gaps.examples[node] is some(found) and found.size < huge {
+  if @without_gaps.example(node) is some(found) and found.size < huge {
     return if found.size == least.size { :shortest(found) } else { :shortest_known(found) }
   }
 
-  :outline(@with_placeholders.examples[node] else panic("a placeholder fills a gap as well"))
+  :outline(@with_placeholders.example(node) else panic("a placeholder fills a gap as well"))
 }
 
 pub fn Catalog.is_endless(self, id: RuleId) -> Bool {
   claim result == not can_finish(@with_empty_gaps.net.nodes, id)
 
-  @with_empty_gaps.examples[id] is none
+  @with_empty_gaps.example(id) is none
 }
 
 pub spec fn can_finish(nodes: [Node], id: Int) -> Bool {

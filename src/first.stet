@@ -81,7 +81,7 @@ fn leading_parts(solved: Solved, id: NodeId) -> (NodeId?, NodeId?) {
     :either(first, second) => (first, second)
     :repeat(count, item) => (if count.most == 0 { none } else { item }, none)
     // A text can't begin in one part if it could never finish in the other.
-    :both(first, second) => match (solved.examples[first], solved.examples[second]) {
+    :both(first, second) => match (solved.example(first), solved.example(second)) {
       (some(start), some(_)) => (first, if start.size == 0 { second } else { none })
       else => (none, none)
     }

@@ -1,5 +1,5 @@
-// Finds a shortest example for every node, by Knuth's extension of Dijkstra's algorithm to
-// grammars.
+// Finds the nodes that can be empty, and then each node's shortest example that isn't, by Knuth's
+// extension of Dijkstra's algorithm to grammars.
 part proofs/shortest
 
 import ./example { Amount, Example, huge }
@@ -8,34 +8,79 @@ import ./network { Expansion, Network, Node, NodeId, follows, is_valid, joined }
 // A node that has a better example waiting, and what that one costs.
 type Waiting { cost: (Amount, Amount), id: NodeId }
 
-// A network with an example for each node, or none for one that no text follows.
-pub type Solved { pub readonly net: Network, pub readonly examples: List<Example?> }
-  claim @examples.size == @net.nodes.size
-  claim are_real(@net.nodes, @examples)
-  claim are_shortest(@net.nodes, @examples)
+// A network, with what was found for each node.
+pub type Solved {
+  pub readonly net: Network,
+  pub readonly can_be_empty: List<Bool>,
+  pub readonly nonempty: List<Example?>,  // none if no text follows it, or only the empty one
+}
+  claim are_the_empty_ones(@net.nodes, @can_be_empty)
+  claim @nonempty.size == @net.nodes.size
+  claim are_real(@net.nodes, @nonempty)
+  claim are_shortest(@net.nodes, @nonempty)
+
+// Returns a shortest example, or none if no text follows the node.
+pub fn Solved.example(self, id: NodeId) -> Example? {
+  require id < @net.nodes.size
+
+  if @can_be_empty[id] { example.empty() } else { @nonempty[id] }
+}
 
 pub fn solve(take net: Network) -> Solved {
   claim result.net == old net
   claim terminates
 
-  examples = find_examples(net)
-  Solved { net, examples }
+  users = users_of(net)
+  can_be_empty = find_empty(net, users)
+  nonempty = find_nonempty(net, users, can_be_empty)
+  Solved { net, can_be_empty, nonempty }
 }
 
-fn find_examples(net: Network) -> List<Example?> {
+fn find_empty(net: Network, users: [List<NodeId>]) -> List<Bool> {
+  proved require are_users(net.nodes, users)
+  claim are_the_empty_ones(net.nodes, result)
+
+  nodes = net.nodes
+  var can_be_empty = List.filled(nodes.size, false)
+  var pending = List<NodeId>.filled_by(nodes.size, id => id)
+  loop {
+    next = pending.pop() else break
+    if can_be_empty[next] or not allows_empty(nodes[next], can_be_empty) { continue }
+    can_be_empty[next] = true
+    pending.extend(users[next])
+  }
+
+  can_be_empty
+}
+
+// Whether a node can be empty, going by which of its parts can.
+fn allows_empty(node: Node, can_be_empty: [Bool]) -> Bool {
+  require node.refers_below(can_be_empty.size)
+
+  match node {
+    :nothing | :one_of(_) => false
+    :empty => true
+    :named(body) => can_be_empty[body]
+    :either(first, second) => can_be_empty[first] or can_be_empty[second]
+    :both(first, second) => can_be_empty[first] and can_be_empty[second]
+    :repeat(count, item) => count.least == 0 or can_be_empty[item]
+  }
+}
+
+fn find_nonempty(net: Network, users: [List<NodeId>], can_be_empty: [Bool]) -> List<Example?> {
+  proved require are_users(net.nodes, users) and are_the_empty_ones(net.nodes, can_be_empty)
   claim result.size == net.nodes.size
   claim are_real(net.nodes, result)
   claim are_shortest(net.nodes, result)
 
   nodes = net.nodes
-  users = users_of(net)
   var found = List<Example?>.filled(nodes.size, none), waiting = Heap<Waiting>()
   for id in 0..nodes.size {
     invariant every other in 0..id {
-      is_settled(nodes, found, other) or is_waiting(waiting, other)
+      is_settled(nodes, can_be_empty, found, other) or is_waiting(waiting, other)
     }
 
-    enqueue(net, found, id, edit waiting)
+    enqueue(net, can_be_empty, found, id, edit waiting)
   }
 
   // The cheapest goes first, so each node is given an example only once.
@@ -44,35 +89,44 @@ fn find_examples(net: Network) -> List<Example?> {
 
     // Every example so far is real, and any node that could do better is waiting for its turn.
     invariant found.size == nodes.size and are_real(nodes, found)
-    invariant every id in 0..nodes.size { is_settled(nodes, found, id) or is_waiting(waiting, id) }
+    invariant every id in 0..nodes.size {
+      is_settled(nodes, can_be_empty, found, id) or is_waiting(waiting, id)
+    }
 
     next = waiting.pop(is_cheaper) else break
-    better = improvement(net, found, next.id) else continue
+    better = improvement(net, can_be_empty, found, next.id) else continue
     found[next.id] = better
     for at, user in users[next.id] {
       invariant every id in 0..nodes.size {
-        is_settled(nodes, found, id) or is_waiting(waiting, id) or users[next.id][at..].has(id)
+        is_settled(nodes, can_be_empty, found, id)
+          or is_waiting(waiting, id)
+          or users[next.id][at..].has(id)
       }
 
-      enqueue(net, found, user, edit waiting)
+      enqueue(net, can_be_empty, found, user, edit waiting)
     }
   }
 
-  proof settled_is_shortest(net, found)
+  proof settled_is_shortest(net, can_be_empty, found)
   found
 }
 
-// Every example follows its node.
+pub spec fn are_the_empty_ones(nodes: [Node], can_be_empty: [Bool]) -> Bool {
+  can_be_empty.size == nodes.size
+    and every id in 0..nodes.size { can_be_empty[id] == follows(nodes, id, []) }
+}
+
+// Every example follows its node, and isn't empty.
 pub spec fn are_real(nodes: [Node], found: [Example?]) -> Bool {
   every id in 0..found.size {
-    if found[id] is some(example) { follows(nodes, id, example.whole) }
+    if found[id] is some(example) { example.size > 0 and follows(nodes, id, example.whole) }
   }
 }
 
-// If any text follows a node, the node has an example, and that text isn't shorter.
+// If a text that isn't empty follows a node, the node has an example, and that text isn't shorter.
 pub spec fn are_shortest(nodes: [Node], found: [Example?]) -> Bool {
   every expansion: Expansion {
-    if is_valid(nodes, expansion) {
+    if is_valid(nodes, expansion) and expansion.text.size > 0 {
       0 <= expansion.id < found.size
         and found[expansion.id] is some(example)
         and example.size <= expansion.text.size
@@ -86,12 +140,7 @@ fn is_cheaper(first: Waiting, second: Waiting) -> Bool {
 
 // Returns the nodes that refer to each node.
 fn users_of(net: Network) -> List<List<NodeId>> {
-  claim result.size == net.nodes.size
-  claim every id in 0..result.size {
-    every user in 0..result.size {
-      if refers_to(net.nodes[user], id) { result[id].has(user) }
-    }
-  }
+  claim are_users(net.nodes, result)
 
   var users = List.filled(net.nodes.size, List<NodeId>())
   for user, node in net.nodes {
@@ -108,67 +157,85 @@ fn users_of(net: Network) -> List<List<NodeId>> {
   users
 }
 
-fn enqueue(net: Network, found: [Example?], id: NodeId, edit waiting: Heap<Waiting>) {
+fn enqueue(
+  net: Network,
+  can_be_empty: [Bool],
+  found: [Example?],
+  id: NodeId,
+  edit waiting: Heap<Waiting>,
+) {
   require found.size == net.nodes.size and id < found.size
-  claim is_settled(net.nodes, found, id) or is_waiting(waiting, id)
+  claim is_settled(net.nodes, can_be_empty, found, id) or is_waiting(waiting, id)
   claim every other: Int {
     if is_waiting(old waiting, other) { is_waiting(waiting, other) }
   }
 
-  better = improvement(net, found, id) else return
+  better = improvement(net, can_be_empty, found, id) else return
   waiting.push(Waiting { cost: better.cost(), id }, is_cheaper)
 }
 
 // Returns the example that a node's parts now allow, if it's better than the one that it has.
-fn improvement(net: Network, found: [Example?], id: NodeId) -> Example? {
+fn improvement(net: Network, can_be_empty: [Bool], found: [Example?], id: NodeId) -> Example? {
   require found.size == net.nodes.size and id < found.size
-  claim if result is none { is_settled(net.nodes, found, id) }
+  claim if result is none { is_settled(net.nodes, can_be_empty, found, id) }
   claim if result is not none { room_to_improve(result) < room_to_improve(found[id]) }
-  claim if result is some(better) { size_from_parts(net.nodes[id], found) == better.size }
-  claim if result is some(better) and are_real(net.nodes, found) {
-    follows(net.nodes, id, better.whole)
+  claim if result is some(better) {
+    size_from_parts(net.nodes[id], can_be_empty, found) == better.size
   }
 
-  candidate = from_parts(net, found, id)
+  claim if are_the_empty_ones(net.nodes, can_be_empty) and are_real(net.nodes, found) {
+    if result is some(better) { better.size > 0 and follows(net.nodes, id, better.whole) }
+  }
+
+  candidate = from_parts(net, can_be_empty, found, id)
   if is_better(candidate, found[id]) { candidate } else { none }
 }
 
-// Returns the best example that can be made from those of the node's parts.
-fn from_parts(net: Network, found: [Example?], id: NodeId) -> Example? {
+// Returns the best example that can be made from those of the node's parts. None of them is empty.
+fn from_parts(net: Network, can_be_empty: [Bool], found: [Example?], id: NodeId) -> Example? {
   require found.size == net.nodes.size and id < found.size
-  claim (result is none) == (size_from_parts(net.nodes[id], found) is none)
-  claim if result is some(made) { size_from_parts(net.nodes[id], found) == made.size }
-  claim if result is some(made) and are_real(net.nodes, found) {
-    follows(net.nodes, id, made.whole)
+  spec offered = size_from_parts(net.nodes[id], can_be_empty, found)
+  claim (result is none) == (offered is none)
+  claim if result is some(made) { offered == made.size }
+  claim if are_the_empty_ones(net.nodes, can_be_empty) and are_real(net.nodes, found) {
+    if result is some(made) { made.size > 0 and follows(net.nodes, id, made.whole) }
   }
 
   nodes = net.nodes
   match nodes[id] {
-    :nothing => none
-    :empty => {
-      proof network.follows_leaf(nodes, id, [])
-      example.empty()
-    }
+    :nothing | :empty => none
     :one_of(range) => example.one_of(range)
     :named(body) => found[body]
     :either(first, second) => {
-      chosen = if is_better(found[second], found[first]) { second } else { first }
+      chosen = better_part(found, first, second)
       inner = try found[chosen]
       proof network.follows_part(nodes, id, chosen, inner.whole)
       inner
     }
-    :both(first, second) => {
-      left = try found[first]
-      right = try found[second]
-      proof network.follows_both(nodes, id, left.whole, right.whole)
-      left.followed_by(right)
+    // One part is enough to keep the whole from being empty.
+    :both(first, second) => match (can_be_empty[first], can_be_empty[second]) {
+      (true, true) => found[better_part(found, first, second)]
+      (true, false) => found[second]
+      (false, true) => found[first]
+      (false, false) => {
+        left = try found[first]
+        right = try found[second]
+        proof network.follows_both(nodes, id, left.whole, right.whole)
+        left.followed_by(right)
+      }
     }
+    :repeat(count, _) if count.most == 0 => none
+    :repeat(count, item) if count.least == 0 or can_be_empty[item] => found[item]
     :repeat(count, item) => {
-      inner = if count.least == 0 { example.empty() } else { try found[item] }
+      inner = try found[item]
       proof network.follows_repeat(nodes, id, inner.whole, count.least)
       inner.repeated(count.least)
     }
   }
+}
+
+fn better_part(found: [Example?], first: NodeId, second: NodeId) -> NodeId {
+  if is_better(found[second], found[first]) { second } else { first }
 }
 
 fn is_better(candidate: Example?, current: Example?) -> Bool {

@@ -1,14 +1,21 @@
-import ./expression { Count }
+import ./expression { Count, optional }
 import ./network { Range }
 
 fn only(char: Char) -> Node { :one_of(Range { low: Int(char), high: Int(char) }) }
 
-// Returns each node's example, or a dash for none.
+fn spelled(found: Example?) -> Text {
+  example = found else return "-"
+  example.start().map(symbol => "{Char(u8(symbol))}").join("")
+}
+
+// These return each node's example, or a dash for none.
 fn examples_of(take nodes: List<Node>) -> List<Text> {
-  solve(Network { nodes }).examples.map(found => {
-    example = found else return "-"
-    example.start().map(symbol => "{Char(u8(symbol))}").join("")
-  })
+  solved = solve(Network { nodes })
+  List.filled_by(solved.net.nodes.size, id => spelled(solved.example(id)))
+}
+
+fn nonempty_of(take nodes: List<Node>) -> List<Text> {
+  solve(Network { nodes }).nonempty.map(found => spelled(found))
 }
 
 test "a recursive node takes its way out" {
@@ -29,4 +36,22 @@ test "of two examples of one size, the easier to read is chosen, and otherwise t
 
 test "a shorter example beats one that's easier to read" {
   expect examples_of([only('!'), only('a'), :both(1, 1), :either(2, 0)])[3] == "!"
+}
+
+test "a sequence that isn't empty leaves out all the parts that it can" {
+  parts: List<Node> = [only('a'), :both(0, 0), :repeat(optional, 0), :repeat(optional, 1)]
+  expect nonempty_of(parts + [:both(2, 3), :both(3, 2), :both(2, 1), :both(1, 2)])
+    == ["a", "aa", "a", "aa", "a", "a", "aa", "aa"]
+}
+
+test "a repeat that isn't empty needs only one item that isn't, if the others can be" {
+  (thrice, no_times) = (Count { least: 3, most: 3 }, Count { least: 0, most: 0 })
+  repeats: List<Node> = [:repeat(thrice, 0), :repeat(thrice, 1), :repeat(no_times, 0)]
+  expect nonempty_of([only('a'), :repeat(optional, 0)] + repeats)[2..] == ["aaa", "a", "-"]
+}
+
+test "a node may allow only the empty text, even if it's recursive" {
+  nodes: List<Node> = [:empty, :either(0, 2), :both(1, 1), :repeat(optional, 4), :named(4)]
+  expect examples_of(nodes) == ["", "", "", "", "-"]
+  expect nonempty_of(nodes) == ["-", "-", "-", "-", "-"]
 }

@@ -126,7 +126,7 @@ proof fn part_is_completed(solved: Solved, id: NodeId, part: Expansion) {
     :named(_) | :either(_, _) => network.follows_part(nodes, id, part.id, part.text)
     :repeat(count, _) => network.follows_repeat(nodes, id, part.text, max(count.least, 1))
     :both(first, second) => {
-      if solved.examples[first] is some(start) and solved.examples[second] is some(end) {
+      if solved.example(first) is some(start) and solved.example(second) is some(end) {
         network.follows_both(nodes, id, part.text, end.whole)
         network.follows_both(nodes, id, start.whole, part.text)
       }

@@ -8,6 +8,14 @@ spec fn refers_to(node: Node, id: Int) -> Bool {
   }
 }
 
+spec fn are_users(nodes: [Node], users: [List<NodeId>]) -> Bool {
+  users.size == nodes.size and every id in 0..nodes.size {
+    every user in 0..nodes.size {
+      if refers_to(nodes[user], id) { users[id].has(user) }
+    }
+  }
+}
+
 spec fn is_waiting(waiting: Heap<Waiting>, id: Int) -> Bool {
   any entry in waiting.items() { entry.id == id }
 }
@@ -24,55 +32,70 @@ spec fn size_at(found: [Example?], id: Int) -> Int? {
   if 0 <= id < found.size and found[id] is some(example) { example.size } else { none }
 }
 
+spec fn lesser_size(found: [Example?], first: Int, second: Int) -> Int? {
+  left = size_at(found, first) else return size_at(found, second)
+  right = size_at(found, second) else return left
+  min(left, right)
+}
+
 // The least size that the examples of a node's parts allow.
-spec fn size_from_parts(node: Node, found: [Example?]) -> Int? {
+spec fn size_from_parts(node: Node, can_be_empty: [Bool], found: [Example?]) -> Int? {
   match node {
-    :nothing => none
-    :empty => 0
+    :nothing | :empty => none
     :one_of(_) => 1
     :named(body) => size_at(found, body)
-    :either(first, second) => {
-      left = size_at(found, first) else return size_at(found, second)
-      right = size_at(found, second) else return left
-      min(left, right)
+    :either(first, second) => lesser_size(found, first, second)
+    :both(first, second) => match (try can_be_empty.get(first), try can_be_empty.get(second)) {
+      (true, true) => lesser_size(found, first, second)
+      (true, false) => size_at(found, second)
+      (false, true) => size_at(found, first)
+      (false, false) => min((try size_at(found, first)) + (try size_at(found, second)), huge)
     }
-    :both(first, second) => min((try size_at(found, first)) + (try size_at(found, second)), huge)
-    :repeat(count, _) if count.least == 0 => 0
+    :repeat(count, _) if count.most == 0 => none
+    :repeat(count, item) if count.least == 0 or can_be_empty.get(item) == true =>
+      size_at(found, item)
     :repeat(count, item) => min(count.least * (try size_at(found, item)), huge)
   }
 }
 
 // The node's parts offer nothing shorter than its example.
-spec fn is_settled(nodes: [Node], found: [Example?], id: Int) -> Bool {
-  if 0 <= id < nodes.size and size_from_parts(nodes[id], found) is some(offered) {
+spec fn is_settled(nodes: [Node], can_be_empty: [Bool], found: [Example?], id: Int) -> Bool {
+  if 0 <= id < nodes.size and size_from_parts(nodes[id], can_be_empty, found) is some(offered) {
     size_at(found, id) is some(size) and size <= offered
   }
 }
 
-proof fn settled_is_shortest(net: Network, found: [Example?]) {
-  require every id in 0..net.nodes.size { is_settled(net.nodes, found, id) }
+proof fn settled_is_shortest(net: Network, can_be_empty: [Bool], found: [Example?]) {
+  require every id in 0..net.nodes.size { is_settled(net.nodes, can_be_empty, found, id) }
   claim are_shortest(net.nodes, found)
 
   prove every expansion: Expansion {
     if is_valid(net.nodes, expansion) { is_no_shorter(found, expansion) }
   } by {
-    none_is_shorter(net.nodes, found, expansion)
+    none_is_shorter(net.nodes, can_be_empty, found, expansion)
   }
 }
 
 spec fn is_no_shorter(found: [Example?], expansion: Expansion) -> Bool {
-  size_at(found, expansion.id) is some(size) and size <= expansion.text.size
+  if expansion.text.size > 0 {
+    size_at(found, expansion.id) is some(size) and size <= expansion.text.size
+  }
 }
 
 // By induction on the expansion: its parts are no shorter than their examples, and its node is
 // settled.
-proof fn none_is_shorter(nodes: [Node], found: [Example?], expansion: Expansion) {
-  require every id in 0..nodes.size { is_settled(nodes, found, id) }
+proof fn none_is_shorter(
+  nodes: [Node],
+  can_be_empty: [Bool],
+  found: [Example?],
+  expansion: Expansion,
+) {
+  require every id in 0..nodes.size { is_settled(nodes, can_be_empty, found, id) }
   require is_valid(nodes, expansion)
   claim is_no_shorter(found, expansion)
 
   prove every part in expansion.parts { is_no_shorter(found, part) } by {
-    none_is_shorter(nodes, found, part)
+    none_is_shorter(nodes, can_be_empty, found, part)
   }
 
   if nodes[expansion.id] is :repeat(count, item) and count.least > 0 {
