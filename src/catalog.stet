@@ -14,14 +14,14 @@ pub type Catalog {
   pub readonly translation: Translation,
   without_gaps: Solved,
   with_placeholders: Solved,
-  with_empty_gaps: Solved,
+  with_optional_gaps: Solved,
 }
   // Each network says just what the draft's rules do, for its own reading of the gaps.
   claim identical(@translation.source, @grammar)
   claim @translation.is_faithful(:impossible, @without_gaps.net.nodes)
   claim @translation.is_faithful(:placeholder, @with_placeholders.net.nodes)
-  claim @translation.is_faithful(:empty, @with_empty_gaps.net.nodes)
-  claim is_filled_in(@without_gaps.net.nodes, @with_empty_gaps.net.nodes)
+  claim @translation.is_faithful(:optional, @with_optional_gaps.net.nodes)
+  claim is_filled_in(@without_gaps.net.nodes, @with_optional_gaps.net.nodes)
 
 // What there is to show for a rule or an alternative.
 pub type Finding =
@@ -50,7 +50,7 @@ pub fn of(take rules: Grammar) -> Catalog {
   Catalog {
     without_gaps: shortest.solve(translated.network(:impossible)),
     with_placeholders: shortest.solve(translated.network(:placeholder)),
-    with_empty_gaps: shortest.solve(translated.network(:empty)),
+    with_optional_gaps: shortest.solve(translated.network(:optional)),
     grammar: rules,
     translation: translated,
   }
@@ -59,18 +59,18 @@ pub fn of(take rules: Grammar) -> Catalog {
 pub fn Catalog.finding(self, node: NodeId) -> Finding {
   spec real = @without_gaps.net.nodes
   spec outlined = @with_placeholders.net.nodes
-  spec emptied = @with_empty_gaps.net.nodes
+  spec widest = @with_optional_gaps.net.nodes
 
   // Whatever has an example that isn't huge gets one.
   claim (result is :shortest(_) | :shortest_known(_)) == not has_none_below(real, node, huge)
-  claim (result is :too_long) == (can_finish(emptied, node) and has_none_below(emptied, node, huge))
-  claim (result is :endless) == not can_finish(emptied, node)
+  claim (result is :too_long) == (can_finish(widest, node) and has_none_below(widest, node, huge))
+  claim (result is :endless) == not can_finish(widest, node)
 
   claim if result is :shortest(found) | :shortest_known(found) {
     found.size == found.whole.size
       and follows(real, node, found.whole)
       and has_none_below(real, node, found.size)
-      and (result is :shortest(_)) == has_none_below(emptied, node, found.size)
+      and (result is :shortest(_)) == has_none_below(widest, node, found.size)
   }
 
   claim if result is :outline(found) {
@@ -78,12 +78,12 @@ pub fn Catalog.finding(self, node: NodeId) -> Finding {
   }
 
   prove every expansion: Expansion {
-    if is_valid(real, expansion) { is_valid(emptied, expansion) }
+    if is_valid(real, expansion) { is_valid(widest, expansion) }
   } by {
-    network.stays_valid(real, emptied, expansion)
+    network.stays_valid(real, widest, expansion)
   }
 
-  least = @with_empty_gaps.example(node) else return :endless
+  least = @with_optional_gaps.example(node) else return :endless
   if least.size == huge { return :too_long }
   if @without_gaps.example(node) is some(found) and found.size < huge {
     return if found.size == least.size { :shortest(found) } else { :shortest_known(found) }
@@ -93,9 +93,9 @@ pub fn Catalog.finding(self, node: NodeId) -> Finding {
 }
 
 pub fn Catalog.is_endless(self, id: RuleId) -> Bool {
-  claim result == not can_finish(@with_empty_gaps.net.nodes, id)
+  claim result == not can_finish(@with_optional_gaps.net.nodes, id)
 
-  @with_empty_gaps.example(id) is none
+  @with_optional_gaps.example(id) is none
 }
 
 pub spec fn can_finish(nodes: [Node], id: Int) -> Bool {
@@ -146,7 +146,7 @@ pub fn Catalog.first_characters(self, id: RuleId) -> FirstCharacters {
 
   claim every symbol: Symbol {
     covers(result.ranges_if_gaps_are_empty, symbol)
-      == can_begin(@with_empty_gaps.net.nodes, id, symbol)
+      == (symbol >= 0 and can_begin(@with_optional_gaps.net.nodes, id, symbol))
   }
 
   // Placeholders are the negative symbols, and one range can hold both kinds.
@@ -154,7 +154,7 @@ pub fn Catalog.first_characters(self, id: RuleId) -> FirstCharacters {
   FirstCharacters {
     ranges: real_characters(symbols),
     gaps: gap_labels(@translation, symbols),
-    ranges_if_gaps_are_empty: first.characters(@with_empty_gaps, id),
+    ranges_if_gaps_are_empty: real_characters(first.characters(@with_optional_gaps, id)),
   }
 }
 

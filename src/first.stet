@@ -34,7 +34,7 @@ pub fn characters(solved: Solved, root: NodeId) -> List<Range> {
         == any earlier in 0..id { is_leading[earlier] and has(nodes[earlier], symbol) }
     }
 
-    if is_leading[id] and node is :one_of(range) { ranges.push(range) }
+    if is_leading[id] and node is :one_of(range) | :at_most_one_of(range) { ranges.push(range) }
   }
 
   proof leading_nodes_decide(solved, is_leading, root)
@@ -76,7 +76,7 @@ fn leading_parts(solved: Solved, id: NodeId) -> (NodeId?, NodeId?) {
   require id < solved.net.nodes.size
 
   match solved.net.nodes[id] {
-    :nothing | :empty | :one_of(_) => (none, none)
+    :nothing | :empty | :one_of(_) | :at_most_one_of(_) => (none, none)
     :named(body) => (body, none)
     :either(first, second) => (first, second)
     :repeat(count, item) => (if count.most == 0 { none } else { item }, none)

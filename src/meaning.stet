@@ -112,8 +112,8 @@ pub spec fn is_blank(text: [Symbol]) -> Bool {
 pub spec fn fills_gap(draft: Draft, name: Str, text: [Symbol]) -> Bool {
   match draft.reading {
     :impossible => false
-    :empty => text.size == 0
     :placeholder => text.size == 1 and is_placeholder(draft.gaps, name, text[0])
+    :optional => text.size == 0 or (text.size == 1 and is_placeholder(draft.gaps, name, text[0]))
   }
 }
 

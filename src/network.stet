@@ -15,6 +15,7 @@ pub type Node =
   | nothing  // No text follows it.
   | empty
   | one_of(Range)
+  | at_most_one_of(Range)
   | named(NodeId)  // A rule, which stands for its right side.
   | either(NodeId, NodeId)
   | both(NodeId, NodeId)  // One and then the other.
@@ -24,7 +25,7 @@ pub data Network { nodes: List<Node> } where nodes.all(node => node.refers_below
 
 pub fn Node.refers_below(self, limit: Size) -> Bool {
   match self {
-    :nothing | :empty | :one_of(_) => true
+    :nothing | :empty | :one_of(_) | :at_most_one_of(_) => true
     :named(part) | :repeat(_, part) => part < limit
     :either(first, second) | :both(first, second) => first < limit and second < limit
   }
@@ -45,6 +46,8 @@ pub spec fn is_valid_step(nodes: [Node], expansion: Expansion) -> Bool {
     :nothing => false
     :empty => text.size == 0
     :one_of(range) => text.size == 1 and range.low <= text[0] <= range.high
+    :at_most_one_of(range) =>
+      text.size == 0 or (text.size == 1 and range.low <= text[0] <= range.high)
     :named(body) => parts.size == 1 and parts[0].id == body and text == parts[0].text
     :either(first, second) =>
       parts.size == 1 and (parts[0].id == first or parts[0].id == second) and text == parts[0].text

@@ -59,7 +59,7 @@ fn allows_empty(node: Node, can_be_empty: [Bool]) -> Bool {
 
   match node {
     :nothing | :one_of(_) => false
-    :empty => true
+    :empty | :at_most_one_of(_) => true
     :named(body) => can_be_empty[body]
     :either(first, second) => can_be_empty[first] or can_be_empty[second]
     :both(first, second) => can_be_empty[first] and can_be_empty[second]
@@ -145,7 +145,7 @@ fn users_of(net: Network) -> List<List<NodeId>> {
   var users = List.filled(net.nodes.size, List<NodeId>())
   for user, node in net.nodes {
     match node {
-      :nothing | :empty | :one_of(_) => {}
+      :nothing | :empty | :one_of(_) | :at_most_one_of(_) => {}
       :named(part) | :repeat(_, part) => users[part].push(user)
       :either(first, second) | :both(first, second) => {
         users[first].push(user)
@@ -204,7 +204,7 @@ fn from_parts(net: Network, can_be_empty: [Bool], found: [Example?], id: NodeId)
   nodes = net.nodes
   match nodes[id] {
     :nothing | :empty => none
-    :one_of(range) => example.one_of(range)
+    :one_of(range) | :at_most_one_of(range) => example.one_of(range)
     :named(body) => found[body]
     :either(first, second) => {
       chosen = better_part(found, first, second)

@@ -55,3 +55,8 @@ test "a node may allow only the empty text, even if it's recursive" {
   expect examples_of(nodes) == ["", "", "", "", "-"]
   expect nonempty_of(nodes) == ["-", "-", "-", "-", "-"]
 }
+
+test "a symbol that may be left out is needed only once" {
+  nodes: List<Node> = [:at_most_one_of(Range { low: 'a', high: 'a' }), :both(0, 0)]
+  expect examples_of(nodes) == ["", ""] and nonempty_of(nodes) == ["a", "a"]
+}

@@ -14,7 +14,7 @@ pub data Gap { label: Text }
 pub type Reading =
   | impossible   // No text follows it, so whatever follows a rule does so whatever the gaps mean.
   | placeholder  // It's one symbol of its own, which `gap_for` recognizes.
-  | empty        // It's as short as it could possibly be.
+  | optional     // It's that symbol or empty, so it's as short as it could be, empty or not.
 
 pub type Alternative {
   pub readonly form: ProofOnly<Expression>,
@@ -131,11 +131,12 @@ pub fn Translation.network(self, reading: Reading) -> Network {
 
 // Real characters are never negative.
 pub fn read_as(node: Node, reading: Reading) -> Node {
-  is_gap = node is :one_of(range) and range.low < 0
+  :one_of(range) = node else return node
+  if range.low >= 0 { return node }
   match reading {
-    :impossible if is_gap => :nothing
-    :empty if is_gap => :empty
-    else => node
+    :impossible => :nothing
+    :placeholder => node
+    :optional => :at_most_one_of(range)
   }
 }
 

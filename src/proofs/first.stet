@@ -1,7 +1,7 @@
 part of first
 
 spec fn has(node: Node, symbol: Symbol) -> Bool {
-  node is :one_of(range) and range.low <= symbol <= range.high
+  node is :one_of(range) | :at_most_one_of(range) and range.low <= symbol <= range.high
 }
 
 // Whatever the inner node can begin with, the outer one can too.
@@ -122,7 +122,7 @@ proof fn part_is_completed(solved: Solved, id: NodeId, part: Expansion) {
 
   nodes = solved.net.nodes
   match nodes[id] {
-    :nothing | :empty | :one_of(_) => {}
+    :nothing | :empty | :one_of(_) | :at_most_one_of(_) => {}
     :named(_) | :either(_, _) => network.follows_part(nodes, id, part.id, part.text)
     :repeat(count, _) => network.follows_repeat(nodes, id, part.text, max(count.least, 1))
     :both(first, second) => {

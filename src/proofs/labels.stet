@@ -26,7 +26,7 @@ pub spec fn rule_terms(count: Size) -> [Term] {
 pub spec fn term_for(node: Node, terms: [Term]) -> Term {
   if not node.refers_below(min(terms.size, 1 << 56)) { return :nothing }
   match node {
-    :nothing | :named(_) => :nothing
+    :nothing | :named(_) | :at_most_one_of(_) => :nothing
     :empty => :empty
     :one_of(range) => :range(range.low, range.high)
     :either(first, second) => :either(terms[first], terms[second])
@@ -39,7 +39,7 @@ pub spec fn fits(node: Node, term: Term, gaps: [Gap], terms: [Term]) -> Bool {
   match node {
     :nothing => term is :nothing
     :empty => term is :empty
-    :named(_) => false
+    :named(_) | :at_most_one_of(_) => false
     :one_of(range) if range.low >= 0 => term == :range(range.low, range.high)
     :one_of(range) =>
       range.high == range.low and term is :gap(name) and is_placeholder(gaps, name, range.low)
@@ -211,7 +211,7 @@ proof fn yielded_text_follows(net: Labeled, depth: Int, id: NodeId, text: [Symbo
 
   match net.unread[id] {
     :nothing => {}
-    :empty | :one_of(_) => network.follows_leaf(net.nodes, id, text)
+    :empty | :one_of(_) | :at_most_one_of(_) => network.follows_leaf(net.nodes, id, text)
     :named(body) => {
       rule_agrees(net.draft, depth - 1, id, text)
       yielded_text_follows(net, depth - 1, body, text)

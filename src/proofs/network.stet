@@ -9,8 +9,10 @@ proof fn is_witness(nodes: [Node], expansion: Expansion) {
 
 pub proof fn follows_leaf(nodes: [Node], id: Int, text: [Symbol]) {
   require 0 <= id < nodes.size
-  require (nodes[id] is :empty and text.size == 0)
-    or (nodes[id] is :one_of(range) and text.size == 1 and range.low <= text[0] <= range.high)
+  require (nodes[id] is :empty | :at_most_one_of(_) and text.size == 0)
+    or (nodes[id] is :one_of(range) | :at_most_one_of(range)
+      and text.size == 1
+      and range.low <= text[0] <= range.high)
   claim follows(nodes, id, text)
 
   is_witness(nodes, Expansion { id, text, parts: [] })

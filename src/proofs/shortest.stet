@@ -2,7 +2,7 @@ part of shortest
 
 spec fn refers_to(node: Node, id: Int) -> Bool {
   match node {
-    :nothing | :empty | :one_of(_) => false
+    :nothing | :empty | :one_of(_) | :at_most_one_of(_) => false
     :named(part) | :repeat(_, part) => part == id
     :either(first, second) | :both(first, second) => first == id or second == id
   }
@@ -42,7 +42,7 @@ spec fn lesser_size(found: [Example?], first: Int, second: Int) -> Int? {
 spec fn size_from_parts(node: Node, can_be_empty: [Bool], found: [Example?]) -> Int? {
   match node {
     :nothing | :empty => none
-    :one_of(_) => 1
+    :one_of(_) | :at_most_one_of(_) => 1
     :named(body) => size_at(found, body)
     :either(first, second) => lesser_size(found, first, second)
     :both(first, second) => match (try can_be_empty.get(first), try can_be_empty.get(second)) {
