@@ -84,12 +84,24 @@ pub fn Catalog.finding(self, node: NodeId) -> Finding {
   }
 
   least = @with_optional_gaps.example(node) else return :endless
+  finding_from(least, @without_gaps.example(node), @with_placeholders.example(node))
+}
+
+// What there is to show after an empty example, which goes by the texts that aren't empty.
+pub fn Catalog.second_finding(self, node: NodeId) -> Finding? {
+  if not @without_gaps.can_be_empty[node] { return none }
+  least = try @with_optional_gaps.nonempty[node]
+  finding_from(least, @without_gaps.nonempty[node], @with_placeholders.nonempty[node])
+}
+
+// `least` is the shortest that the gaps might allow.
+fn finding_from(least: Example, real: Example?, outline: Example?) -> Finding {
   if least.size == huge { return :too_long }
-  if @without_gaps.example(node) is some(found) and found.size < huge {
+  if real is some(found) and found.size < huge {
     return if found.size == least.size { :shortest(found) } else { :shortest_known(found) }
   }
 
-  :outline(@with_placeholders.example(node) else panic("a placeholder fills a gap as well"))
+  :outline(outline else panic("a placeholder fills a gap as well"))
 }
 
 pub fn Catalog.is_endless(self, id: RuleId) -> Bool {

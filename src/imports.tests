@@ -237,3 +237,9 @@ test "a =/ on a name that several documents define extends none of them" {
   expect example(found, "a") == `"pq"` and listed(found, :undefined) == "R:x"
   expect fact(found, "R:x", "Problem").starts_with("line 2: P and Q each")
 }
+
+test "cited and core rules have second examples too" {
+  found = citing("port = <port, see [URI]>", [("URI", "port = *DIGIT")])
+  expect example(found, each("port", "URI:port")) == `"" (empty), or else "0"`
+  expect example(catalog.read("a = LWSP"), "LWSP") == `"" (empty), or else " "`
+}

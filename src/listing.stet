@@ -126,7 +126,7 @@ pub fn Tab.detail(self, catalog: Catalog, id: RuleId) -> Row {
     :rules | :unused if rule.is_unreadable and rule.alternatives.is_empty() => {
       words("none, since it can't be read", :warning)
     }
-    :rules | :unused => wording.finding(catalog, catalog.finding(id))
+    :rules | :unused => wording.findings(catalog, id)
     :undefined if rule.used_by.is_empty() => words("nothing, but it's extended with =/", :muted)
     :undefined => wording.links(catalog, rule.used_by)
     :endless => wording.links(catalog, catalog.endless_parts(id))

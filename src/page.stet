@@ -70,7 +70,7 @@ fn Page.add_facts(edit self, catalog: Catalog, id: RuleId) {
 
 fn Page.add_example(edit self, catalog: Catalog, id: RuleId) {
   found = catalog.finding(id)
-  @add_labeled("Shortest example", wording.finding(catalog, found))
+  @add_labeled("Shortest example", wording.findings(catalog, id))
   if found is :shortest(example) | :shortest_known(example) {
     @add_labeled("Its length", words(example.size.with_noun("character", "characters")))
   }
@@ -112,7 +112,7 @@ fn Page.add_alternatives(edit self, catalog: Catalog, title: Str, alternatives: 
     number = Span { text: "  " + "{at + 1}".pad_start(number_width) + "  ", tone: :muted }
     @add_hanging(number, words(alternative.notation))
     arrow = Span { text: " ".repeat(number.text.size) + "→ ", tone: :muted }
-    @add_hanging(arrow, wording.finding(catalog, catalog.finding(alternative.node)))
+    @add_hanging(arrow, wording.findings(catalog, alternative.node))
   }
 }
 

@@ -131,3 +131,29 @@ test "a sample is listed as a problem, and is no part of its rule" {
       5  realm="x"
     """
 }
+
+test "each alternative whose example is empty has a second of its own" {
+  page = page_for("path = *( \"/\" seg ) / \"*\"\nseg = 2%x61")
+  expect page.lines()[0] == `Shortest example  "" (empty), or else "*"`
+  expect page.contains("""
+    Alternatives
+      1  *( "/" seg )
+         → "" (empty), or else "/aa"
+      2  "*"
+         → "*"
+
+    """)
+}
+
+test "so does a nested one, even if its rule has none" {
+  lines = page_for(`line = "k" ( *HTAB / "=v" ) ";"`).lines()
+  expect lines[0] == `Shortest example  "k;"`
+  at = lines.find("  1  *HTAB") else panic("it isn't listed")
+  expect lines[at + 1] == `     → "" (empty), or else "\t"`
+}
+
+test "a long second is cut short" {
+  page = page_for(`pad = [ 1500"x" ]`, 0, 1100)
+  expect page.lines()[0]
+    == "Shortest example  \"\" (empty), or else \"{"x".repeat(1000)}\" and 500 more"
+}

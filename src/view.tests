@@ -140,3 +140,18 @@ test "a cited rule is listed with its label and its own line, and can be opened"
     """)
   expect screen_after("/p:X\r\r", draft, cited: cited).text.starts_with(" a ‹ P:x\n")
 }
+
+test "an empty example has its second in both lists and on its page" {
+  draft = "Allow = #method\nmethod = \"GET\" / \"POST\""
+  expect screen_after("", draft).text.contains("""
+     Allow     1 "" (empty), or else "GET"
+     method    2 "GET"
+
+    """)
+  expect screen_after("3", draft).text.contains(`Allow     1 "" (empty), or else "GET"`)
+  expect screen_after("\r", draft).text.contains("""
+     Shortest example  "" (empty), or else "GET"
+     Its length        0 characters
+     First characters  "G" "P" "g" "p"
+    """)
+}

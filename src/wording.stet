@@ -5,11 +5,22 @@ import ./document { Problem }
 import ./example { Example, huge }
 import ./expression { hex }
 import ./grammar { Rule, RuleId }
-import ./network { Range, Symbol }
+import ./network { NodeId, Range, Symbol }
 import ./span { Row, Span, words }
 
 // Says in short what was found for a rule or an alternative.
-pub fn finding(catalog: Catalog, found: Finding) -> Row {
+pub fn findings(catalog: Catalog, node: NodeId) -> Row {
+  first = finding(catalog, catalog.finding(node))
+  second = match catalog.second_finding(node) {
+    none => return first
+    some(:outline(example)) => words("in outline: ", :gap) + quoted(catalog, example)
+    some(found) => finding(catalog, found)
+  }
+
+  first + words(", or else ", :muted) + second
+}
+
+fn finding(catalog: Catalog, found: Finding) -> Row {
   match found {
     :shortest(example) => quoted(catalog, example)
     :shortest_known(example) => quoted(catalog, example) + words(" (shortest known)", :gap)

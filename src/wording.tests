@@ -1,12 +1,38 @@
-fn example_of(body: Str) -> Text {
-  found = catalog.read("a = {body}")
-  span.text_of(finding(found, found.finding(0)))
-}
+fn example_of(body: Str) -> Text { span.text_of(findings(catalog.read("a = {body}"), 0)) }
 
 test "an example is quoted, and what can't be seen is escaped" {
   expect example_of(`"a b" HTAB CRLF DQUOTE "\"`) == `"a b\t\r\n\"\\"`
   expect example_of("%x00.1B.7F.E9.100.FFFFFFFF") == `"\x00\x1B\x7F\xE9\u{100}\u{FFFFFFFF}"`
-  expect example_of(`["x"]`) == `"" (empty)`
+  expect example_of(`["x"]`) == `"" (empty), or else "x"`
+}
+
+fn second_of(body: Str) -> Text? { try example_of(body).strip_prefix(`"" (empty), or else `) }
+
+test "an empty example is followed by the shortest that isn't" {
+  expect example_of(`[ "?query" ] [ "#f" ]`) == `"" (empty), or else "#f"`
+  expect second_of(`3["xy"]`) == `"xy"` and second_of(`*3(2"xy")`) == `"xyxy"`
+  expect example_of(`2#["xy"]`) == `","` and second_of(`#["xy"]`) == `","`
+  expect second_of(`"" / "(" a ")" / a a`) == `"()"`
+  expect second_of(`9223372036854775807["x"]`) == `"x"`
+}
+
+test "there's no second if only the empty text follows" {
+  body = each(`""`, `*""`, `0"x"`, "0b", "[a]", `#0"x"`, "[b]\nb = \"x\" b c")
+  expect example_of(body) == `"" (empty)`
+}
+
+test "a second's ties are broken like a first's" {
+  expect second_of(`["!"] [SP] ["Z"] ["y"]`) == `"Z"` and second_of(`*"gEt"`) == `"gEt"`
+  expect second_of(`*HTAB / *SP / "xy"`) == `" "` and second_of("*%x00-FF") == `"a"`
+}
+
+test "a second that isn't a certain example says so" {
+  expect second_of(each(`["xy" / b]`, `["xy" / b c d]`, `["xy" / "x" b]`))
+    == `"xy" (shortest known)`
+  expect second_of(`["x" / b]`) == `"x"` and second_of(`["xy" / "ab" b]`) == `"xy"`
+  expect second_of("*b") == "in outline: <b>" and second_of(`["x" <y>]`) == `in outline: "x" <y>`
+  expect second_of(`[1000000000000000000"x"]`) == "too long to show: 10^18 characters or more"
+  expect second_of(`[1000000000000000000"x" / b]`) == "in outline: <b>"
 }
 
 test "what isn't a certain example says so" {
