@@ -2,7 +2,7 @@
 // texts that follow each rule. It cuts each text to its first few characters, so that the lists are
 // finite.
 import random { Rng }
-import ./catalog { Catalog }
+import ./catalog { Catalog, Finding }
 import ./drawn
 import ./expression { Expression }
 import ./listing { Listing }
@@ -27,7 +27,7 @@ type Rule { alternatives: List<Expression> = [], is_incomplete: Bool = false }
 type Texts = Set<Text>
 
 // What a gap stands for. In a placeholder, the rules' gaps are P to S, and prose is Y or Z.
-type Gaps = impossible | placeholder | empty
+type Gaps = impossible | placeholder | empty | optional
 
 // The texts of each rule.
 type Model { gaps: Gaps, rules: List<Texts> }
@@ -73,6 +73,7 @@ fn Model.gap(self, placeholder: Str) -> Texts {
     :impossible => Texts()
     :placeholder => texts([placeholder])
     :empty => texts([""])
+    :optional => texts(["", "?"])  // It doesn't matter which gap a character is from.
   }
 }
 
@@ -117,14 +118,20 @@ fn Model.new(rules: [Rule], gaps: Gaps) -> Model {
 }
 
 // The texts of a rule or an alternative, for each thing that a gap may stand for.
-type Expected { real: Texts, with_placeholders: Texts, with_empty_gaps: Texts }
+type Expected {
+  real: Texts,
+  with_placeholders: Texts,
+  with_empty_gaps: Texts,
+  with_optional_gaps: Texts,
+}
 
 fn expected_for(models: [Model], form: Expression) -> Expected {
-  [real, with_placeholders, with_empty_gaps] = models.map(model => model.texts_of(form)) else {
-    panic("there are three models")
+  each = models.map(model => model.texts_of(form))
+  [real, with_placeholders, with_empty_gaps, with_optional_gaps] = each else {
+    panic("there are four models")
   }
 
-  Expected { real, with_placeholders, with_empty_gaps }
+  Expected { real, with_placeholders, with_empty_gaps, with_optional_gaps }
 }
 
 fn least_size(all: Texts) -> Int? { all.map(text => text.size).min() }
@@ -140,30 +147,43 @@ fn is_among_shortest(found: Catalog, symbols: [Int], all: Texts) -> Bool {
   all.has(start) and least_size(all) == start.size
 }
 
-fn check_finding(found: Catalog, node: Size, expected: Expected) {
-  least = least_size(expected.with_empty_gaps)
-  match found.finding(node) {
+// `least` is the size of the shortest text that the gaps might allow.
+fn check_finding(found: Catalog, finding: Finding, real: Texts, outlines: Texts, least: Int?) {
+  match finding {
     :shortest(example) => {
-      expect is_among_shortest(found, example.start(), expected.real)
+      expect is_among_shortest(found, example.start(), real)
       expect least == min(example.size, kept)
     }
     :shortest_known(example) => {
-      expect is_among_shortest(found, example.start(), expected.real)
+      expect is_among_shortest(found, example.start(), real)
       expect least is some(size) and size < example.size
     }
     :outline(example) => {
-      expect expected.real.is_empty()
-      expect is_among_shortest(found, example.start(), expected.with_placeholders)
+      expect real.is_empty()
+      expect is_among_shortest(found, example.start(), outlines)
     }
     :endless => expect least is none
     :too_long => panic("a drawn rule is short")
   }
 }
 
+fn nonempty(all: Texts) -> Texts { all.difference(texts([""])) }
+
+fn check_findings(found: Catalog, node: Size, expected: Expected) {
+  Expected { real, with_placeholders, with_empty_gaps, with_optional_gaps } = expected
+  check_finding(found, found.finding(node), real, with_placeholders, least_size(with_empty_gaps))
+
+  outlines = nonempty(with_placeholders)
+  expect (found.second_finding(node) is not none) == (real.has("") and not outlines.is_empty())
+  if found.second_finding(node) is some(second) {
+    check_finding(found, second, nonempty(real), outlines, least_size(nonempty(with_optional_gaps)))
+  }
+}
+
 fn check_alternatives(found: Catalog, models: [Model], listed: [Alternative], forms: [Expression]) {
   expect listed.map(each => each.notation) == forms.map(form => form.notation())
   for at, form in forms {
-    check_finding(found, listed[at].node, expected_for(models, form))
+    check_findings(found, listed[at].node, expected_for(models, form))
   }
 }
 
@@ -235,7 +255,7 @@ fn check_random_draft(seed: u64, has_gaps: Bool) {
   for at, rule in rules {
     id = found.grammar.find("r{at}") else panic("the top rule uses it")
     expected = expected_for(models, :name("r{at}"))
-    check_finding(found, id, expected)
+    check_findings(found, id, expected)
     check_first_characters(found, id, expected)
     expect found.is_endless(id) == expected.with_empty_gaps.is_empty()
     expect Listing(found).rules_in(:endless).has(id) == expected.with_empty_gaps.is_empty()

@@ -1,3 +1,7 @@
+import random
+import ./drawn
+import ./expression { Expression }
+
 fn example_of(body: Str) -> Text { span.text_of(findings(catalog.read("a = {body}"), 0)) }
 
 test "an example is quoted, and what can't be seen is escaped" {
@@ -24,6 +28,18 @@ test "there's no second if only the empty text follows" {
 test "a second's ties are broken like a first's" {
   expect second_of(`["!"] [SP] ["Z"] ["y"]`) == `"Z"` and second_of(`*"gEt"`) == `"gEt"`
   expect second_of(`*HTAB / *SP / "xy"`) == `" "` and second_of("*%x00-FF") == `"a"`
+}
+
+test "making a rule optional turns what it showed into its second" (seed: u64) {
+  var rng = random.new(seed)
+  leaves = ["a", "B", "!", "cd"].map(text => Expression.string(text, :any_case))
+    + ["ALPHA", "DIGIT", "WSP", "CRLF"].map(name => Expression.name(name))
+  body = drawn.tokens(edit rng, drawn.body(edit rng, leaves, 3)).join(" ")
+  shown = example_of(body)
+  expected = if shown.starts_with(`""`) { shown } else { `"" (empty), or else ` + shown }
+  for optional in ["[ {body} ]", "*( {body} )", "\"\" / ( {body} )"] {
+    expect example_of(optional) == expected
+  }
 }
 
 test "a second that isn't a certain example says so" {

@@ -23,6 +23,11 @@ fn main() {
   doubling = lines(at => "r{at} = r{at + 1} r{at + 1}")
   open_first("rules that double", doubling + "r{size} = \"y\"", "too long to show", "1  r0 =")
 
+  optional = lines(at => "r{at} = [r{at + 1}] *(\"xx\" / r0)") + "r{size} = \"y\""
+  open_first("a cycle of optional rules", optional, `(empty), or else "y"`, "1  r0 =")
+  listing_all = "a = \"\"\n" + lines(at => "  / r{at}") + optional
+  open_first("many empty alternatives", listing_all, `(empty), or else "y"`, "50001  ")
+
   first = "a = \"x\"\n"
   open_first("many alternatives", first + lines(at => "  / \"{at}\""), `"0"-"9"`, "50001  ")
   open_first("many extensions", first + lines(at => "a =/ \"{at}\""), `"0"-"9"`, "50001  ")
