@@ -41,8 +41,11 @@ fn find_empty(net: Network, users: [List<NodeId>]) -> List<Bool> {
   claim are_the_empty_ones(net.nodes, result)
 
   nodes = net.nodes
-  var can_be_empty = List.filled(nodes.size, false)
-  var pending = List<NodeId>.filled_by(nodes.size, id => id)
+  var can_be_empty = List.filled(nodes.size, false), pending = List<NodeId>()
+  for id, node in nodes {
+    if allows_empty(node, can_be_empty) { pending.push(id) }
+  }
+
   loop {
     next = pending.pop() else break
     if can_be_empty[next] or not allows_empty(nodes[next], can_be_empty) { continue }
