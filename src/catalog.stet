@@ -89,6 +89,43 @@ pub fn Catalog.finding(self, node: NodeId) -> Finding {
 
 // What there is to show after an empty example, which goes by the texts that aren't empty.
 pub fn Catalog.second_finding(self, node: NodeId) -> Finding? {
+  spec real = @without_gaps.net.nodes
+  spec outlined = @with_placeholders.net.nodes
+  spec widest = @with_optional_gaps.net.nodes
+
+  claim (result is not none) == (follows(real, node, []) and can_be_nonempty(widest, node))
+  claim if result is some(second) {
+    second is not :endless
+      and (second is :shortest(_) | :shortest_known(_))
+        == not has_only_empty_below(real, node, huge)
+      and (second is :too_long) == has_only_empty_below(widest, node, huge)
+  }
+
+  // No second example is kept from the reader, unless it's huge.
+  claim if follows(real, node, []) and not has_only_empty_below(real, node, huge) {
+    result is some(:shortest(_) | :shortest_known(_))
+  }
+
+  claim if result is some(:shortest(found) | :shortest_known(found)) {
+    0 < found.size
+      and found.size == found.whole.size
+      and follows(real, node, found.whole)
+      and has_only_empty_below(real, node, found.size)
+      and (result is some(:shortest(_))) == has_only_empty_below(widest, node, found.size)
+  }
+
+  claim if result is some(:outline(found)) {
+    0 < found.size
+      and follows(outlined, node, found.whole)
+      and has_only_empty_below(outlined, node, found.size)
+  }
+
+  prove every expansion: Expansion {
+    if is_valid(real, expansion) { is_valid(widest, expansion) }
+  } by {
+    network.stays_valid(real, widest, expansion)
+  }
+
   if not @without_gaps.can_be_empty[node] { return none }
   least = try @with_optional_gaps.nonempty[node]
   finding_from(least, @without_gaps.nonempty[node], @with_placeholders.nonempty[node])
@@ -118,6 +155,19 @@ pub spec fn can_finish(nodes: [Node], id: Int) -> Bool {
 pub spec fn has_none_below(nodes: [Node], id: Int, size: Int) -> Bool {
   every expansion: Expansion {
     if is_valid(nodes, expansion) and expansion.id == id { expansion.text.size >= size }
+  }
+}
+
+pub spec fn can_be_nonempty(nodes: [Node], id: Int) -> Bool {
+  any expansion: Expansion {
+    is_valid(nodes, expansion) and expansion.id == id and expansion.text.size > 0
+  }
+}
+
+// No text that follows the node is shorter than `size`, unless it's empty.
+pub spec fn has_only_empty_below(nodes: [Node], id: Int, size: Int) -> Bool {
+  every expansion: Expansion {
+    if is_valid(nodes, expansion) and expansion.id == id { not 0 < expansion.text.size < size }
   }
 }
 

@@ -22,6 +22,12 @@ pub type Solved {
 // Returns a shortest example, or none if no text follows the node.
 pub fn Solved.example(self, id: NodeId) -> Example? {
   require id < @net.nodes.size
+  claim if result is some(found) { follows(@net.nodes, id, found.whole) }
+  claim every expansion: Expansion {
+    if is_valid(@net.nodes, expansion) and expansion.id == id {
+      result is some(found) and found.size <= expansion.text.size
+    }
+  }
 
   if @can_be_empty[id] { example.empty() } else { @nonempty[id] }
 }
@@ -47,12 +53,22 @@ fn find_empty(net: Network, users: [List<NodeId>]) -> List<Bool> {
   }
 
   loop {
+    decreases (can_be_empty.count(is_marked => not is_marked), pending.size)
+
+    // Every mark so far is right, and any other node that could have one is pending.
+    invariant can_be_empty.size == nodes.size and can_all_be_empty(nodes, can_be_empty)
+    invariant every id in 0..nodes.size {
+      if allows_empty(nodes[id], can_be_empty) { can_be_empty[id] or pending.has(id) }
+    }
+
     next = pending.pop() else break
     if can_be_empty[next] or not allows_empty(nodes[next], can_be_empty) { continue }
+    proof empty_text_follows(net, can_be_empty, next)
     can_be_empty[next] = true
     pending.extend(users[next])
   }
 
+  proof no_empty_one_is_missed(net, can_be_empty)
   can_be_empty
 }
 
@@ -205,10 +221,19 @@ fn from_parts(net: Network, can_be_empty: [Bool], found: [Example?], id: NodeId)
   }
 
   nodes = net.nodes
+  proof one_part_is_enough(net, can_be_empty, found, id)
   match nodes[id] {
     :nothing | :empty => none
-    :one_of(range) | :at_most_one_of(range) => example.one_of(range)
-    :named(body) => found[body]
+    :one_of(range) | :at_most_one_of(range) => {
+      single = example.one_of(range)
+      proof network.follows_leaf(nodes, id, single.whole)
+      single
+    }
+    :named(body) => {
+      inner = try found[body]
+      proof network.follows_part(nodes, id, body, inner.whole)
+      inner
+    }
     :either(first, second) => {
       chosen = better_part(found, first, second)
       inner = try found[chosen]

@@ -327,7 +327,7 @@ fn Translator.any_of(edit self, parts: [NodeId]) -> NodeId {
 }
 
 fn Translator.add(edit self, node: Node) -> NodeId {
-  proved require node.refers_below(@nodes.size) and node is not :named(_)
+  proved require node.refers_below(@nodes.size) and node is not :named(_) | :at_most_one_of(_)
   proved require if node is :one_of(range) { range.low >= 0 }
   claim @has_added(old self, result, term_for(node, old @terms))
 

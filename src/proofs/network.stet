@@ -131,3 +131,41 @@ pub proof fn follows_run(nodes: [Node], id: Int, times: Int, text: [Symbol]) {
     }
   }
 }
+
+pub proof fn empty_run(nodes: [Node], item: Int, times: Int) {
+  require times == 0 or (times > 0 and follows(nodes, item, []))
+  claim has_run(nodes, item, times, [])
+
+  if times == 0 {
+    prove is_run(nodes, Run { parts: [] }, item, 0, [])
+  } else {
+    empty_run(nodes, item, times - 1)
+    run_grows(nodes, item, times - 1, [], [])
+  }
+}
+
+// It's a part of a sequence or a repeat, all the rest of which can be empty.
+pub spec fn can_stand_alone(nodes: [Node], id: Int, part: Int) -> Bool {
+  0 <= id < nodes.size and match nodes[id] {
+    :both(first, second) => (part == first and follows(nodes, second, []))
+      or (part == second and follows(nodes, first, []))
+    :repeat(count, item) =>
+      part == item and count.most != 0 and (count.least == 0 or follows(nodes, item, []))
+    else => false
+  }
+}
+
+pub proof fn follows_alone(nodes: [Node], id: Int, part: Int, text: [Symbol]) {
+  require can_stand_alone(nodes, id, part) and follows(nodes, part, text)
+  claim follows(nodes, id, text)
+
+  if nodes[id] is :repeat(count, _) {
+    others = max(count.least - 1, 0)
+    empty_run(nodes, part, others)
+    run_grows(nodes, part, others, text, [])
+    follows_run(nodes, id, others + 1, text)
+  } else {
+    follows_both(nodes, id, text, [])
+    follows_both(nodes, id, [], text)
+  }
+}
