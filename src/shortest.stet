@@ -234,12 +234,7 @@ fn from_parts(net: Network, can_be_empty: [Bool], found: [Example?], id: NodeId)
       proof network.follows_part(nodes, id, body, inner.whole)
       inner
     }
-    :either(first, second) => {
-      chosen = better_part(found, first, second)
-      inner = try found[chosen]
-      proof network.follows_part(nodes, id, chosen, inner.whole)
-      inner
-    }
+    :either(first, second) => found[better_part(found, first, second)]
     // One part is enough to keep the whole from being empty.
     :both(first, second) => match (can_be_empty[first], can_be_empty[second]) {
       (true, true) => found[better_part(found, first, second)]

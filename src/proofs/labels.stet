@@ -132,11 +132,6 @@ spec fn ever_yields(draft: Draft, term: Term, text: [Symbol]) -> Bool {
   any depth: Number { yields(draft, depth.value, term, text) }
 }
 
-proof fn yields_at(draft: Draft, depth: Number, term: Term, text: [Symbol]) {
-  require yields(draft, depth.value, term, text)
-  claim ever_yields(draft, term, text)
-}
-
 proof fn node_agrees(net: Labeled, id: NodeId, text: [Symbol]) {
   require is_sound(net) and id < net.nodes.size
   claim follows(net.nodes, id, text) == ever_yields(net.draft, net.terms[id], text)
@@ -145,7 +140,6 @@ proof fn node_agrees(net: Labeled, id: NodeId, text: [Symbol]) {
     if expands(net.nodes, expansion, id, text) { ever_yields(net.draft, net.terms[id], text) }
   } by {
     expansion_is_yielded(net, size_of(expansion), expansion)
-    yields_at(net.draft, Number { value: size_of(expansion) }, net.terms[id], text)
   }
 
   prove every depth: Number {
@@ -177,7 +171,6 @@ proof fn expansion_is_yielded(net: Labeled, depth: Int, expansion: Expansion) {
       expansion_is_yielded(net, depth, part)
     }
 
-    prove fits(net.unread[id], net.terms[id], net.draft.gaps, net.terms)
     if net.unread[id] is :both(_, _) {
       prove text[..parts[0].text.size] == parts[0].text
         and text[parts[0].text.size..] == parts[1].text
@@ -194,11 +187,7 @@ proof fn parts_are_yielded(draft: Draft, depth: Int, item: Term, parts: [Expansi
   require every part in parts { yields(draft, depth, item, part.text) }
   claim yields_times(draft, depth, item, parts.size, joined(parts))
 
-  if parts.size > 0 {
-    parts_are_yielded(draft, depth, item, parts[1..])
-    end = parts[0].text.size
-    prove joined(parts)[..end] == parts[0].text and joined(parts)[end..] == joined(parts[1..])
-  }
+  if parts.size > 0 { parts_are_yielded(draft, depth, item, parts[1..]) }
 }
 
 // The network allows nothing less, by induction on the depth and then on the term.

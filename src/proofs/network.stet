@@ -136,9 +136,7 @@ pub proof fn empty_run(nodes: [Node], item: Int, times: Int) {
   require times == 0 or (times > 0 and follows(nodes, item, []))
   claim has_run(nodes, item, times, [])
 
-  if times == 0 {
-    prove is_run(nodes, Run { parts: [] }, item, 0, [])
-  } else {
+  if times > 0 {
     empty_run(nodes, item, times - 1)
     run_grows(nodes, item, times - 1, [], [])
   }

@@ -179,12 +179,6 @@ proof fn none_is_shorter(
     none_is_shorter(nodes, can_be_empty, found, part)
   }
 
-  prove every part in expansion.parts {
-    if part.text.size == 0 { can_be_empty[part.id] }
-  } by {
-    prove network.expands(nodes, part, part.id, [])
-  }
-
   if nodes[expansion.id] is :repeat(count, item) {
     joined_has_nonempty_part(expansion.parts)
     if can_be_empty.get(item) == false and size_at(found, item) is some(size) {

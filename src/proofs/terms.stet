@@ -143,11 +143,6 @@ spec fn agree(draft: Draft, depth: Int, term: Term, expression: Expression) -> B
   }
 }
 
-proof fn agree_on(draft: Draft, depth: Int, term: Term, expression: Expression, sample: Sample) {
-  require agree(draft, depth, term, expression)
-  claim yields(draft, depth, term, sample.text) == matches(draft, depth, expression, sample.text)
-}
-
 pub proof fn expression_agrees(draft: Draft, depth: Int, expression: Expression, text: [Symbol]) {
   claim yields(draft, depth, term_of(draft.grammar, expression), text)
     == matches(draft, depth, expression, text)
@@ -267,9 +262,7 @@ proof fn whole_splits(draft: Draft, depth: Int, terms: [Term], half: Int, text: 
 proof fn all_of_is_in_turn(draft: Draft, depth: Int, terms: [Term], text: [Symbol]) {
   claim yields(draft, depth, all_of(terms), text) == yields_in_turn(draft, depth, terms, text)
 
-  if terms.size == 1 {
-    prove text[..text.size] == text and yields_in_turn(draft, depth, terms[1..], text[text.size..])
-  } else if terms.size > 1 {
+  if terms.size > 1 {
     half = terms.size / 2
     prove every end in 0..=text.size {
       splits_at(draft, depth, terms, half, text, end)
@@ -308,7 +301,6 @@ proof fn sequence_agrees(
         and yields_in_turn(draft, depth, terms[1..], text[end..])
           == matches_in_turn(draft, depth, parts[1..], text[end..])
     } by {
-      agree_on(draft, depth, terms[0], parts[0], Sample { text: text[..end] })
       sequence_agrees(draft, depth, terms[1..], parts[1..], text[end..])
     }
   }
@@ -329,12 +321,7 @@ proof fn singles_line_up(draft: Draft, depth: Int, terms: [Term], text: [Symbol]
   claim yields_in_turn(draft, depth, terms, text)
     == (text.size == terms.size and every at in 0..text.size { has(terms[at], text[at]) })
 
-  if terms.size > 0 {
-    if text.size > 0 {
-      singles_line_up(draft, depth, terms[1..], text[1..])
-      prove yields(draft, depth, terms[0], text[..1]) == has(terms[0], text[0])
-    }
-  }
+  if terms.size > 0 and text.size > 0 { singles_line_up(draft, depth, terms[1..], text[1..]) }
 }
 
 proof fn string_agrees(draft: Draft, depth: Int, written: Text, case: Case, text: [Symbol]) {
@@ -466,9 +453,7 @@ proof fn comma_comes_first(draft: Draft, depth: Int, term: Term, text: [Symbol])
 proof fn comma_agrees(draft: Draft, depth: Int, text: [Symbol]) {
   claim yields_in_turn(draft, depth, [blanks(), symbol(','), blanks()], text) == is_comma(text)
 
-  terms = [blanks(), symbol(','), blanks()]
   rest = Term.both(symbol(','), blanks())
-  all_of_is_in_turn(draft, depth, terms, text)
   prove every at in 0..=text.size {
     yields(draft, depth, blanks(), text[..at]) == is_blank(text[..at])
       and yields(draft, depth, rest, text[at..])
@@ -603,6 +588,4 @@ proof fn option_agrees(draft: Draft, depth: Int, term: Term, text: [Symbol]) {
     == (text.size == 0 or yields(draft, depth, term, text))
 
   prove yields_times(draft, depth, term, 1, text) == yields(draft, depth, term, text)
-
-  repeats(draft, depth, Count { least: 0, most: 1 }, term, 0, text)
 }
