@@ -24,6 +24,12 @@ Read a diagram from left to right. Alternatives branch off below the track, and 
 above it. Examples are quoted with escapes such as `\r\n`, `\x7F` and `\u{100}`. Unlike in C, `\x`
 always takes just two digits.
 
+An empty example is followed by a second, the shortest that isn't empty, if there is one. With
+`method = "GET" / "POST"`, the page of `Allow = #method` begins:
+
+     Shortest example  "" (empty), or else "GET"
+     Its length        0 characters
+
 | Key | In the lists | On a rule's page |
 |-|-|-|
 | ↑ ↓ PgUp PgDn Home End | Select a rule | Scroll |
@@ -83,16 +89,19 @@ rules and listed alternatives:
 - An example follows it without going through a gap, and no shorter text does. The example's length
   is exact, and so are its first 1,000 characters, which are all that's shown.
 - It gets an example whenever there's one of fewer than 10^18 characters. That's marked "shortest
-  known" exactly when empty gaps would allow a shorter text.
-- It's called endless exactly when no text follows it, even with its gaps empty. It's called too long
+  known" exactly when a shorter text would follow if gaps could be empty.
+- It's called endless exactly when no text follows it, even if gaps can be empty. It's called too long
   exactly when there are such texts, and all have 10^18 characters or more.
 - Otherwise it gets an outline, which follows it with a placeholder for each gap.
+- It gets a second exactly when its example is empty and some other text follows it, through a gap or
+  not. All that's said above of an example, of being too long and of an outline holds for the second
+  too, among the texts that aren't empty. There a gap may be empty or one character.
 
 And for each rule:
 - Its full name, in any case, leads to it and to no other rule. That's the name that's shown, except
   that a core rule's has a hidden mark if the draft has taken its name.
 - Its first characters, and the gaps that it can begin with, are exactly those that a text following
-  it can begin with, if each gap is a placeholder. So are those for when the gaps are empty.
+  it can begin with, if each gap is a placeholder. So are those for when the gaps can be empty.
 - It's among the users of a rule exactly when that rule is among those it uses. Which names it uses is
   only tested.
 
@@ -115,6 +124,7 @@ network allows just the texts that the rules do.
 | What a name or an import means, which cited rules are shown, and that the documents' order doesn't matter | Random documents, in different orders, are compared with one draft that a slow model merges from them | merging.tests |
 | The forms of a citation, the arguments, and which document a line is shown under | Only fixed cases check the answers | citation.tests, main.tests, imports.tests |
 | Diagrams | Random rules are read back by following the tracks | tracks.tests |
+| That a second example breaks ties as a first does | A random rule is made optional, and what it showed has to become its second | wording.tests |
 | How examples and characters are written | Random ones are read back | wording.tests |
 | The literal filter | Random literals are looked for as they were written | listing.tests |
 | The core rules, the name filter, the rest of a page and the keys | Random keys are pressed, but only fixed cases check what's shown | the other tests |
