@@ -79,38 +79,38 @@ exact rules.
 - `~~~ word` opens a block of Markdown even in plain text, and hides any rules up to a later `~~~`.
 
 ## What's proved
-The proofs start from the rules of a draft and its cited documents once they've been found, parsed and
-gathered into one grammar, and end at the results that are handed to the screen. So they hold across
-documents, but which rule a name or an import means is only tested.
+The proofs are about the rules as the program read them. Finding and parsing them is only tested, as is
+which rule a name or an import means. So a rule that's misread can get a wrong example with no warning.
+Writing the results on the screen is only tested too, including the diagrams, the filters and the
+alternative that's printed above each example.
 
-src/meaning.stet says what it means for a text to follow such a rule. Undefined names, unreadable rules
-and prose that imports nothing are *gaps*, as NOTES.md explains. For every grammar, and for each of its
-rules and listed alternatives:
-- An example follows it without going through a gap, and no shorter text does. The example's length
-  is exact, and so are its first 1,000 characters, which are all that's shown.
+Undefined names, unreadable rules and prose that imports nothing are *gaps*. For each rule and each
+listed alternative, in the draft or in a cited document:
+- Its example follows it without using a gap, and no shorter text does. The example's length is exact,
+  and so are its first 1,000 characters, which are all that's shown.
 - It gets an example whenever there's one of fewer than 10^18 characters. That's marked "shortest
   known" exactly when a shorter text would follow if gaps could be empty.
 - It's called endless exactly when no text follows it, even if gaps can be empty. It's called too long
   exactly when there are such texts, and all have 10^18 characters or more.
-- Otherwise it gets an outline, which follows it with a placeholder for each gap.
-- It gets a second exactly when its example is empty and some other text follows it, through a gap or
-  not. All that's said above of an example, of being too long and of an outline holds for the second
-  too, among the texts that aren't empty. There a gap may be empty or one character.
+- If it has no example, and is neither endless nor too long, it gets an outline. That follows it, with a
+  placeholder such as `<missing>` for each gap.
+- It gets a second exactly when its example is empty and some other text follows it, even by using a
+  gap. The second is an example, an outline or too long by the rules above, counting only the texts that
+  aren't empty. In judging how short those might be, a gap counts as empty or as one character.
 
 And for each rule:
-- Its full name, in any case, leads to it and to no other rule. That's the name that's shown, except
-  that a core rule's has a hidden mark if the draft has taken its name.
-- Its first characters, and the gaps that it can begin with, are exactly those that a text following
-  it can begin with, if each gap is a placeholder. So are those for when the gaps can be empty.
+- Its first characters, and the gaps that can come first, are exactly those that a text following it can
+  begin with, if no gap is empty. The characters that are given for when gaps can be empty are exact too.
 - It's among the users of a rule exactly when that rule is among those it uses. Which names it uses is
   only tested.
+- Looking up its name, in upper or lower case, finds it and no other rule. A core rule whose name the
+  draft has taken is kept under a hidden name.
 
 The searches for examples and first characters are proved to end. The program isn't proved never to
 panic: indexes and sums are checked as it runs, as is that each name and placeholder can be looked up.
 
-The claims are in src/catalog.stet and src/grammar.stet. Most are about three networks of choices,
-sequences and repeats, one for each way to take the gaps. Those on the Catalog type say that each
-network allows just the texts that the rules do.
+The main claims are in src/catalog.stet and src/grammar.stet, and src/meaning.stet says what it means
+for a text to follow a rule.
 
 ## What's only tested
 | What | How, beside fixed cases | In src/ |
