@@ -1,9 +1,7 @@
 # Notes
 
 ## Open questions
-- What should follow `"" (empty)` if every other text needs a gap, as in `a = [ missing ]`? There's no
-  second example then, so it gets an outline, as it would in place of a first:
-  `"" (empty), or else in outline: <missing>`.
+None.
 
 ## Rules that must always hold
 1. Every example really follows its rule or alternative.
@@ -122,7 +120,8 @@ Examples and first characters:
   `"" (empty), or else "GET"`. There's none if only the empty text follows the rule or alternative,
   whatever its gaps stand for. "Its length" and the remarks under it are about the first.
 - A second is chosen, written and cut short like any example. It too can be an outline, or too long.
-  It's marked "shortest known" if a gap might allow a shorter text that isn't empty.
+  It's marked "shortest known" if a gap might allow a shorter text that isn't empty. So
+  `a = [ missing ]` shows `"" (empty), or else in outline: <missing>`.
 
 Filters:
 - A filter ignores case, finds any part of a name or a string, and applies to all of the lists.
