@@ -1,9 +1,8 @@
 // Fixed cases of what a name means, judged by what's shown.
-import ./catalog { Catalog }
-import ./document
-import ./listing { Filter, Listing, Tab }
+import ./catalog
+import ./listing { Filter }
+import ./onscreen { citing, example, fact, listed, page_of }
 import ./page { Page }
-import ./span
 
 const uri = """
   authority = host [ ":" port ]
@@ -17,32 +16,6 @@ const base = """
   line = command CRLF
   command = "NOOP" / "(" line ")"
   """
-
-// Each cited document is given by its labels and its text.
-fn citing(draft: Str, cited: [(Str, Str)]) -> Catalog {
-  catalog.read(draft, cited.map(((labels, text)) => {
-    document.read(text, labels.split(',').map(label => "{label}"))
-  }))
-}
-
-fn listed(found: Catalog, tab: Tab, filter: Filter = Filter {}) -> Text {
-  var listing = Listing(found)
-  listing.set_filter(found, filter)
-  listing.rules_in(tab).map(id => found.grammar.rules[id].name).join(" ")
-}
-
-fn page_of(found: Catalog, name: Str) -> Text {
-  id = found.grammar.find(name) else panic("no rule {name}")
-  Page(found, id, 120).rows.map(row => copy span.text_of(row).trim_end()).join("\n")
-}
-
-// Returns what a rule's page has beside a label, each time that it has the label.
-fn fact(found: Catalog, name: Str, label: Str) -> Text {
-  page = page_of(found, name)
-  page.lines().filter_map(line => line.strip_prefix("{label}  ")?.trim()).join("; ")
-}
-
-fn example(found: Catalog, name: Str) -> Text { fact(found, name, "Shortest example") }
 
 test "a draft's own cr doesn't change CRLF" {
   found = catalog.read("a = cr CRLF\ncr = \"carriage\"")

@@ -1,0 +1,32 @@
+// Reads what the lists and pages show, for tests that judge by that.
+import ./catalog { Catalog }
+import ./document
+import ./listing { Filter, Listing, Tab }
+import ./page { Page }
+import ./span
+
+// Each cited document is given by its labels and its text.
+pub fn citing(draft: Str, cited: [(Str, Str)]) -> Catalog {
+  catalog.read(draft, cited.map(((labels, text)) => {
+    document.read(text, labels.split(',').map(label => "{label}"))
+  }))
+}
+
+pub fn listed(found: Catalog, tab: Tab, filter: Filter = Filter {}) -> Text {
+  var listing = Listing(found)
+  listing.set_filter(found, filter)
+  listing.rules_in(tab).map(id => found.grammar.rules[id].name).join(" ")
+}
+
+pub fn page_of(found: Catalog, name: Str) -> Text {
+  id = found.grammar.find(name) else panic("no rule {name}")
+  Page(found, id, 120).rows.map(row => copy span.text_of(row).trim_end()).join("\n")
+}
+
+// Returns what a rule's page has beside a label, each time that it has the label.
+pub fn fact(found: Catalog, name: Str, label: Str) -> Text {
+  page = page_of(found, name)
+  page.lines().filter_map(line => line.strip_prefix("{label}  ")?.trim()).join("; ")
+}
+
+pub fn example(found: Catalog, name: Str) -> Text { fact(found, name, "Shortest example") }
