@@ -1,3 +1,6 @@
+import ./catalog
+import ./onscreen { example, fact, problems }
+
 fn parsed(body: Str) -> Expression { parse(draft.definitions("rule = {body}")[0]) }
 
 fn problem_in(body: Str) -> Text {
@@ -59,6 +62,23 @@ test "a mistake is reported with its line" {
   expect problem_in("%d1F") == "1: 1F isn't a number in base 10"
   expect problem_in("%x30-") == "1: expected a number, but the rule ends"
   expect problem_in("3*2a") == "1: a repeat can't be at least 3 and at most 2"
+}
+
+test "a misplaced star or number makes its rule unreadable" {
+  found = catalog.read("""
+    stmt = ALPHA DIGIT* ";"
+    code = "E" 404 "!"
+    list = 1# ALPHA
+    wrap = 1*
+        DIGIT
+    good = 1*DIGIT *( "," 2ALPHA ) 1#"x"
+    """)
+  expect problems(found) == ["stmt 1", "code 2", "list 3", "wrap 4"]
+  expect example(found, "good") == `"0x"`
+  for name in ["stmt", "code", "list", "wrap"] {
+    expect example(found, name) == ""
+    expect fact(found, name, "Problem").contains("must come straight before what it repeats")
+  }
 }
 
 test "what's too large is reported" {

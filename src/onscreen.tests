@@ -30,3 +30,11 @@ pub fn fact(found: Catalog, name: Str, label: Str) -> Text {
 }
 
 pub fn example(found: Catalog, name: Str) -> Text { fact(found, name, "Shortest example") }
+
+// Returns the name and the line of each problem in the list of them.
+pub fn problems(found: Catalog) -> List<Text> {
+  Listing(found).rules_in(:problems).flat_map(id => {
+    rule = found.grammar.rules[id]
+    rule.problems.map(problem => "{rule.name} {problem.line}")
+  })
+}
