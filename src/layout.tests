@@ -494,3 +494,39 @@ test "however a rule's lines are indented, it's read whole or reported" (seed: u
     expect top.problems.is_empty() and top.alternatives == drawn.alternatives_of(body)
   }
 }
+
+// Writes one of the things that can come between two of a rule's tokens.
+fn Writer.separate(edit self) {
+  if @one_in(2) {
+    @add(pick(edit @rng, [" ", "\t", "  "]))
+  } else {
+    if @one_in(4) { @add(pick(edit @rng, comments)) }
+    @break_line(0, 6, is_plainly_continued: false)
+  }
+}
+
+test "just the repeats that don't touch their items are reported, each with its line" (seed: u64) {
+  var writer = Writer { rng: random.new(seed) }, apart = Set<Int>()
+  body = drawn.body(edit writer.rng, literals + names.map(name => Expression.name(name)), 3)
+  var tokens = drawn.tokens(edit writer.rng, body)
+  has_other_mistake = writer.one_in(3)
+  if has_other_mistake { _ = writer.add_mistake(edit tokens) }
+
+  writer.add_line(0, "top = a")
+  for token in tokens {
+    writer.separate()
+    repeat = token[..token.skip(0, ascii_set("0123456789*#"))]
+    writer.add(repeat)
+    if not repeat.is_empty() and writer.one_in(2) {
+      apart.add(writer.lines.size)
+      writer.separate()
+    }
+
+    writer.add(token[repeat.size..])
+  }
+
+  top = catalog.read(writer.lines.join("\n")).grammar.rules[0]
+  reported = top.problems.filter(problem => problem.message.contains("straight before"))
+  expect reported.map(problem => problem.line) == apart.keys()
+  expect top.is_unreadable == (has_other_mistake or not apart.is_empty())
+}
