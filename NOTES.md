@@ -22,6 +22,7 @@ None.
 12. A rule means what its own document says. Another document's rule of the same name changes
     nothing, except by an import or a `=/`.
 13. The order of the cited documents changes no example's length, no first character and no link.
+14. A repeat that doesn't touch what it repeats is always reported, with its line.
 
 ## Other rules
 Reading a draft:
@@ -69,6 +70,8 @@ Reading a draft:
   listed as a problem of the rule, unless it can be read and repeats the rule unchanged.
 - A rule is unreadable if it has an underscore in its name, a count above 2^63 - 1, a value above 32
   bits, or brackets 100 deep. The defined names in an unreadable rule still count as used.
+- It's also unreadable if a blank, a comment or a line's end follows a repeat's number, `*` or `#`.
+  Each line with such a repeat is a problem, even after another mistake in the rule.
 - A `#` list is read as a sender must write it, with a comma between items and optional blanks.
 - A draft that can't be read, or has no rules, gives a message and exit code 1. So does a web page,
   which is a file that begins with `<!DOCTYPE html` or `<html`, in any case, after any byte order

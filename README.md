@@ -117,6 +117,7 @@ for a text to follow a rule.
 |-|-|-|
 | Finding and parsing the rules | Random rules are laid out among prose, captions, comments and page breaks with any header, as plain text, Markdown and XML, and have to be read back the same | layout.tests |
 | Reporting a rule that can't be read | One of those rules is broken, or has a line that isn't indented, and that line has to be reported | layout.tests |
+| Reporting a misplaced repeat | Blanks, comments and line ends are put after random repeats, and just those lines have to be reported | layout.tests |
 | Telling samples from definitions | Samples are put between random rules, and have to be reported and to change nothing else | samples.tests |
 | Refusing a web page | The program is run on files that begin in random ways | main.tests |
 | Gathering `=` and `=/`, listing nested alternatives, the list of endless rules and what holds them up | Random grammars, with and without gaps, go from text to results, which are compared with a slow model's | model.tests |

@@ -2,8 +2,11 @@
 import scan { Scanner }
 import ./draft { Definition, name_bytes }
 import ./expression { Case, Count, Expression, Value, optional }
+import ./tokens
 
 pub data SyntaxError { line: Int, message: Text }
+
+pub const loose_repeat = "a repeat must come straight before what it repeats"
 
 const digits = ascii_set("0123456789")
 const letters_and_digits = ascii_set_where(byte => byte.is_letter() or byte.is_digit())
@@ -54,12 +57,17 @@ fn parse_repeat(edit input: Scanner) -> Expression {
   is_list = input.eat("#")
   if not is_list and not input.eat("*") {
     exactly = least else return parse_element(edit input)
-    return :repeat(Count { least: exactly, most: exactly }, parse_element(edit input))
+    return :repeat(Count { least: exactly, most: exactly }, parse_repeated(edit input))
   }
 
   count = count_between(input, least else 0, parse_count(edit input))
-  item = parse_element(edit input)
+  item = parse_repeated(edit input)
   if is_list { :list(count, item) } else { :repeat(count, item) }
+}
+
+fn parse_repeated(edit input: Scanner) -> Expression {
+  if tokens.is_at_separator(input) { fail input.error(loose_repeat) }
+  parse_element(edit input)
 }
 
 fn parse_count(edit input: Scanner) -> Int? {
@@ -78,7 +86,7 @@ fn count_between(input: Scanner, least: Int, most: Int?) -> Count {
 }
 
 fn parse_element(edit input: Scanner) -> Expression {
-  if input.skip_to_token() is some(next) and next.is_letter() {
+  if input.peek_byte() is some(next) and next.is_letter() {
     return :name(input.eat_while(name_bytes))
   }
 

@@ -81,6 +81,17 @@ test "a misplaced star or number makes its rule unreadable" {
   }
 }
 
+test "a repeat with nothing to repeat, or with a blank inside it, is misplaced too" {
+  body = each("a*", "a* ; b\n  ; c", "a*\n  / b", "1 *a", "1* 2a", "1*\u{a0}a", "2;\n  a")
+  expect problem_in(body) == "1: a repeat must come straight before what it repeats"
+}
+
+test "a misplaced repeat is reported after another mistake, or on a line that isn't indented" {
+  expect problems(catalog.read("a = b | c\n  1* d 2 e\n  3 f")) == ["a 1", "a 2", "a 3"]
+  expect problems(catalog.read("a = 1*\nb")) == ["a 1", "a 2"]
+  expect fact(catalog.read("a = b\n1* c"), "a", "Problem").contains("line 2: a repeat must")
+}
+
 test "what's too large is reported" {
   expect problem_in("%xFFFFFFFF 9223372036854775807a") == "none"
   expect problem_in("%x100000000") == "1: the value 100000000 doesn't fit in 32 bits"

@@ -194,7 +194,14 @@ fn body_of(definition: Definition) -> Expression {
       problems.insert(0, Problem { line: e.line, message: e.message })
     }
 
-    fail Unreadable { problems }
+    // But each line with a misplaced repeat is reported, whatever comes before it.
+    for token in tokens.of(definition) {
+      if token is :loose_repeat(line) {
+        problems.push(Problem { line, message: abnf.loose_repeat })
+      }
+    }
+
+    fail Unreadable { problems: Set.of(problems).keys() }
   }
 
   if not problems.is_empty() { fail Unreadable { problems } }

@@ -100,7 +100,7 @@ fn is_written(token: Token, wanted: Str) -> Bool {
   match token {
     :string(text) => text.lower_ascii().contains(wanted)
     :value(text) => wanted.size > 1 and text.lower_ascii().starts_with(wanted)
-    :name(_) => false
+    :name(_) | :loose_repeat(_) => false
   }
 }
 
