@@ -1,4 +1,6 @@
+import ./catalog
 import ./draft
+import ./onscreen { citing, example, fact, listed, problems }
 
 // Returns each line of each rule, after its number.
 fn rules_in(source: Str) -> List<Text> {
@@ -102,4 +104,36 @@ test "any XML keeps the numbers of its lines" (text: Text) {
   lines = lines_of(source)
   expect lines.map(line => line.number).is_sorted() and not lines.any(line => line.text.has('\n'))
   expect lines.last() == Line { number: source.count("\n") + 1, text: "last" }
+}
+
+test "front matter holds no rules, and its lines are counted" {
+  mark = each("%%%", "+++")
+  source = """
+    {mark}
+    name = "Internet-Draft"
+    uri = "https://example.com/me"
+    {mark}
+
+    ~~~ abnf
+    link = name "<" URI ">"
+    name = 1*DIGIT
+    ~~~
+    """
+  found = citing(source, [("U", `URI = ALPHA ":"`)])
+  expect example(found, "link") == `"0<A:>"`
+    and fact(found, "name", "First characters") == `"0"-"9"`
+  expect listed(found, :rules) == "link name U:URI DIGIT ALPHA" and problems(found).is_empty()
+  expect rules_in(source) == [`7 link = name "<" URI ">"`, "8 name = 1*DIGIT"]
+}
+
+test "front matter has to come first, and to be closed by the same mark alone" {
+  source = each(
+    "%%%\na = \"x\"",
+    "b = a\n\n%%%\na = \"x\"\n%%%",
+    "%%%\na = \"x\"\n+++",
+    "%%%\na = \"x\"\n%%%%",
+    " %%%\na = \"x\"\n%%%",
+    "%%% title\na = \"x\"\n%%% title",
+  )
+  expect example(catalog.read(source), "a") == `"x"`
 }
