@@ -530,3 +530,42 @@ test "just the repeats that don't touch their items are reported, each with its 
   expect reported.map(problem => problem.line) == apart.keys()
   expect top.is_unreadable == (has_other_mistake or not apart.is_empty())
 }
+
+// These would change the rules, hide them or join them, if they were read.
+const foreign_lines: List<Text> = [
+  `a = "Internet-Draft"`,
+  `rfc =/ "x"`,
+  "my_key = 1",
+  "x-1=2",
+  "    / a",
+  "[[author]]",
+  "",
+  "\x0c",
+  "Wu      [Page 1]",
+  "<rfc>",
+  "```",
+  "~~~ abnf",
+  "```python",
+  "- ```",
+  "%%%",
+  "+++",
+  " %%%",
+  "++++",
+]
+
+test "front matter changes no rule, in any format" (seed: u64) {
+  var rng = random.new(seed), lines = List<Text>()
+  for _ in 0..rng.below(3) { lines.push(pick(edit rng, ["", " ", "\t"])) }
+  mark = pick(edit rng, ["%%%", "+++"])
+  lines.push(mark + pick(edit rng, ["", " ", "\t "]))
+  for _ in 0..rng.below(8) {
+    lines.push(pick(edit rng, foreign_lines.filter(line => line != mark)))
+  }
+
+  lines.push(mark + pick(edit rng, ["", " ", "\t "]))
+
+  start: Text = pick(edit rng, ["", "\u{feff}"])
+  format = pick(edit rng, Format.all)
+  var writer = Writer { rng, lines }
+  check_rules(catalog.read(start + writer.draft(format)), writer.written)
+}
