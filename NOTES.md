@@ -23,6 +23,7 @@ None.
     nothing, except by an import or a `=/`.
 13. The order of the cited documents changes no example's length, no first character and no link.
 14. A repeat that doesn't touch what it repeats is always reported, with its line.
+15. Adding front matter changes no rule's example, first characters or links.
 
 ## Other rules
 Reading a draft:
@@ -31,6 +32,9 @@ Reading a draft:
   In XML only `<sourcecode>` and `<artwork>` are read. There and in Markdown, code that's marked as
   another language is left out. A rule ends with its element or its fence. XML's character
   references, such as `&#60;`, are decoded, and tags inside code are skipped.
+- If a file's first line that isn't blank, after any byte order mark, is just `%%%` or `+++`, all
+  through the next line that's just the same mark is *front matter*, and is left out. Trailing blanks
+  don't matter. If there's no such line, nothing is left out. Lines keep their numbers.
 - `<artwork type="ascii-art">` is left out as a picture, so ABNF in one isn't found.
 - `my_rule = x` is listed as a problem, and so pseudocode of that shape is too. `3gpp-id = x`,
   `a := x` and `a ::= x` are passed over, so such a name shows up as undefined at most.

@@ -116,6 +116,7 @@ for a text to follow a rule.
 | What | How, beside fixed cases | In src/ |
 |-|-|-|
 | Finding and parsing the rules | Random rules are laid out among prose, captions, comments and page breaks with any header, as plain text, Markdown and XML, and have to be read back the same | layout.tests |
+| Leaving out front matter | It's filled with rules, fences and page breaks, and put before those drafts | layout.tests |
 | Reporting a rule that can't be read | One of those rules is broken, or has a line that isn't indented, and that line has to be reported | layout.tests |
 | Reporting a misplaced repeat | Blanks, comments and line ends are put after random repeats, and just those lines have to be reported | layout.tests |
 | Telling samples from definitions | Samples are put between random rules, and have to be reported and to change nothing else | samples.tests |

@@ -1,5 +1,6 @@
-// Picks the lines that may hold rules out of a draft's XML or Markdown source. Code that's marked
-// as another language is left out, since lines such as `x = 1` are common there.
+// Picks the lines that may hold rules out of a draft's XML or Markdown source. Front matter and
+// code that's marked as another language are left out, since lines such as `x = 1` are common
+// there.
 import scan { Scanner }
 
 // In XML, several lines of code can have the same number.
@@ -11,7 +12,22 @@ pub const omitted = "."
 const word_bytes = ascii_set_where(byte => byte.is_letter() or byte.is_digit() or byte == '-')
 
 pub fn lines_of(draft: Str) -> List<Line> {
-  if is_xml(draft) { code_in_xml(draft) } else { without_other_code(draft) }
+  body = without_front_matter(draft)
+  if is_xml(body) { code_in_xml(body) } else { without_other_code(body) }
+}
+
+// Blank lines take its place, so that the other lines keep their numbers.
+fn without_front_matter(draft: Str) -> Text {
+  lines = draft.lines()
+  start = lines.find_where(line => not line.is_blank()) else return draft
+  mark = ["%%%", "+++"].first_where(each => is_just(lines[start], each)) else return draft
+  inside = lines[start + 1..].find_where(line => is_just(line, mark)) else return draft
+  end = start + inside + 2
+  "\n".repeat(end) + lines[end..].join("\n")
+}
+
+fn is_just(line: Str, mark: Str) -> Bool {
+  line.strip_prefix(mark) is some(rest) and rest.is_blank()
 }
 
 // A web page isn't read, since its character references would be taken for a rule's own text.
