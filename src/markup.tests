@@ -1,4 +1,4 @@
-import ./catalog
+import ./catalog { Catalog }
 import ./draft
 import ./onscreen { citing, example, fact, listed, problems }
 
@@ -136,4 +136,33 @@ test "front matter has to come first, and to be closed by the same mark alone" {
     "%%% title\na = \"x\"\n%%% title",
   )
   expect example(catalog.read(source), "a") == `"x"`
+}
+
+fn message_between(opening: Str, closing: Str, rest: Str = "body") -> Catalog {
+  catalog.read("""
+    {opening}
+    message = "S" CRLF
+
+        ; the rest
+        {rest}
+    body = "b"
+    {closing}
+    """)
+}
+
+test "in code that's marked as ABNF, a rule goes on after a blank line" {
+  (opening, closing) = each(
+    ("```abnf", "```"),
+    (`<rfc><sourcecode type="abnf">`, "</sourcecode></rfc>"),
+    ("~~~ ABNF", "~~~"),
+  )
+  found = message_between(opening, closing)
+  expect example(found, "message") == `"S\r\nb"` and fact(found, "message", "Uses") == "CRLF body"
+  expect listed(found, :unused) == "message" and problems(found).is_empty()
+}
+
+test "a blank line still ends a rule in code with no language, and English does anywhere" {
+  (opening, rest) = each(("```", "body"), ("```abnf", "That is all."))
+  found = message_between(opening, "```", rest)
+  expect example(found, "message") == `"S\r\n"` and problems(found).is_empty()
 }
