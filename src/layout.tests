@@ -94,7 +94,8 @@ type Writer {
   broken: Int? = none,  // which definition gets a mistake
   lines: List<Text> = [],
   written: List<Written> = [],
-  has_header: Bool = true,  // on the current page
+  has_header: Bool = true,   // on the current page
+  is_in_abnf: Bool = false,  // The code is marked as ABNF.
 }
 
 fn Writer.one_in(edit self, odds: Int) -> Bool { @rng.below(odds) == 0 }
@@ -161,16 +162,23 @@ fn Writer.maybe_comment(edit self) {
   if @one_in(3) { @add(" " + pick(edit @rng, comments)) }
 }
 
+// Writes a blank line, and may follow it with comments and more of them.
+fn Writer.blank_lines(edit self) {
+  @lines.push("")
+  while @one_in(3) {
+    @add_line(@rng.below(12), pick(edit @rng, ["", pick(edit @rng, comments)]))
+  }
+}
+
 // Ends a line in the middle of a rule, and starts the next.
 fn Writer.break_line(edit self, indent: Int, right_side: Int, is_plainly_continued: Bool) {
   @maybe_comment()
   if @one_in(5) { @add_line(@rng.below(12), pick(edit @rng, comments)) }
   if @one_in(5) { @page_break() }
   has_blank = @one_in(4)
-  if has_blank { @lines.push("") }
-  @start_line(
-    if has_blank and not is_plainly_continued { right_side } else { indent + 1 + @rng.below(9) }
-  )
+  if has_blank { @blank_lines() }
+  has_to_align = has_blank and not is_plainly_continued and not @is_in_abnf
+  @start_line(if has_to_align { right_side } else { indent + 1 + @rng.below(9) })
 }
 
 // Returns how far the prose after it can be indented.
@@ -317,7 +325,9 @@ fn Writer.markdown_section(edit self) {
   } else {
     language = pick(edit @rng, ["", "abnf", " abnf", " ABNF9110", "text", "plaintext", "\{.abnf}"])
     @lines.push(" ".repeat(@rng.below(4)) + fence + language)
+    @is_in_abnf = language.lower_ascii().contains("abnf")
     _ = @rules(indent)
+    @is_in_abnf = false
     @lines.push(" ".repeat(@rng.below(4)) + fence)
   }
 
@@ -355,6 +365,7 @@ fn Writer.xml_section(edit self) {
   before = if @one_in(2) { @lines.remove(@lines.size - 1) + opening } else { "" }
   if before.is_empty() { @add(opening) }
   first = @lines.size
+  @is_in_abnf = attributes.contains("abnf")
   _ = @rules(pick(edit @rng, [0, 3]))
   if not is_cdata {
     for at in first..@lines.size { @lines[at] = escaped(edit @rng, @lines[at]) }
@@ -568,4 +579,42 @@ test "front matter changes no rule, in any format" (seed: u64) {
   format = pick(edit rng, Format.all)
   var writer = Writer { rng, lines }
   check_rules(catalog.read(start + writer.draft(format)), writer.written)
+}
+
+// The languages of code that's read, and whether each marks it as ABNF.
+const read_languages: List<(Text, Bool)> = [
+  ("abnf", true),
+  ("ABNF", true),
+  ("Abnf9110", true),
+  ("", false),
+  ("text", false),
+  ("bnf", false),
+  ("x-abnf", false),
+]
+
+test "a line after a blank one joins its rule just if the code is marked as ABNF" (seed: u64) {
+  var writer = Writer { rng: random.new(seed) }, expected = List<Text>()
+  format = pick(edit writer.rng, [Format.markdown, :xml])
+  if format is :xml { writer.add_line(0, "<rfc>") }
+  for at in 0..6 {
+    (language, is_marked) = pick(edit writer.rng, read_languages)
+    fence = pick(edit writer.rng, ["```", "~~~~"])
+    (opening, closing) = match format {
+      :xml => ("<artwork type='{language}'>", "</artwork>")
+      _ if language.is_empty() and writer.one_in(2) => ("", "")
+      else => (fence + language, fence)
+    }
+
+    indent = writer.rng.below(4)
+    is_english = writer.one_in(4)
+    writer.add_line(0, opening)
+    writer.add_line(indent, "rule-{at} = a")
+    writer.blank_lines()
+    writer.add_line(indent + 1 + writer.rng.below(6), if is_english { "That is all." } else { "b" })
+    writer.add_line(0, closing)
+    expected.push(if is_marked and not is_english { "a b" } else { "a" })
+  }
+
+  rules = catalog.read(writer.lines.join("\n")).grammar.rules
+  expect rules.flat_map(rule => rule.alternatives).map(each => each.notation()) == expected
 }
