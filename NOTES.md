@@ -44,6 +44,10 @@ Reading a draft:
 - After a blank line, a rule goes on at any line whose first word is `/`. Another line has to be
   indented further than the rule, and to follow an unfinished rule, begin with `/`, `)` or `]`, or be
   indented past the rule's `=` and the one space that may follow it.
+- Code is *marked as ABNF* if its Markdown language or XML type begins with `abnf`, in any case. There,
+  a line that's indented further than its rule, and begins no rule, joins it whatever blank lines and
+  comments come between, unless it's English. Such a block that isn't closed lasts until the next one
+  that has a language, or to the end of the file.
 - After a blank line or a page break, English ends a finished rule however far it's indented. That's
   a caption such as `Figure 1`, or a paragraph that begins with a letter and has a word ending in `.`
   or `:` outside of any string, `< >` or comment. Indented text that's in doubt stays with the rule

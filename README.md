@@ -70,6 +70,8 @@ exact rules.
   definition of that name does. Any other sample of a rule's shape is read as a rule.
 - In plain text, a picture's `x = 1` is read as a rule, and an indented picture can be read as part of
   the rule above it. In XML, `<artwork type="ascii-art">` isn't read, even if it holds ABNF.
+- Unless its code is marked as `abnf`, a blank line can cut a finished rule short with no warning, since
+  what follows could be a sample. The rule goes on if that begins with `/`, or is indented past its `=`.
 - An unindented line with a sentence straight under it is taken for English, even if it's ABNF such as
   `SP version CRLF`. It ends the rule above with no warning.
 - An import is a `=` definition that's just one prose. Only its first word and its first citation are
@@ -116,6 +118,7 @@ for a text to follow a rule.
 | What | How, beside fixed cases | In src/ |
 |-|-|-|
 | Finding and parsing the rules | Random rules are laid out among prose, captions, comments and page breaks with any header, as plain text, Markdown and XML, and have to be read back the same | layout.tests |
+| Going on after a blank line | Code that's marked as ABNF is mixed with code that isn't, and only its rules may go on | layout.tests |
 | Leaving out front matter | It's filled with rules, fences and page breaks, and put before those drafts | layout.tests |
 | Reporting a rule that can't be read | One of those rules is broken, or has a line that isn't indented, and that line has to be reported | layout.tests |
 | Reporting a misplaced repeat | Blanks, comments and line ends are put after random repeats, and just those lines have to be reported | layout.tests |

@@ -88,7 +88,7 @@ fn without_page_breaks(lines: [Line]) -> List<Line> {
     is_in_header_place = is_after_footer and may_be_header(plain[at..])
     is_after_footer = is_footer(text)
     if is_in_break and (is_after_footer or is_in_header_place or is_header(text)) { continue }
-    kept.push(Line { number: line.number, text, starts_page: is_in_break })
+    kept.push(Line { ..plain[at], starts_page: is_in_break })
     is_in_break = false
   }
 
@@ -206,7 +206,8 @@ fn is_name_before_equals(lines: [Line]) -> Bool {
 }
 
 // ABNF continues a rule on lines that are indented further. Drafts also indent their prose, so
-// after a blank line or a page break it takes more evidence than that.
+// after a blank line or a page break it takes more evidence than that, such as code that's marked
+// as ABNF.
 fn OpenDefinition.is_continued_by(self, lines: [Line]) -> Bool {
   (first, line) = (@definition.lines[0], lines[0])
   code = line.text.trim()
@@ -220,7 +221,8 @@ fn OpenDefinition.is_continued_by(self, lines: [Line]) -> Bool {
   if needs_previous or is_unfinished or not (@is_after_blank or line.starts_page) { return true }
 
   is_under_elements = @right_side is some(column) and indent(line) >= column
-  (is_under_elements or not @is_after_blank) and not @is_english(@paragraph_at(lines))
+  may_join = line.is_marked_abnf or is_under_elements or not @is_after_blank
+  may_join and not @is_english(@paragraph_at(lines))
 }
 
 // Returns the first of these lines and those that go with it, as one line.

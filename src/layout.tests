@@ -600,7 +600,7 @@ test "a line after a blank one joins its rule just if the code is marked as ABNF
     (language, is_marked) = pick(edit writer.rng, read_languages)
     fence = pick(edit writer.rng, ["```", "~~~~"])
     (opening, closing) = match format {
-      :xml => ("<artwork type='{language}'>", "</artwork>")
+      :xml => ("<artwork type='{language}'><![CDATA[", "]]></artwork>")
       _ if language.is_empty() and writer.one_in(2) => ("", "")
       else => (fence + language, fence)
     }

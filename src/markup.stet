@@ -4,7 +4,7 @@
 import scan { Scanner }
 
 // In XML, several lines of code can have the same number.
-pub data Line { number: Int, text: Text, starts_page: Bool = false }
+pub data Line { number: Int, text: Text, starts_page: Bool = false, is_marked_abnf: Bool = false }
 
 // Stands for what's left out. Unlike a blank line, it always ends a rule.
 pub const omitted = "."
@@ -50,6 +50,8 @@ fn is_xml(draft: Str) -> Bool {
   ["<?xml", "<?rfc", "<!DOCTYPE rfc", "<rfc"].any(opening => input.eat_token(opening))
 }
 
+fn marks_abnf(language: Str) -> Bool { language.lower_ascii().starts_with("abnf") }
+
 fn may_be_abnf(language: Str) -> Bool {
   name = language[..language.skip(0, word_bytes)].lower_ascii()
   name.contains("bnf") or name is "" | "text" | "txt" | "plaintext" | "inline"
@@ -63,17 +65,20 @@ fn Fence.closes(self, opening: Fence) -> Bool {
 }
 
 fn without_other_code(markdown: Str) -> List<Line> {
-  var lines = List<Line>(), other_code: (Size, Fence)? = none
+  var lines = List<Line>(), other_code: (Size, Fence)? = none, abnf: Fence? = none
   for at, text in markdown.lines() {
-    lines.push(Line { number: at + 1, text })
+    lines.push(Line { number: at + 1, text, is_marked_abnf: abnf is not none })
     fence = fence_in(text) else continue
     lines[at].text = omitted
     if other_code is some((start, opening)) {
       if not fence.closes(opening) { continue }
       for inside in start..at { lines[inside].text = omitted }
       other_code = none
-    } else if not may_be_abnf(fence.language) {
-      other_code = (at, fence)
+    } else if not fence.language.is_empty() {
+      abnf = if marks_abnf(fence.language) { fence } else { none }
+      if not may_be_abnf(fence.language) { other_code = (at, fence) }
+    } else if abnf is some(opening) and fence.closes(opening) {
+      abnf = none
     }
   }
 
@@ -108,8 +113,10 @@ fn code_in_xml(xml: Str) -> List<Line> {
       tag = eat_tag(edit input)
       if tag is not :other {
         if is_in_code { lines.push(Line { number, text: omitted }) }
-        is_in_code = tag is :starts_abnf
-        if is_in_code { lines.push(Line { number, text: "" }) }
+        is_in_code = tag is :starts_abnf(_)
+        if tag is :starts_abnf(is_marked_abnf) {
+          lines.push(Line { number, text: "", is_marked_abnf })
+        }
       }
     } else {
       code = input.eat_until('<')
@@ -125,12 +132,13 @@ fn code_in_xml(xml: Str) -> List<Line> {
 
 // Carries on the last line with code that starts on line `number` of the source.
 fn add_code(edit lines: List<Line>, number: Int, code: Str, is_escaped: Bool) {
+  is_marked_abnf = lines[lines.size - 1].is_marked_abnf
   for offset, source in code.split('\n').list() {
     text: Text = if is_escaped { unescaped(source) } else { source }
 
     // A character reference can end a line as well.
     for at, part in text.split('\n').list() {
-      if offset > 0 or at > 0 { lines.push(Line { number, text: "" }) }
+      if offset > 0 or at > 0 { lines.push(Line { number, text: "", is_marked_abnf }) }
       edit last = lines[lines.size - 1]
       if last.text.is_blank() { last.number = number + offset }
       last.text.add(part)
@@ -145,24 +153,27 @@ fn eat_through(edit input: Scanner, end: Str) -> Text {
 }
 
 type Tag =
-  | starts_abnf  // It opens code that may be ABNF.
-  | ends_abnf    // It's any other tag of <sourcecode> or <artwork>.
-  | other        // Code goes on past it, as it does past a cross-reference.
+  | starts_abnf(is_marked: Bool)  // It opens code that may be ABNF.
+  | ends_abnf                     // It's any other tag of <sourcecode> or <artwork>.
+  | other                         // Code goes on past it, as it does past a cross-reference.
 
 // Reads the rest of a tag.
 fn eat_tag(edit input: Scanner) -> Tag {
-  var is_abnf = not input.eat("/")
+  var language = ""
+  is_closing = input.eat("/")
   is_code = input.eat_while(word_bytes) is "sourcecode" | "artwork"
   while input.skip_to_token() is some(next) and next is not '>' {
     name = copy input.eat_until_one_of(ascii_set("=>/")).trim()
     if not input.eat("=") { break }
     quote = if input.eat_token("'") { "'" } else if input.eat_token("\"") { "\"" } else { break }
     value = eat_through(edit input, quote)
-    if name == "type" and not may_be_abnf(value) { is_abnf = false }
+    if name == "type" { language = value }
   }
 
   is_empty = eat_through(edit input, ">").ends_with("/")
-  if not is_code { :other } else if is_abnf and not is_empty { :starts_abnf } else { :ends_abnf }
+  if not is_code { return :other }
+  if is_closing or is_empty or not may_be_abnf(language) { return :ends_abnf }
+  :starts_abnf(marks_abnf(language))
 }
 
 fn unescaped(text: Str) -> Text {

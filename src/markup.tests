@@ -166,3 +166,9 @@ test "a blank line still ends a rule in code with no language, and English does 
   found = message_between(opening, "```", rest)
   expect example(found, "message") == `"S\r\n"` and problems(found).is_empty()
 }
+
+test "code is marked as ABNF until its own fence, the next language or the end of the file" {
+  rule = "a = b\n\n  c"
+  expect rules_in("````abnf\n{each("", "```", "~~~~")}\n{rule}") == ["3 a = b", "5   c"]
+  expect rules_in("````abnf\n{each("````", "```text")}\n{rule}") == ["3 a = b"]
+}

@@ -36,6 +36,8 @@ fn main() {
   open_first("a long sequence", first + lines(_ => "  [SP] DIGIT"), "and 49,001 more", "50001  ")
   open_first("many unindented lines", first + lines(_ => "SP DIGIT"), "line 2: this", "50001  ")
   open_first("many misplaced repeats", first + lines(_ => "  1* SP"), "line 2: a", "50001  ")
+  spread = "```abnf\n" + first + lines(_ => "\n  SP")
+  open_first("many blank lines in a rule", spread, "and 49,001 more", "100002  ")
   open_first("many samples", first + lines(at => "a={at}"), "line 2: this", "50001  ")
   open_first("deep brackets", "a = {"*(SP / ".repeat(99)}SP{")".repeat(99)}", "(empty)", ")))")
 
