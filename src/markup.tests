@@ -155,6 +155,8 @@ test "in code that's marked as ABNF, a rule goes on after a blank line" {
     ("```abnf", "```"),
     (`<rfc><sourcecode type="abnf">`, "</sourcecode></rfc>"),
     ("~~~ ABNF", "~~~"),
+    (`~~~ ABNF title="g"`, "~~~"),
+    ("1. ```\{abnf}", "```"),
   )
   found = message_between(opening, closing)
   expect example(found, "message") == `"S\r\nb"` and fact(found, "message", "Uses") == "CRLF body"
@@ -171,4 +173,46 @@ test "code is marked as ABNF until its own fence, the next language or the end o
   rule = "a = b\n\n  c"
   expect rules_in("````abnf\n{each("", "```", "~~~~")}\n{rule}") == ["3 a = b", "5   c"]
   expect rules_in("````abnf\n{each("````", "```text")}\n{rule}") == ["3 a = b"]
+}
+
+fn request_beside(opening: Str, indent: Int, closing: Str) -> Catalog {
+  margin = " ".repeat(indent)
+  catalog.read("""
+    ```abnf
+    req = method SP "/"
+    ```
+
+    {opening}
+    {margin}method = "x"
+    {margin}{closing}
+    """)
+}
+
+test "another language's code is left out, however its block is opened" {
+  (opening, indent, closing) = each(
+    (`~~~ python title="x.py"`, 0, "~~~"),
+    ("~~~ \{.python .numberLines}", 0, "~~~"),
+    ("```\{python}", 0, "```"),
+    ("- ```python", 2, "```"),
+    ("1. ```python", 3, "```"),
+    ("```ebnf", 0, "```"),
+    ("```text/javascript", 0, "```"),
+  )
+  found = request_beside(opening, indent, closing)
+  expect listed(found, :undefined) == "method" and problems(found).is_empty()
+  expect example(found, "req") == `none, but in outline: <method> " /"`
+}
+
+test "a picture's tildes open no block, and nor does a fence after other text" {
+  opening = each(
+    "~~~ radio link",
+    "~~~ radio\tlink",
+    "~~~ mtu=1500 ~~~",
+    "~~~...",
+    "-~~~python",
+    "1 ~~~python",
+    ". ~~~python",
+    "- see ~~~python",
+  )
+  expect example(request_beside(opening, 0, "~~~"), "req") == `"x /"`
 }
