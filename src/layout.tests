@@ -335,23 +335,43 @@ fn Writer.markdown_section(edit self) {
   if @one_in(2) { @other_code() }
 }
 
+const other_languages: List<Text> = [
+  "python", "c++", "C#", "md", "go", "ebnf", "RBNF", "text/javascript", "http-message",
+]
+
+const list_markers: List<Text> = ["- ", "* ", "+ ", "1. ", "12) ", "-\t", "-   ", "  - ", "1. - "]
+
 // Only a bare fence of the same mark, that's at least as long, ends the block.
 fn Writer.other_code(edit self) {
   (mark, other_mark) = pick(edit @rng, [("`", "~"), ("~", "`")])
   fence = mark.repeat(3 + @rng.below(3))
-  language = pick(edit @rng, [
-    "python",
-    " c++",
-    " \{.go}",
-    if mark == "`" { " c# title=\"x\"" } else { "md" },
+  (before, after) = pick(edit @rng, [
+    ("", ""),
+    (".", ""),
+    ("\{", "}"),
+    ("\{.", "}"),
+    ("\{ .", " .numberLines }"),
+    ("", " \{.abnf}"),
+    ("", ` title="~/my abnf"`),
+    ("", if mark == "`" { " in several words" } else { "\tlines=2" }),
   ])
-  @lines.push(fence + language)
+  marker = if @one_in(2) { pick(edit @rng, list_markers) } else { "" }
+  language = pick(edit @rng, ["", " "]) + before + pick(edit @rng, other_languages) + after
+  @lines.push(marker + fence + language)
   for line in ["x = 1", "a =/ b", "       / c"] {
-    @lines.push(pick(edit @rng, ["", other_mark.repeat(6), fence[1..], fence + "abnf"]))
-    @lines.push(line)
+    near_misses: List<Text> = [
+      "",
+      other_mark.repeat(6),
+      fence[1..],
+      fence + "abnf",
+      "- {fence}",
+      "{fence} \{",
+    ]
+    @add_line(marker.size, pick(edit @rng, near_misses))
+    @add_line(marker.size, line)
   }
 
-  @lines.push(fence + mark.repeat(@rng.below(2)))
+  @lines.push(" ".repeat(marker.size) + fence + mark.repeat(@rng.below(2)))
 }
 
 fn Writer.xml_section(edit self) {
@@ -617,4 +637,21 @@ test "a line after a blank one joins its rule just if the code is marked as ABNF
 
   rules = catalog.read(writer.lines.join("\n")).grammar.rules
   expect rules.flat_map(rule => rule.alternatives).map(each => each.notation()) == expected
+}
+
+test "code in another language changes no rule, even straight between two" (seed: u64) {
+  var writer = Writer { rng: random.new(seed) }
+  is_xml = writer.one_in(4)
+  if is_xml { writer.lines.push("<rfc>") }
+  for _ in 0..3 {
+    if is_xml {
+      writer.xml_section()
+      writer.add("<sourcecode type='{pick(edit writer.rng, other_languages)}'>a = 1</sourcecode>")
+    } else {
+      _ = writer.rules(pick(edit writer.rng, [0, 3]))
+      writer.other_code()
+    }
+  }
+
+  check_rules(catalog.read(writer.lines.join("\n")), writer.written)
 }
