@@ -1,7 +1,9 @@
 # Notes
 
 ## Open questions
-None.
+- Is code that's marked `ebnf` or `rbnf` in another language? It's taken to be, and is left out, since
+  `digit = "x" ;` there would change a rule's example. So ABNF that's marked `ebnf` just for its colors
+  isn't found. Code that's marked `bnf` is still read.
 
 ## Rules that must always hold
 1. Every example really follows its rule or alternative.
@@ -23,7 +25,8 @@ None.
     nothing, except by an import or a `=/`.
 13. The order of the cited documents changes no example's length, no first character and no link.
 14. A repeat that doesn't touch what it repeats is always reported, with its line.
-15. Adding front matter changes no rule's example, first characters or links.
+15. Adding front matter, or a block of code that's marked as another language, changes no rule's
+    example, first characters or links.
 
 ## Other rules
 Reading a draft:
@@ -32,6 +35,12 @@ Reading a draft:
   In XML only `<sourcecode>` and `<artwork>` are read. There and in Markdown, code that's marked as
   another language is left out. A rule ends with its element or its fence. XML's character
   references, such as `&#60;`, are decoded, and tags inside code are skipped.
+- A block's language is the first word after its backticks or tildes, ignoring a `{` or `.` before it. A
+  block can also open straight after a list item's marker: `-`, `*`, `+`, or a number with `.` or `)`,
+  and then a blank. Tildes with several words after them open a block only if those have a `=` or a
+  `{`, and no second run of tildes.
+- Code is read if it has no language, or one that has `abnf` in it, begins with `bnf`, or is `text`,
+  `txt`, `plaintext`, `inline` or `text/plain`. A type such as `text/javascript` goes by its second half.
 - If a file's first line that isn't blank, after any byte order mark, is just `%%%` or `+++`, all
   through the next line that's just the same mark is *front matter*, and is left out. Trailing blanks
   don't matter. If there's no such line, nothing is left out. Lines keep their numbers.

@@ -79,6 +79,8 @@ exact rules.
 - A web page is refused, so use the draft's text or XML. One that doesn't begin with `<!DOCTYPE html`
   or `<html` isn't known for one.
 - `~~~ word` opens a block of Markdown even in plain text, and hides any rules up to a later `~~~`.
+- Tildes with several words after them open a block only if those have a `=` or a `{`. So a picture's
+  `~~~ radio link` hides nothing, but the code under `~~~ python linenos` is read as rules.
 
 ## What's proved
 The proofs are about the rules as the program read them. Finding and parsing them is only tested, as is
@@ -119,7 +121,7 @@ for a text to follow a rule.
 |-|-|-|
 | Finding and parsing the rules | Random rules are laid out among prose, captions, comments and page breaks with any header, as plain text, Markdown and XML, and have to be read back the same | layout.tests |
 | Going on after a blank line | Code that's marked as ABNF is mixed with code that isn't, and only its rules may go on | layout.tests |
-| Leaving out front matter | It's filled with rules, fences and page breaks, and put before those drafts | layout.tests |
+| Leaving out front matter and other languages' code | They're marked in random ways, filled with rules and fences, and added to random drafts, which have to be read back the same | layout.tests |
 | Reporting a rule that can't be read | One of those rules is broken, or has a line that isn't indented, and that line has to be reported | layout.tests |
 | Reporting a misplaced repeat | Blanks, comments and line ends are put after random repeats, and just those lines have to be reported | layout.tests |
 | Telling samples from definitions | Samples are put between random rules, and have to be reported and to change nothing else | samples.tests |

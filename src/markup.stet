@@ -52,16 +52,22 @@ fn is_xml(draft: Str) -> Bool {
 
 fn marks_abnf(language: Str) -> Bool { language.lower_ascii().starts_with("abnf") }
 
+// Drafts often call ABNF just BNF, but EBNF is another language.
 fn may_be_abnf(language: Str) -> Bool {
-  name = language[..language.skip(0, word_bytes)].lower_ascii()
-  name.contains("bnf") or name is "" | "text" | "txt" | "plaintext" | "inline"
+  lower = language.lower_ascii()
+  if lower.starts_with("text/plain") { return true }
+  subtype = lower.trim_prefix("text/")
+  name = subtype[..subtype.skip(0, word_bytes)]
+  name.contains("abnf")
+    or name.starts_with("bnf")
+    or name is "" | "text" | "txt" | "plaintext" | "inline"
 }
 
 // A line of Markdown that opens or closes a block of code. Its language may be empty.
-type Fence { marks: Str, language: Str }
+type Fence { marks: Str, language: Str, starts_item: Bool }
 
 fn Fence.closes(self, opening: Fence) -> Bool {
-  @language.is_empty() and @marks.starts_with(opening.marks)
+  @language.is_empty() and not @starts_item and @marks.starts_with(opening.marks)
 }
 
 fn without_other_code(markdown: Str) -> List<Line> {
@@ -86,15 +92,32 @@ fn without_other_code(markdown: Str) -> List<Line> {
 }
 
 fn fence_in(line: Str) -> Fence? {
-  text = line.trim()
+  var text = line.trim(), starts_item = false
+  while after_list_marker(text) is some(rest) { (text, starts_item) = (rest, true) }
   if not text.starts_with("```") and not text.starts_with("~~~") { return none }
   marks = text[..text.skip(0, if text[0] == '`' { ascii_set("`") } else { ascii_set("~") })]
-  language = text[marks.size..].trim().trim_prefix("\{.")
+  info = text[marks.size..].trim()
+  if info.is_empty() { return Fence { marks, language: "", starts_item } }
 
   // Backticks can quote within a line, and a plain draft's pictures have tildes.
-  is_other_use = language.has(text[0]) or (text[0] == '~' and language.has(' '))
-  is_word = language.is_empty() or word_bytes.has(language[0])
-  if is_word and not is_other_use { Fence { marks, language } } else { none }
+  is_other_use = if text[0] == '`' { info.has('`') } else { is_in_picture(info) }
+  language = try info[info.skip(0, ascii_set("\{. \t"))..].words().first()
+  if is_other_use or not word_bytes.has(language[0]) { return none }
+  Fence { marks, language, starts_item }
+}
+
+fn after_list_marker(text: Str) -> Str? {
+  digits = text.skip(0, ascii_set("0123456789"))
+  mark = try text.get(digits)
+  is_marker = if digits == 0 { mark is '-' | '*' | '+' } else { mark is '.' | ')' }
+  if not is_marker or text.get(digits + 1) is not some(' ' | '\t') { return none }
+  text[digits + 1..].trim_start()
+}
+
+// Whether what follows some tildes is a picture's label, and not a language with its attributes.
+fn is_in_picture(info: Str) -> Bool {
+  has_attributes = info.has('=') or info.has('{')
+  if has_attributes { info.contains("~~") } else { info.has('~') or info.words().count() > 1 }
 }
 
 // Keeps only what's in the <sourcecode> and <artwork> elements.
