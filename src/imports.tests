@@ -1,7 +1,7 @@
 // Fixed cases of what a name means, judged by what's shown.
 import ./catalog
 import ./listing { Filter }
-import ./onscreen { citing, example, fact, listed, page_of }
+import ./onscreen { citing, example, fact, listed, page_of, problems }
 import ./page { Page }
 
 const uri = """
@@ -215,4 +215,41 @@ test "cited and core rules have second examples too" {
   found = citing("port = <port, see [URI]>", [("URI", "port = *DIGIT")])
   expect example(found, each("port", "URI:port")) == `"" (empty), or else "0"`
   expect example(catalog.read("a = LWSP"), "LWSP") == `"" (empty), or else " "`
+}
+
+const char_import = "CHAR = <CHAR, see [RFC5234]>"
+
+test "an imported core rule and a second definition both count, and the later is a problem" {
+  var lines: List<Text> = [char_import, "text = 1*CHAR", `char = "%" 2HEXDIG`]
+  if each(false, true) { lines.reverse() }
+  name = lines[0].cut(' ').0
+  found = catalog.read(lines.join("\n"))
+  expect example(found, "text") == `"a"` and problems(found) == ["{name} 3"]
+  expect fact(found, "text", "First characters") == `"\x01"-"\x7F"`
+  expect fact(found, name, "Problem").starts_with("line 3: it's defined again")
+
+  as_cited = citing("t = text", [("B", lines.join("\n"))])
+  expect example(as_cited, "t") == `"a"` and problems(as_cited) == ["B:{name} 3"]
+}
+
+test "a core rule may be imported twice in any words, and a sample of it is set aside" {
+  twice = catalog.read("{char_import}\ntext = 1*CHAR\nCHAR = <Defined in RFC 5234>")
+  expect example(twice, "text") == `"a"` and problems(twice).is_empty()
+
+  sampled = catalog.read("{char_import}\ntext = 1*CHAR\nchar=\"\"")
+  expect example(sampled, "text") == `"a"` and listed(sampled, :rules) == "CHAR text"
+  expect fact(sampled, "CHAR", "Problem").contains("sample")
+}
+
+test "a second definition of an imported core rule leaves the core rule alone" {
+  found = catalog.read("CR = <CR, see [RFC5234]>\ncr = \"zz\"\na = CR CRLF\nb = CRLF")
+  expect example(found, "a") == `"\r\r\n"`
+    and fact(found, "a", "First characters") == `"\r" "Z" "z"`
+  expect example(found, "b") == `"\r\n"` and fact(found, "b", "First characters") == `"\r"`
+  expect problems(found) == ["CR 2"]
+}
+
+test "an import of a core rule counts beside a definition that's circular or can't be read" {
+  found = catalog.read("{char_import}\nchar = {each("CHAR", ",")}")
+  expect example(found, "CHAR").starts_with(`"a"`) and problems(found) == ["CHAR 2"]
 }
