@@ -6,6 +6,7 @@ import ./document
 import ./drawn { pick }
 import ./expression { Expression }
 import ./listing { Listing, Tab }
+import ./onscreen { citing, fact }
 
 // The documents. In the merged draft, P's `a` is `p-a`, and CR is `core-cr`.
 type Place = core | draft | p | q | r
@@ -26,8 +27,16 @@ fn core_rule(word: Str, body: Expression) -> Definition {
   Definition { name: Name { place: :core, word }, body }
 }
 
+fn core_import(edit rng: Rng, name: Name) -> Definition {
+  words = pick(edit rng, ["{name.word}, see [RFC5234]", "Defined in RFC 5234"])
+  Definition { name, body: :prose(words), imports: Name { ..name, place: :core } }
+}
+
+fn Definition.imports_core(self) -> Bool { @imports?.place == :core }
+
 fn random_definition(edit rng: Rng, place: Place) -> Definition {
   name = Name { place, word: pick(edit rng, names) }
+  if name.word.starts_with("cr") and rng.below(3) == 0 { return core_import(edit rng, name) }
   if rng.below(3) > 0 {
     // Its own letter tells a rule from the others that have its name.
     literal = Expression.values(List.filled(1 + rng.below(3), u32('a' + rng.below(26))))
@@ -73,6 +82,11 @@ fn Model.has_equals(self, name: Name) -> Bool {
   @definitions.any(each => each.name == name and not each.is_extension)
 }
 
+// To import a core rule doesn't make a rule of the document's own.
+fn Model.has_own(self, name: Name) -> Bool {
+  @definitions.any(each => each.name == name and not each.is_extension and not each.imports_core())
+}
+
 fn Model.only_imports(self, name: Name) -> Bool {
   @definitions.filter(each => each.name == name).all(each => {
     each.imports is some(target) and target.word == name.word and @has_equals(target)
@@ -87,7 +101,7 @@ fn Model.candidates(self, word: Str) -> List<Name> {
 
 fn Model.meaning(self, name: Name) -> Name {
   in_core = Name { place: :core, word: name.word }
-  if @has_equals(name) { return name }
+  if @has_own(name) { return name }
   if @has_equals(in_core) { return in_core }
   if @candidates(name.word) is [only] { only } else { name }
 }
@@ -105,11 +119,12 @@ fn Model.merged_form(self, place: Place, form: Expression) -> Expression {
 
 // Returns the definitions of the rules that the draft has, extends or reaches.
 fn Model.merged(self) -> List<Definition> {
-  all = @definitions.map(each => Definition {
+  counted = @definitions.filter(each => not each.imports_core() or @has_own(each.name))
+  all = counted.map(each => Definition {
     ..each,
     name: @meaning(each.name),
     body: match each.imports {
-      some(target) if @has_equals(target) => :name(target.merged())
+      some(target) if @has_equals(target) => :name(@meaning(target).merged())
       else => @merged_form(each.name.place, each.body)
     },
   })
@@ -230,4 +245,37 @@ test "a document that only has = for names that are defined already changes noth
 
   expect facts(model.read_apart(edit rng, [:r, :p, :q]))
     == facts(model.read_apart(edit rng, [:p, :q]))
+}
+
+// What a `=` can say of SP. Each allows one character, which no other does.
+type Saying = imports_core | imports_cited | spells_it
+
+test "different definitions all count, and each that differs from the first is reported" (
+  seed: u64,
+) {
+  var rng = random.new(seed)
+  sayings = List.filled_by(1 + rng.below(4), _ => pick(edit rng, Saying.all))
+  lines = sayings.map(saying => match saying {
+    :imports_core =>
+      core_import(edit rng, Name { place: :draft, word: "sp" }).written(edit rng, "SP")
+    :imports_cited => "Sp = <one, see [Q]>\n"
+    :spells_it => "sp = \"3\"\n"
+  })
+
+  text = lines.join("") + "a = SP"
+  q = ("Q", "one = \"1\"\nb = SP")
+  (found, user) = if rng.below(2) == 0 {
+    (citing(text + "\ntop = b", [q]), "a")
+  } else {
+    (citing("top = a b", [("P", text), q]), "P:a")
+  }
+
+  characters =
+    Saying.all.filter(each => sayings.has(each)).map(each => [`" "`, `"1"`, `"3"`][Int(each)])
+  expect fact(found, user, "First characters") == characters.join(" ")
+  expect fact(found, "Q:b", "First characters") == `" "`
+
+  differing = List.filled_by(sayings.size, at => at).filter(at => sayings[at] != sayings[0])
+  expect found.grammar.rules.flat_map(rule => rule.problems).map(problem => problem.line)
+    == differing.map(at => at + 1)
 }
