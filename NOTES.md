@@ -27,6 +27,8 @@
 14. A repeat that doesn't touch what it repeats is always reported, with its line.
 15. Adding front matter, or a block of code that's marked as another language, changes no rule's
     example, first characters or links.
+16. Two different `=` definitions of a name both count, and the later is reported, whether or not one
+    imports a core rule.
 
 ## Other rules
 Reading a draft:
@@ -78,6 +80,9 @@ Reading a draft:
   repeated unchanged is no problem.
 - Two different `=` definitions both count, and the second is listed as a problem, even if they
   differ only in case.
+- If one of those imports a core rule, the rule is the document's own, and that alternative links to the
+  core rule, which is unchanged. Imports of a core rule are all alike, whatever their words, but one
+  differs from a definition that spells the core rule out.
 - A rule is unused if no other rule mentions it, so a draft's top rule is listed. Rules that only use
   each other aren't.
 - A definition with no blank on either side of its `=` is a *sample* if the draft has a definition of

@@ -129,6 +129,7 @@ for a text to follow a rule.
 | Gathering `=` and `=/`, listing nested alternatives, the list of endless rules and what holds them up | Random grammars, with and without gaps, go from text to results, which are compared with a slow model's | model.tests |
 | The links on a page, and the lists of undefined and unused rules | They're compared with the names that were written in a random draft | links.tests |
 | What a name or an import means, which cited rules are shown, and that the documents' order doesn't matter | Random documents, in different orders, are compared with one draft that a slow model merges from them | merging.tests |
+| That different definitions all count and are reported | One name is imported and defined in random orders | merging.tests |
 | The forms of a citation, the arguments, and which document a line is shown under | Only fixed cases check the answers | citation.tests, main.tests, imports.tests |
 | Diagrams | Random rules are read back by following the tracks | tracks.tests |
 | That a second example breaks ties as a first does | A random rule is made optional, and what it showed has to become its second | wording.tests |

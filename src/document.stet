@@ -9,6 +9,10 @@ const core_source: Str = embed "core.abnf"
 
 pub const core: Document = read_core()
 
+// The body of a definition that imports the core rule of its name, in whatever words. No document
+// can write this prose, since it has a >.
+pub const core_import = Expression.prose("<core>")
+
 pub type Origin =
   | defined
   | core
@@ -47,12 +51,14 @@ pub fn read(text: Str, labels: [Text] = []) -> Document {
   for definition in definitions {
     key = definition.name.lower_ascii()
     edit entry = entries.get_or_insert(key, Entry { name: definition.name })
-    entry.define(definition, core.entries.has(key), edit written.get_or_insert(key, Written {}))
+    entry.define(definition, edit written.get_or_insert(key, Written {}))
   }
 
+  // A core name that has no `=` but imports is the core rule itself, and needn't refer to it.
   for key, supplied in core.entries {
     if edit entries.get(key) is some(entry) and entry.origin is :undefined {
       entry.origin = :core
+      entry.alternatives.retain(each => each != core_import)
       written[key].base = notations_of(supplied.alternatives)
       written[key].all.add_all(notations_of(supplied.alternatives))
     }
@@ -126,8 +132,9 @@ fn split_off_samples(take found: List<Definition>) -> (List<Definition>, List<De
   (definitions, samples)
 }
 
-fn Entry.define(edit self, definition: Definition, is_core_name: Bool, edit written: Written) {
+fn Entry.define(edit self, definition: Definition, edit written: Written) {
   @definitions.push(definition)
+  had_equals = @has_equals
   if not definition.is_extension { @has_equals = true }
   body = body_of(definition) catch e {
     @problems.extend(e.problems)
@@ -135,8 +142,6 @@ fn Entry.define(edit self, definition: Definition, is_core_name: Bool, edit writ
     if not definition.is_extension { @origin = :defined }
     return
   }
-
-  if is_core_name and cites_core(body) { return }
 
   // Drafts often repeat their rules in an appendix, which adds nothing.
   alternatives = body.alternatives()
@@ -146,8 +151,8 @@ fn Entry.define(edit self, definition: Definition, is_core_name: Bool, edit writ
       _ = @lone_prose.get_or_insert(words, definition.lines[0].number)
     }
 
-    if @origin is not :defined {
-      @origin = :defined
+    if body != core_import { @origin = :defined }
+    if not had_equals {
       written.base = notations
     } else if not written.is_repeated_by(notations) {
       message = "it's defined again differently, and is read as allowing both"
@@ -163,7 +168,7 @@ fn Entry.add_sample(edit self, sample: Definition, written: Written) {
   @samples.push(sample)
   body: Expression? = body_of(sample) catch _ { none }
   if body is some(readable) and not written.base.is_empty() {
-    if @origin is :core and cites_core(readable) { return }
+    if @origin is :core and readable == core_import { return }
     if written.is_repeated_by(notations_of(readable.alternatives())) { return }
   }
 
@@ -172,7 +177,9 @@ fn Entry.add_sample(edit self, sample: Definition, written: Written) {
 }
 
 // Drafts import a core rule by writing DIGIT = <see RFC 5234>.
-fn cites_core(body: Expression) -> Bool { body is :prose(text) and text.contains("5234") }
+fn imports_core(name: Str, body: Expression) -> Bool {
+  body is :prose(text) and text.contains("5234") and core.entry(name) is not none
+}
 
 fn notations_of(alternatives: [Expression]) -> Set<Text> {
   Set.of(alternatives.map(alternative => alternative.notation()))
@@ -205,5 +212,5 @@ fn body_of(definition: Definition) -> Expression {
   }
 
   if not problems.is_empty() { fail Unreadable { problems } }
-  body
+  if imports_core(definition.name, body) { core_import } else { body }
 }

@@ -1,6 +1,6 @@
 // Works out which rule each name means, and which rules the draft reaches.
 import ./citation
-import ./document { Document, Entry, Problem, core }
+import ./document { Document, Entry, Problem, core, core_import }
 import ./expression { Expression, shadowed }
 import ./tokens
 
@@ -120,6 +120,11 @@ fn Documents.part_for(self, from: Document, take entry: Entry) -> Part {
   for alternative in take replace(edit entry.alternatives, []) {
     var meant = alternative
     meant.rename(name => @full_name(from, name))
+    if meant == core_import {
+      supplied = core.entry(entry.name) else panic("only a core name imports a core rule")
+      meant = :name(@full_name(core, supplied.name))
+    }
+
     match @import_for(from, entry, meant) {
       some(found) if found.from.has_equals_for(found.name) => {
         meant = :name(@full_name(found.from, found.name))
