@@ -81,6 +81,8 @@ exact rules.
 - `~~~ word` opens a block of Markdown even in plain text, and hides any rules up to a later `~~~`.
 - Tildes with several words after them open a block only if those have a `=` or a `{`. So a picture's
   `~~~ radio link` hides nothing, but the code under `~~~ python linenos` is read as rules.
+- Code that's marked `ebnf` is left out as another language, even if it holds ABNF.
+- Code in another language is left out only if its fence is closed.
 
 ## What's proved
 The proofs are about the rules as the program read them. Finding and parsing them is only tested, as is

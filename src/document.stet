@@ -54,7 +54,7 @@ pub fn read(text: Str, labels: [Text] = []) -> Document {
     entry.define(definition, edit written.get_or_insert(key, Written {}))
   }
 
-  // A core name that has no `=` but imports is the core rule itself, and needn't refer to it.
+  // A core name that's only imported or extended is the core rule itself, so it needs no import.
   for key, supplied in core.entries {
     if edit entries.get(key) is some(entry) and entry.origin is :undefined {
       entry.origin = :core
