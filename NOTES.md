@@ -1,10 +1,5 @@
 # Notes
 
-## Open questions
-- Is code that's marked `ebnf` or `rbnf` in another language? It's taken to be, and is left out, since
-  `digit = "x" ;` there would change a rule's example. So ABNF that's marked `ebnf` just for its colors
-  isn't found. Code that's marked `bnf` is still read.
-
 ## Rules that must always hold
 1. Every example really follows its rule or alternative.
 2. No shorter text follows it, except that the empty text is shorter than a second example.
@@ -43,6 +38,7 @@ Reading a draft:
   `{`, and no second run of tildes.
 - Code is read if it has no language, or one that has `abnf` in it, begins with `bnf`, or is `text`,
   `txt`, `plaintext`, `inline` or `text/plain`. A type such as `text/javascript` goes by its second half.
+  So `bnf` is read, but `ebnf` and `rbnf` are other languages.
 - If a file's first line that isn't blank, after any byte order mark, is just `%%%` or `+++`, all
   through the next line that's just the same mark is *front matter*, and is left out. Trailing blanks
   don't matter. If there's no such line, nothing is left out. Lines keep their numbers.
