@@ -92,6 +92,25 @@ test "a misplaced repeat is reported after another mistake, or on a line that is
   expect fact(catalog.read("a = b\n1* c"), "a", "Problem").contains("line 2: a repeat must")
 }
 
+test "a mistake is reported before a line that isn't indented, but after one only a repeat is" {
+  found = catalog.read("""
+    a = "x"
+    "y"
+      | 2 "z"
+    b = "x" |
+    "y"
+    """)
+  expect found.grammar.rules.map(rule => rule.is_unreadable) == [true, true]
+  expect fact(found, "a", "Problem").split_text("; ").list() == [
+    "line 2: this line isn't indented further than its rule",
+    "line 3: a repeat must come straight before what it repeats",
+  ]
+  expect fact(found, "b", "Problem").split_text("; ").list() == [
+    "line 4: ABNF separates alternatives with /, and not with |",
+    "line 5: this line isn't indented further than its rule",
+  ]
+}
+
 test "what's too large is reported" {
   expect problem_in("%xFFFFFFFF 9223372036854775807a") == "none"
   expect problem_in("%x100000000") == "1: the value 100000000 doesn't fit in 32 bits"

@@ -135,6 +135,15 @@ test "a line that isn't indented is no part of a sentence beyond the end of its 
     == [2]
 }
 
+test "a line that's just a full stop keeps a sentence apart from the line above it" {
+  rule = read("a = \"x\"\nb c\n.\nThat is all.").rule("a")
+  expect rule.is_unreadable and rule.problem_lines() == [2]
+  expect rule.problems[0].message.contains("isn't indented")
+
+  ended = read("a = \"x\"\nb c\nThat is all.").rule("a")
+  expect ended.notation() == `"x"` and ended.problems.is_empty()
+}
+
 test "a line that isn't indented is blamed for what it leaves unfinished, but hides no mistake" {
   expect read(each("a = b /\nc", "a = ( b\nc )", "a = <see\nRFC 1.>")).rule("a").problem_lines()
     == [2]

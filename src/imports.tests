@@ -253,3 +253,34 @@ test "an import of a core rule counts beside a definition that's circular or can
   found = catalog.read("{char_import}\nchar = {each("CHAR", ",")}")
   expect example(found, "CHAR").starts_with(`"a"`) and problems(found) == ["CHAR 2"]
 }
+
+test "a core rule that's imported and extended is still core, and other prose imports none" {
+  found = catalog.read("""
+    BIT = <see RFC 5234>
+    BIT =/ "2"
+    SP = <core>
+    a = BIT SP
+    """)
+  bit = found.grammar.rules[0]
+  expect bit.name == "BIT" and bit.origin is :core
+  expect page_of(found, "BIT").contains("In the draft\n  1  BIT = ")
+  expect fact(found, "BIT", "First characters") == `"0"-"2"`
+  expect example(found, "a") == `none, but in outline: "0" <core>` and problems(found).is_empty()
+}
+
+test "a rule that both imports a core rule and spells it out links to the core rule" {
+  found = catalog.read("""
+    DIGIT = <DIGIT, see [RFC5234]>
+    DIGIT = %x30-39
+    pin = 2DIGIT [ HEXDIG ]
+    """)
+  expect example(found, "pin") == `"00"` and listed(found, :rules) == "DIGIT pin DIGIT HEXDIG"
+  expect page_of(found, "DIGIT").contains("In the draft\n  1  DIGIT = ")
+
+  (own, pin, supplied, hexdig) = (0, 1, 2, 3)
+  rules = found.grammar.rules
+  expect rules[own].used_by == [pin] and rules[own].uses == [supplied]
+  expect rules[supplied].origin is :core and rules[supplied].used_by == [own, hexdig]
+  expect problems(found) == ["DIGIT 2"]
+  expect fact(found, "DIGIT", "Problem").starts_with("line 2: it's defined again")
+}

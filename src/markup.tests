@@ -1,6 +1,6 @@
 import ./catalog { Catalog }
 import ./draft
-import ./onscreen { citing, example, fact, listed, problems }
+import ./onscreen { citing, example, fact, listed, page_of, problems }
 
 // Returns each line of each rule, after its number.
 fn rules_in(source: Str) -> List<Text> {
@@ -215,4 +215,50 @@ test "a picture's tildes open no block, and nor does a fence after other text" {
     "- see ~~~python",
   )
   expect example(request_beside(opening, 0, "~~~"), "req") == `"x /"`
+}
+
+test "code is read if it's marked as plain text, or by a type that's ABNF" {
+  found = catalog.read("""
+    ```text/plain
+    a = "1" b c d e
+    ```
+    ```txt
+    b = "2"
+    ```
+    ```inline
+    c = "3"
+    ```
+    ```text/abnf
+    d = "4"
+
+      "x"
+    ```
+    ```text/html
+    e = "5"
+    ```
+    """)
+  expect example(found, "a") == `none, but in outline: "1234" <e>` and example(found, "d") == `"4"`
+  expect listed(found, :undefined) == "e" and problems(found).is_empty()
+}
+
+test "an unfinished rule doesn't go on into the next block" {
+  found = catalog.read("""
+    ```abnf
+    a = "x" /
+    ```
+    ```abnf
+      "y"
+    b = "z"
+    ```
+    """)
+  expect example(found, "b") == `"z"` and problems(found) == ["a 2"]
+  expect fact(found, "a", "Problem")
+    == "line 2: expected a name, a string or a value, but the rule ends"
+}
+
+test "a cited document's front matter may follow a byte order mark, and have CR LF" {
+  lines = ["+++", `b = ""`, "+++", "~~~ abnf", `b = "<"`, "", ` ">"`, "~~~"]
+  found = citing("a = b", [("B", "\u{feff}" + lines.map(line => "{line}\r\n").join(""))])
+  expect example(found, "a") == `"<>"` and problems(found).is_empty()
+  expect page_of(found, "B:b").contains("In B\n  5  b = ")
 }
