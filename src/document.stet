@@ -9,14 +9,15 @@ const core_source: Str = embed "core.abnf"
 
 pub const core: Document = read_core()
 
-// The body of a definition that imports the core rule of its name, in whatever words. No document
-// can write this prose, since it has a >.
-pub const core_import = Expression.prose("<core>")
-
+// How a name is defined. In one document, that goes by its definitions with `=`.
 pub type Origin =
-  | defined
-  | core
+  | defined    // The document has a rule of its own.
+  | core       // It's the core rule, since each `=` imports that, as in DIGIT = <see RFC 5234>.
   | undefined  // It's used, or extended with `=/`, but never defined with `=`.
+
+pub type Alternative =
+  | written(Expression)
+  | core_rule(name: Text)  // A rule of the document's own can also import the core rule.
 
 // Once it's part of a rule, a problem in a cited document has that document's label.
 pub data Problem { line: Int, message: Text, document: Text? = none }
@@ -24,12 +25,11 @@ pub data Problem { line: Int, message: Text, document: Text? = none }
 // All that one document says about a name.
 pub data Entry {
   name: Text,
-  origin: Origin = :undefined,
-  has_equals: Bool = false,  // A core rule can have one too, as in DIGIT = <see RFC 5234>.
+  origin: Origin,
   definitions: List<Definition> = [],
-  samples: List<Definition> = [],       // These only look like definitions, and are just shown.
-  alternatives: List<Expression> = [],  // from all of the definitions that could be read
-  is_unreadable: Bool = false,          // Some definition couldn't be read.
+  samples: List<Definition> = [],        // These only look like definitions, and are just shown.
+  alternatives: List<Alternative> = [],  // from all of the definitions that could be read
+  is_unreadable: Bool = false,           // Some definition couldn't be read.
   problems: List<Problem> = [],
   // The words of each `=` definition that's just one prose, and the first line that has them.
   lone_prose: Map<Text, Int> = Map(),
@@ -42,32 +42,22 @@ pub data Document {
 
 type Unreadable { problems: List<Problem> }
 
-// The notation of a rule's alternatives so far, and of those in its first definition with `=`.
-type Written { all: Set<Text> = Set(), base: Set<Text> = Set() }
+// What one definition says. If it can't be read, it has problems and no alternatives.
+type Parsed {
+  line: Int,
+  is_extension: Bool,
+  alternatives: List<Alternative> = [],
+  problems: List<Problem> = [],
+}
+
+// The alternatives of a rule's first `=`, and all that the document has given it so far.
+type Seen { first: Set<Alternative>?, all: Set<Alternative> = Set() }
 
 pub fn read(text: Str, labels: [Text] = []) -> Document {
-  var entries = Map<Text, Entry>(), written = Map<Text, Written>()
   (definitions, samples) = split_off_samples(draft.definitions(text))
-  for definition in definitions {
-    key = definition.name.lower_ascii()
-    edit entry = entries.get_or_insert(key, Entry { name: definition.name })
-    entry.define(definition, edit written.get_or_insert(key, Written {}))
-  }
-
-  // A core name that's only imported or extended is the core rule itself, so it needs no import.
-  for key, supplied in core.entries {
-    if edit entries.get(key) is some(entry) and entry.origin is :undefined {
-      entry.origin = :core
-      entry.alternatives.retain(each => each != core_import)
-      written[key].base = notations_of(supplied.alternatives)
-      written[key].all.add_all(notations_of(supplied.alternatives))
-    }
-  }
-
-  // Samples come last, so that they can't change a rule's place or spelling.
-  for sample in samples {
-    key = sample.name.lower_ascii()
-    entries[key].add_sample(sample, written[key])
+  var entries = Map<Text, Entry>(), samples_by_name = by_name(samples)
+  for key, own in take by_name(definitions) {
+    entries[key] = Entry(own, samples_by_name.swap_remove(key) else [])
   }
 
   Document { labels, entries }
@@ -76,7 +66,7 @@ pub fn read(text: Str, labels: [Text] = []) -> Document {
 fn read_core() -> Document {
   entries = Map.of(draft.definitions(core_source), definition => {
     body = abnf.parse(definition) catch _ { panic("the core rules are valid ABNF") }
-    entry = Entry { name: definition.name, origin: :core, alternatives: body.alternatives() }
+    entry = Entry { name: definition.name, origin: :core, alternatives: alternatives_of(body) }
     (definition.name.lower_ascii(), entry)
   })
 
@@ -93,7 +83,9 @@ pub fn Document.qualified(self, name: Str) -> Text {
 
 pub fn Document.entry(self, name: Str) -> read Entry? { @entries.get(name.lower_ascii()) }
 
-pub fn Document.has_equals_for(self, name: Str) -> Bool { @entry(name)?.has_equals == true }
+pub fn Document.has_equals_for(self, name: Str) -> Bool {
+  @entry(name)?.origin is some(:defined | :core)
+}
 
 // Whether the document has a rule of its own by that name.
 pub fn Document.defines(self, name: Str) -> Bool { @entry(name)?.origin == :defined }
@@ -132,61 +124,96 @@ fn split_off_samples(take found: List<Definition>) -> (List<Definition>, List<De
   (definitions, samples)
 }
 
-fn Entry.define(edit self, definition: Definition, edit written: Written) {
-  @definitions.push(definition)
-  had_equals = @has_equals
-  if not definition.is_extension { @has_equals = true }
-  body = body_of(definition) catch e {
-    @problems.extend(e.problems)
-    @is_unreadable = true
-    if not definition.is_extension { @origin = :defined }
+fn by_name(take definitions: List<Definition>) -> Map<Text, List<Definition>> {
+  var groups = Map<Text, List<Definition>>()
+  for each in take definitions { groups.get_or_insert(each.name.lower_ascii(), []).push(each) }
+  groups
+}
+
+fn Entry.new(take definitions: List<Definition>, take samples: List<Definition>) -> Entry {
+  parsed = definitions.map(each => Parsed(each))
+  var entry = Entry { name: definitions[0].name, origin: origin_of(parsed) }, seen = Seen(entry)
+  for each in take parsed {
+    if not entry.is_needless_import(each) { entry.add(each, edit seen) }
+  }
+
+  for sample in samples { entry.check_sample(Parsed(sample), seen) }
+  Entry { ..entry, definitions, samples }
+}
+
+fn origin_of(definitions: [Parsed]) -> Origin {
+  if definitions.all(each => each.is_extension) { return :undefined }
+  if definitions.all(each => each.is_extension or each.imports_core()) { :core } else { :defined }
+}
+
+// Unless the document has a rule of its own, a core name means the core rule without an import.
+fn Entry.is_needless_import(self, definition: Parsed) -> Bool {
+  definition.imports_core() and @origin is not :defined
+}
+
+fn Entry.add(edit self, take definition: Parsed, edit seen: Seen) {
+  Parsed { line, is_extension, alternatives, problems } = take definition
+  if not is_extension {
+    if alternatives is [:written(:prose(words))] { _ = @lone_prose.get_or_insert(words, line) }
+    if seen.first is none {
+      seen.first = Set.of(alternatives)
+    } else if problems.is_empty() and not seen.is_repeated_by(alternatives) {
+      message = "it's defined again differently, and is read as allowing both"
+      @problems.push(Problem { line, message })
+    }
+  }
+
+  if not problems.is_empty() { @is_unreadable = true }
+  @problems.append(problems)
+
+  // Drafts often repeat their rules in an appendix, which adds nothing.
+  added = alternatives.filter(each => not seen.all.has(each))
+  seen.all.extend(added)
+  @alternatives.append(added)
+}
+
+// Reports the sample, unless it repeats a rule that could be read.
+fn Entry.check_sample(edit self, sample: Parsed, seen: Seen) {
+  are_readable = sample.problems.is_empty() and seen.first is some(first) and not first.is_empty()
+  if @is_needless_import(sample) or (are_readable and seen.is_repeated_by(sample.alternatives)) {
     return
   }
 
-  // Drafts often repeat their rules in an appendix, which adds nothing.
-  alternatives = body.alternatives()
-  notations = notations_of(alternatives)
-  if not definition.is_extension {
-    if body is :prose(words) {
-      _ = @lone_prose.get_or_insert(words, definition.lines[0].number)
-    }
-
-    if body != core_import { @origin = :defined }
-    if not had_equals {
-      written.base = notations
-    } else if not written.is_repeated_by(notations) {
-      message = "it's defined again differently, and is read as allowing both"
-      @problems.push(Problem { line: definition.lines[0].number, message })
-    }
-  }
-
-  @alternatives.extend(alternatives.filter(each => not written.all.has(each.notation())))
-  written.all.add_all(notations)
-}
-
-fn Entry.add_sample(edit self, sample: Definition, written: Written) {
-  @samples.push(sample)
-  body: Expression? = body_of(sample) catch _ { none }
-  if body is some(readable) and not written.base.is_empty() {
-    if @origin is :core and readable == core_import { return }
-    if written.is_repeated_by(notations_of(readable.alternatives())) { return }
-  }
-
   message = "this was taken for a sample, and not for a definition"
-  @problems.push(Problem { line: sample.lines[0].number, message })
+  @problems.push(Problem { line: sample.line, message })
 }
 
-// Drafts import a core rule by writing DIGIT = <see RFC 5234>.
-fn imports_core(name: Str, body: Expression) -> Bool {
-  body is :prose(text) and text.contains("5234") and core.entry(name) is not none
+// A core rule's first `=` is the one in RFC 5234.
+fn Seen.new(entry: Entry) -> Seen {
+  if entry.origin is not :core { return Seen { first: none } }
+  Seen { first: Set.of(core.entries[entry.name.lower_ascii()].alternatives) }
 }
 
-fn notations_of(alternatives: [Expression]) -> Set<Text> {
-  Set.of(alternatives.map(alternative => alternative.notation()))
+// Whether the alternatives leave out none of the first `=`, and add none that's new.
+fn Seen.is_repeated_by(self, alternatives: [Alternative]) -> Bool {
+  first = @first else return false
+  alternatives.all(each => first.has(each) or @all.has(each))
+    and Set.of(alternatives).has_all(first)
 }
 
-fn Written.is_repeated_by(self, notations: Set<Text>) -> Bool {
-  notations.has_all(@base) and @all.has_all(notations)
+fn Parsed.new(definition: Definition) -> Parsed {
+  (line, is_extension) = (definition.lines[0].number, definition.is_extension)
+  body = body_of(definition) catch e { return Parsed { line, is_extension, problems: e.problems } }
+
+  // Drafts import a core rule by writing DIGIT = <see RFC 5234>.
+  if body is :prose(words)
+      and words.contains("5234")
+      and core.entry(definition.name) is some(rule) {
+    return Parsed { line, is_extension, alternatives: [:core_rule(rule.name)] }
+  }
+
+  Parsed { line, is_extension, alternatives: alternatives_of(body) }
+}
+
+fn Parsed.imports_core(self) -> Bool { @alternatives is [:core_rule(_)] }
+
+fn alternatives_of(take body: Expression) -> List<Alternative> {
+  body.alternatives().map(each => Alternative.written(each))
 }
 
 fn body_of(definition: Definition) -> Expression {
@@ -212,5 +239,5 @@ fn body_of(definition: Definition) -> Expression {
   }
 
   if not problems.is_empty() { fail Unreadable { problems } }
-  if imports_core(definition.name, body) { core_import } else { body }
+  body
 }

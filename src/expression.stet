@@ -39,6 +39,16 @@ pub fn Expression.walk(self, visit: fn(Expression)) {
   }
 }
 
+// Returns each name in the expressions, in the order that they're written.
+pub fn names_in(expressions: [Expression]) -> List<Text> {
+  var names = List<Text>()
+  for each in expressions {
+    each.walk(part => if part is :name(name) { names.push(name) })
+  }
+
+  names
+}
+
 // Replaces each name in the expression.
 pub fn Expression.rename(edit self, new_name: fn(Str) -> Text) {
   match edit self {

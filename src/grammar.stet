@@ -1,8 +1,8 @@
 // Puts each rule together from its parts, and links it to those that it uses and that use it.
-import ./document { Document, Entry, Origin, Problem }
+import ./document { Document, Origin, Problem }
 import ./draft { Definition }
 import ./expression { Expression, shown }
-import ./imports
+import ./imports { Part }
 
 // A rule's position in `Grammar.rules`.
 pub type RuleId = Size
@@ -43,9 +43,9 @@ pub fn read(text: Str, cited: [Document] = []) -> Grammar { of(document.read(tex
 pub fn of(draft: Document, cited: [Document]) -> Grammar {
   var grammar = Grammar {}, uses = Map<RuleId, List<Text>>()
   for each in take imports.resolve(draft, cited) {
-    id = grammar.find_or_add(each.entry, each.document)
-    grammar.rules[id].add(each.entry, each.document)
+    id = grammar.find_or_add(each)
     uses.get_or_insert(id, []).append(each.uses)
+    grammar.rules[id].add(each)
   }
 
   for id, names in uses { grammar.link(id, names) }
@@ -72,33 +72,34 @@ pub fn Rule.definitions(self) -> List<Definition> {
 // Whether the rule may have alternatives that aren't known.
 pub fn Rule.is_incomplete(self) -> Bool { @origin is :undefined or @is_unreadable }
 
-fn Grammar.find_or_add(edit self, entry: Entry, label: Text?) -> RuleId {
-  if @find(entry.name) is some(id) { return id }
-  @ids[entry.name.lower_ascii()] = @rules.size
+// A rule has the spelling, the document and the origin of its first part.
+fn Grammar.find_or_add(edit self, part: Part) -> RuleId {
+  if @find(part.full_name) is some(id) { return id }
+  @ids[part.full_name.lower_ascii()] = @rules.size
   @rules.push(Rule {
-    name: shown(entry.name),
-    full_name: entry.name,
-    document: label,
-    origin: entry.origin,
+    name: shown(part.full_name),
+    full_name: part.full_name,
+    document: part.document,
+    origin: part.origin,
   })
 
   @rules.size - 1
 }
 
-fn Rule.add(edit self, take entry: Entry, label: Text?) {
-  if not entry.definitions.is_empty() {
+fn Rule.add(edit self, take part: Part) {
+  if not part.definitions.is_empty() {
     @sources.push(Source {
-      document: label,
-      definitions: entry.definitions,
-      samples: entry.samples,
+      document: part.document,
+      definitions: part.definitions,
+      samples: part.samples,
     })
   }
 
-  @alternatives.append(entry.alternatives)
-  if entry.is_unreadable { @is_unreadable = true }
+  @alternatives.append(part.alternatives)
+  if part.is_unreadable { @is_unreadable = true }
 
-  problems = entry.problems.sorted_by(problem => problem.line)
-  @problems.append(problems.map(problem => Problem { ..problem, document: label }))
+  problems = part.problems.sorted_by(problem => problem.line)
+  @problems.append(problems.map(problem => Problem { ..problem, document: part.document }))
 }
 
 fn Grammar.link(edit self, id: RuleId, names: [Text]) {

@@ -1,13 +1,20 @@
 // Works out which rule each name means, and which rules the draft reaches.
 import ./citation
-import ./document { Document, Entry, Problem, core, core_import }
+import ./document { Alternative, Document, Entry, Origin, Problem, core }
+import ./draft { Definition }
 import ./expression { Expression, shadowed }
 import ./tokens
 
 // What one document gives to a rule, and the rules that it uses. All of its names are full ones.
 pub data Part {
-  entry: Entry,
+  full_name: Text,
   document: Text?,  // its label, if it's a cited one
+  origin: Origin,
+  definitions: List<Definition> = [],
+  samples: List<Definition> = [],
+  alternatives: List<Expression> = [],
+  is_unreadable: Bool = false,
+  problems: List<Problem> = [],
   uses: List<Text> = [],
 }
 
@@ -20,6 +27,8 @@ type Documents {
 
 // The rule that some prose stands for, if the document has it.
 type Import { from: read Document, name: Text, line: Int }
+
+fn Import.is_broken(self) -> Bool { not @from.has_equals_for(@name) }
 
 // Returns the parts of all the rules that the draft has, extends or reaches. The draft's rules come
 // first, then the cited ones, and then the other names. A rule's own part comes before any others.
@@ -67,8 +76,8 @@ fn Documents.new(draft: Document, cited: [Document]) -> Documents {
 }
 
 // Returns what one of an entry's alternatives stands for, if it's an import by prose.
-fn Documents.import_for(self, from: Document, entry: Entry, alternative: Expression) -> Import? {
-  :prose(words) = alternative else return none
+fn Documents.import_for(self, from: Document, entry: Entry, alternative: Alternative) -> Import? {
+  :written(:prose(words)) = alternative else return none
   line = try entry.lone_prose.get(words)
   found = try citation.first_in(words, @by_label)
   target = @cited[found.document]
@@ -106,7 +115,7 @@ fn Documents.full_name(self, from: Document, name: Str) -> Text {
 fn Documents.add_parts(self, from: Document, edit rules: Map<Text, List<Part>>) {
   for _, entry in from.entries {
     found = @part_for(from, entry)
-    key = found.entry.name.lower_ascii()
+    key = found.full_name.lower_ascii()
     if edit rules.get(key) is some(parts) {
       parts.insert(if entry.origin is :defined { 0 } else { parts.size }, found)
     } else {
@@ -115,46 +124,59 @@ fn Documents.add_parts(self, from: Document, edit rules: Map<Text, List<Part>>) 
   }
 }
 
-fn Documents.part_for(self, from: Document, take entry: Entry) -> Part {
-  var uses = List<Text>()
-  for alternative in take replace(edit entry.alternatives, []) {
-    var meant = alternative
-    meant.rename(name => @full_name(from, name))
-    if meant == core_import {
-      supplied = core.entry(entry.name) else panic("only a core name imports a core rule")
-      meant = :name(@full_name(core, supplied.name))
-    }
+fn Documents.part_for(self, from: Document, entry: Entry) -> Part {
+  alternatives = entry.alternatives.map(each => @meaning_of(from, entry, each))
+  Part {
+    full_name: @full_name(from, entry.name),
+    document: from.label(),
+    origin: entry.origin,
+    definitions: entry.definitions,
+    samples: entry.samples,
+    is_unreadable: entry.is_unreadable,
+    problems: entry.problems + @broken_imports(from, entry),
+    uses: expression.names_in(alternatives) + @names_if_unreadable(from, entry),
+    alternatives,
+  }
+}
 
-    match @import_for(from, entry, meant) {
-      some(found) if found.from.has_equals_for(found.name) => {
-        meant = :name(@full_name(found.from, found.name))
-      }
-      some(found) => {
-        message = "{found.from.labels[0]} has no {found.name}"
-        entry.problems.push(Problem { line: found.line, message })
-      }
-      none => {}
-    }
-
-    meant.walk(each => if each is :name(name) { uses.push(name) })
-    entry.alternatives.push(meant)
+// Returns the alternative with full names. An import becomes the name of the rule that it imports.
+fn Documents.meaning_of(
+  self,
+  from: Document,
+  entry: Entry,
+  alternative: Alternative,
+) -> Expression {
+  if @import_for(from, entry, alternative) is some(found) and not found.is_broken() {
+    return :name(@full_name(found.from, found.name))
   }
 
-  // One typo shouldn't make all that a rule mentions look unused. But an unreadable rule may really
-  // be prose, so its other words aren't reported as undefined.
-  if entry.is_unreadable {
-    for definition in entry.definitions {
-      for token in tokens.of(definition) {
-        :name(word) = token else continue
-        if from.entry(word) is not none or @definer(word) is not none {
-          uses.push(@full_name(from, word))
-        }
-      }
+  match alternative {
+    :core_rule(name) => :name(@full_name(core, name))
+    :written(form) => {
+      var renamed = form
+      renamed.rename(name => @full_name(from, name))
+      renamed
     }
   }
+}
 
-  entry.name = @full_name(from, entry.name)
-  Part { entry, document: from.label(), uses }
+fn Documents.broken_imports(self, from: Document, entry: Entry) -> List<Problem> {
+  entry.alternatives.filter_map(alternative => {
+    found = try @import_for(from, entry, alternative)
+    if not found.is_broken() { return none }
+    Problem { line: found.line, message: "{found.from.labels[0]} has no {found.name}" }
+  })
+}
+
+// One typo shouldn't make all that a rule mentions look unused. But an unreadable rule may really
+// be prose, so its other words aren't reported as undefined.
+fn Documents.names_if_unreadable(self, from: Document, entry: Entry) -> List<Text> {
+  if not entry.is_unreadable { return [] }
+  entry.definitions.flat_map(each => tokens.of(each)).filter_map(token => {
+    :name(word) = token else return none
+    if from.entry(word) is none and @definer(word) is none { return none }
+    @full_name(from, word)
+  })
 }
 
 // Reports each name that the document would import, if it weren't for several others defining it.
@@ -169,7 +191,7 @@ fn Documents.report_ambiguous(self, from: Document, edit rules: Map<Text, List<P
     edit parts = rules.get(from.qualified(key).lower_ascii()) else continue
     labels = definers.map(at => @cited[at].labels[0]).sorted().join(" and ")
     message = "{labels} each define it, so it isn't imported"
-    parts[0].entry.problems.push(Problem { line, message })
+    parts[0].problems.push(Problem { line, message })
   }
 }
 
@@ -182,13 +204,13 @@ fn reach(edit rules: Map<Text, List<Part>>, take roots: List<Text>) -> Set<Text>
     for user in rules[queue[at]] {
       for name in user.uses {
         if seen.add(name.lower_ascii()) {
-          met.push(Part { entry: Entry { name }, document: user.document })
+          met.push(Part { full_name: name, document: user.document, origin: :undefined })
         }
       }
     }
 
     for empty in take met {
-      key = empty.entry.name.lower_ascii()
+      key = empty.full_name.lower_ascii()
       _ = rules.get_or_insert(key, [empty])
       queue.push(key)
     }

@@ -284,3 +284,13 @@ test "a rule that both imports a core rule and spells it out links to the core r
   expect problems(found) == ["DIGIT 2"]
   expect fact(found, "DIGIT", "Problem").starts_with("line 2: it's defined again")
 }
+
+test "a =/ that imports a core rule adds nothing to it, but links a rule of the draft's own to it" {
+  extension = "DIGIT =/ <see RFC 5234>"
+  alone = catalog.read(extension)
+  expect listed(alone, :rules) == "DIGIT" and fact(alone, "DIGIT", "Uses") == ""
+  expect fact(alone, "DIGIT", "First characters") == `"0"-"9"`
+
+  beside = catalog.read("DIGIT = \"dd\"\n{extension}")
+  expect example(beside, "DIGIT") == `"0"` and problems(beside).is_empty()
+}
