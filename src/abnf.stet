@@ -6,13 +6,47 @@ import ./tokens
 
 pub data SyntaxError { line: Int, message: Text }
 
-pub const loose_repeat = "a repeat must come straight before what it repeats"
+pub data Unreadable { errors: List<SyntaxError> }
+
+const loose_repeat = "a repeat must come straight before what it repeats"
 
 const digits = ascii_set("0123456789")
 const letters_and_digits = ascii_set_where(byte => byte.is_letter() or byte.is_digit())
 
 // Returns the definition's right side.
-pub fn parse(definition: Definition) -> Expression {
+pub fn body_of(definition: Definition) -> Expression {
+  body = parse(definition) catch e {
+    // The parser stops at a misplaced repeat too, and a line can have several, so a set keeps each
+    // line's from being reported twice.
+    errors = Set.of(first_errors(definition, e) + misplaced_repeats(definition))
+    fail Unreadable { errors: errors.keys() }
+  }
+
+  if indent_error(definition) is some(error) { fail Unreadable { errors: [error] } }
+  body
+}
+
+// What the parser stopped at is reported only if it comes before any line that isn't indented.
+fn first_errors(definition: Definition, parse_error: SyntaxError) -> List<SyntaxError> {
+  unindented = indent_error(definition) else return [parse_error]
+  if parse_error.line < unindented.line { [parse_error, unindented] } else { [unindented] }
+}
+
+fn indent_error(definition: Definition) -> SyntaxError? {
+  line = try definition.unindented_line
+  SyntaxError { line, message: "this line isn't indented further than its rule" }
+}
+
+// These are found without parsing, since each is reported whatever mistake comes before it.
+fn misplaced_repeats(definition: Definition) -> List<SyntaxError> {
+  tokens.of(definition).filter_map(token => {
+    :loose_repeat(line) = token else return none
+    SyntaxError { line, message: loose_repeat }
+  })
+}
+
+// Fails at the first mistake.
+fn parse(definition: Definition) -> Expression {
   source = definition.source()
   var input = scan.new(source, scan.Comments { line: ";" })
   parse_definition(edit input) catch e {

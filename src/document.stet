@@ -40,8 +40,6 @@ pub data Document {
   entries: Map<Text, Entry>,  // in the document's order, by their names in lower case
 }
 
-type Unreadable { problems: List<Problem> }
-
 // What one definition says. If it can't be read, it has problems and no alternatives.
 type Parsed {
   line: Int,
@@ -65,7 +63,7 @@ pub fn read(text: Str, labels: [Text] = []) -> Document {
 
 fn read_core() -> Document {
   entries = Map.of(draft.definitions(core_source), definition => {
-    body = abnf.parse(definition) catch _ { panic("the core rules are valid ABNF") }
+    body = abnf.body_of(definition) catch _ { panic("the core rules are valid ABNF") }
     entry = Entry { name: definition.name, origin: :core, alternatives: alternatives_of(body) }
     (definition.name.lower_ascii(), entry)
   })
@@ -198,7 +196,10 @@ fn Seen.is_repeated_by(self, alternatives: [Alternative]) -> Bool {
 
 fn Parsed.new(definition: Definition) -> Parsed {
   (line, is_extension) = (definition.lines[0].number, definition.is_extension)
-  body = body_of(definition) catch e { return Parsed { line, is_extension, problems: e.problems } }
+  body = abnf.body_of(definition) catch e {
+    problems = e.errors.map(error => Problem { line: error.line, message: error.message })
+    return Parsed { line, is_extension, problems }
+  }
 
   // Drafts import a core rule by writing DIGIT = <see RFC 5234>.
   if body is :prose(words)
@@ -214,30 +215,4 @@ fn Parsed.imports_core(self) -> Bool { @alternatives is [:core_rule(_)] }
 
 fn alternatives_of(take body: Expression) -> List<Alternative> {
   body.alternatives().map(each => Alternative.written(each))
-}
-
-fn body_of(definition: Definition) -> Expression {
-  var problems = List<Problem>()
-  if definition.unindented_line is some(line) {
-    problems.push(Problem { line, message: "this line isn't indented further than its rule" })
-  }
-
-  body = abnf.parse(definition) catch e {
-    // Only the first mistake that's parsed is reported, and none after a line that isn't indented.
-    if problems.all(problem => e.line < problem.line) {
-      problems.insert(0, Problem { line: e.line, message: e.message })
-    }
-
-    // But each line with a misplaced repeat is reported, whatever comes before it.
-    for token in tokens.of(definition) {
-      if token is :loose_repeat(line) {
-        problems.push(Problem { line, message: abnf.loose_repeat })
-      }
-    }
-
-    fail Unreadable { problems: Set.of(problems).keys() }
-  }
-
-  if not problems.is_empty() { fail Unreadable { problems } }
-  body
 }
