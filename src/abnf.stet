@@ -1,7 +1,8 @@
 // Parses ABNF, as RFC 5234 defines it, with the %s and %i of RFC 7405 and the lists of RFC 9110.
 import scan { Scanner }
-import ./draft { Definition, name_bytes }
+import ./definition { Definition }
 import ./expression { Case, Count, Expression, Value, optional }
+import ./syntax { name_bytes }
 import ./tokens
 
 pub data SyntaxError { line: Int, message: Text }

@@ -1,4 +1,5 @@
 import ./catalog
+import ./draft
 import ./onscreen { example, fact, problems }
 
 fn parsed(body: Str) -> Expression { parse(draft.definitions("rule = {body}")[0]) }

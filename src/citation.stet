@@ -1,5 +1,5 @@
 // Finds the document that some prose cites, as in <host, see [URI], Section 3.2.2>.
-import ./draft { loose_name_bytes }
+import ./syntax { loose_name_bytes }
 
 const label_bytes =
   ascii_set_where(byte => byte.is_letter() or byte.is_digit() or byte is '-' | '.')

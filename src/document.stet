@@ -1,6 +1,7 @@
 // Gathers one document's definitions by name, without looking up the names that they use.
 import ./abnf
-import ./draft { Definition }
+import ./definition { Definition }
+import ./draft
 import ./expression { Expression }
 import ./tokens
 

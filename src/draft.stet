@@ -1,21 +1,11 @@
 // Finds the definitions of rules among a draft's prose and page breaks. It only decides which lines
 // belong to which rule, and doesn't parse them.
-import scan
-import unicode
-import ./markup { Line }
+import ./definition { Definition, definition_at }
+import ./markup
+import ./page_breaks { without_page_breaks }
+import ./passage { Line, indent, is_comment, width }
+import ./syntax { name_bytes, visit_code, without_comment }
 import ./tokens
-
-pub data Definition {
-  name: Text,
-  is_extension: Bool,  // It's written with `=/`, and so adds alternatives to the rule.
-  lines: List<Line>,
-  unindented_line: Int? = none,  // the number of the first line that wrongly isn't indented
-}
-
-pub const name_bytes = ascii_set_where(byte => byte.is_letter() or byte.is_digit() or byte == '-')
-
-// ABNF has no underscores, but a rule that's named with one has to be found before it's reported.
-pub const loose_name_bytes = ascii_set_where(byte => name_bytes.has(byte) or byte == '_')
 
 // A definition that the next line may still belong to.
 type OpenDefinition {
@@ -46,108 +36,6 @@ pub fn definitions(draft: Str) -> List<Definition> {
 
   if open is some(last) { found.push(last.definition) }
   found
-}
-
-pub fn Definition.source(self) -> Text { @lines.map(line => line.text).join("\n") }
-
-// Whether it's written as a sample message is, with a plain `=` that has no blank on either side.
-pub fn Definition.looks_like_sample(self) -> Bool {
-  value = @lines[0].text.trim_start().strip_prefix("{@name}=") else return false
-  not @is_extension and not [" ", "\t", "\u{a0}"].any(blank => value.starts_with(blank))
-}
-
-// Tabs and no-break spaces in the indent become spaces, so that indents can be compared.
-fn with_plain_indent(text: Str) -> Text {
-  var input = scan.new(text)
-  columns = width(input.eat_chars_while(char => char is ' ' | '\t' | '\u{a0}'))
-  if input.is_at_end() { "" } else { " ".repeat(columns) + input.rest }
-}
-
-fn width(text: Str) -> Size {
-  var columns = 0
-  for char in text.chars {
-    columns = if char == '\t' { (columns + 1).round_up(8) } else { columns + 1 }
-  }
-
-  columns
-}
-
-// Drops each page's footer and header, with the blank lines around them, since a page can end in
-// the middle of a rule.
-fn without_page_breaks(lines: [Line]) -> List<Line> {
-  plain = lines.map(line => Line { ..line, text: with_plain_indent(line.text.replace("\x0c", "")) })
-  var kept = List<Line>(), is_in_break = false, is_after_footer = false
-  for at, line in lines {
-    text = plain[at].text
-    if is_footer(text) or line.text.has('\x0c') {
-      while kept.last() is some(last) and last.text.is_blank() { _ = kept.pop() }
-      is_in_break = true
-    }
-
-    if is_in_break and text.is_blank() { continue }
-    is_in_header_place = is_after_footer and may_be_header(plain[at..])
-    is_after_footer = is_footer(text)
-    if is_in_break and (is_after_footer or is_in_header_place or is_header(text)) { continue }
-    kept.push(Line { ..plain[at], starts_page: is_in_break })
-    is_in_break = false
-  }
-
-  kept
-}
-
-fn is_footer(text: Str) -> Bool {
-  lower = text.trim().lower_ascii()
-  (before, some(page)) = lower.cut_text("[page ") else return false
-
-  // A rule's comment may cite a page too, but doesn't set it apart.
-  if before.has(';') and not before.ends_with("  ") { return false }
-  not text.has('=') and page.strip_suffix("]") is some(number) and number.to_u64() is not none
-}
-
-// Whether the first of these lines is the header, given that it's the first one after a footer.
-fn may_be_header(lines: [Line]) -> Bool {
-  start = lines[0].text.chars.first() else return false
-  (unicode.is_letter(start) or unicode.is_digit(start)) and definition_at(lines) is none
-}
-
-fn is_header(text: Str) -> Bool {
-  if ends_in_date(text) and not text.has(';') { return true }
-
-  // One word alone may be a rule's name, with its `=` on the next line.
-  if text.has('=') or not without_comment(text).has(' ') { return false }
-
-  start = text.lower_ascii()
-  ["rfc ", "internet-draft", "internet draft", "draft-"].any(word => start.starts_with(word))
-}
-
-const months: List<Text> = [
-  "jan", "feb", "mar", "apr", "may", "jun", "jul", "aug", "sep", "oct", "nov", "dec",
-]
-
-// As in "May 2027" or "Jan. 7, 2027". No line of ABNF ends in a number that stands alone.
-fn ends_in_date(text: Str) -> Bool {
-  words = text.words().list()
-  year = words.last() else return false
-  has_month = words.last_items(3).any(word => months.has(word.first_bytes(3).lower_ascii()))
-  has_month and year.size == 4 and year.to_u64() is not none
-}
-
-// Returns the definition that the first of these lines begins, with no lines yet. Its `=` may be on
-// a later line than its name.
-fn definition_at(lines: [Line]) -> Definition? {
-  first = try lines.first()
-  code = without_comment(first.text)
-  name = code[..code.skip(0, loose_name_bytes)]
-  if not (try name.trim_chars("_").get(0)).is_letter() { return none }
-
-  var operator = unicode.trim(code[name.size..])
-  if operator.is_empty() {
-    next = try lines[1..].first_where(line => not is_comment(line))
-    if indent(next) > indent(first) { operator = next.text.trim() }
-  }
-
-  if not operator.starts_with("=") or operator.starts_with("==") { return none }
-  Definition { name, is_extension: operator.starts_with("=/"), lines: [] }
 }
 
 // Adds the first of these lines if it's part of the definition. Returns false if the definition
@@ -271,32 +159,4 @@ fn right_side_of(text: Str) -> Size? {
   equals = try text[..visit_code(text, _ => {})].find('=')
   column = width(text[..equals]) + 1
   if text.get(equals + 1) is none | some(' ' | '\t' | '/') { column + 1 } else { column }
-}
-
-fn indent(line: Line) -> Size { line.text.skip(0, " ") }
-
-fn is_comment(line: Line) -> Bool { line.text.trim_start().starts_with(";") }
-
-fn without_comment(text: Str) -> Str {
-  text[..visit_code(text, _ => {})].trim()
-}
-
-// Visits each byte of a line that's outside its strings, prose and comment, and the marks around
-// those. Returns where the comment begins, or the line's size if it has none.
-fn visit_code(text: Str, visit: fn(u8)) -> Size {
-  var closer: u8? = none
-  for at, byte in text.bytes {
-    if closer is not none {
-      if closer != byte { continue }
-      closer = none
-    } else if byte == ';' {
-      return at
-    } else if byte is '"' | '<' {
-      closer = if byte == '<' { '>' } else { '"' }
-    }
-
-    visit(byte)
-  }
-
-  text.size
 }

@@ -1,6 +1,6 @@
 // Puts each rule together from its parts, and links it to those that it uses and that use it.
+import ./definition { Definition }
 import ./document { Document, Origin, Problem }
-import ./draft { Definition }
 import ./expression { Expression, shown }
 import ./imports { Part }
 

@@ -1,7 +1,7 @@
 // Works out which rule each name means, and which rules the draft reaches.
 import ./citation
+import ./definition { Definition }
 import ./document { Alternative, Document, Entry, Origin, Problem, core }
-import ./draft { Definition }
 import ./expression { Expression, shadowed }
 import ./tokens
 

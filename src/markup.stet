@@ -2,14 +2,11 @@
 // code that's marked as another language are left out, since lines such as `x = 1` are common
 // there.
 import scan { Scanner }
-
-// In XML, several lines of code can have the same number.
-pub data Line { number: Int, text: Text, starts_page: Bool = false, is_marked_abnf: Bool = false }
+import ./passage { Line }
+import ./syntax { name_bytes }
 
 // Stands for what's left out. Unlike a blank line, it always ends a rule.
 pub const omitted = "."
-
-const word_bytes = ascii_set_where(byte => byte.is_letter() or byte.is_digit() or byte == '-')
 
 pub fn lines_of(draft: Str) -> List<Line> {
   body = without_front_matter(draft)
@@ -57,7 +54,7 @@ fn may_be_abnf(language: Str) -> Bool {
   lower = language.lower_ascii()
   if lower.starts_with("text/plain") { return true }
   subtype = lower.trim_prefix("text/")
-  name = subtype[..subtype.skip(0, word_bytes)]
+  name = subtype[..subtype.skip(0, name_bytes)]
   name.contains("abnf")
     or name.starts_with("bnf")
     or name is "" | "text" | "txt" | "plaintext" | "inline"
@@ -102,7 +99,7 @@ fn fence_in(line: Str) -> Fence? {
   // Backticks can quote within a line, and a plain draft's pictures have tildes.
   is_other_use = if text[0] == '`' { info.has('`') } else { is_in_picture(info) }
   language = try info[info.skip(0, ascii_set("\{. \t"))..].words().first()
-  if is_other_use or not word_bytes.has(language[0]) { return none }
+  if is_other_use or not name_bytes.has(language[0]) { return none }
   Fence { marks, language, starts_item }
 }
 
@@ -184,7 +181,7 @@ type Tag =
 fn eat_tag(edit input: Scanner) -> Tag {
   var language = ""
   is_closing = input.eat("/")
-  is_code = input.eat_while(word_bytes) is "sourcecode" | "artwork"
+  is_code = input.eat_while(name_bytes) is "sourcecode" | "artwork"
   while input.skip_to_token() is some(next) and next is not '>' {
     name = copy input.eat_until_one_of(ascii_set("=>/")).trim()
     if not input.eat("=") { break }

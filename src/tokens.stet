@@ -1,7 +1,8 @@
 // Picks the names, literals and misplaced repeats out of a definition without parsing it, so that
 // they can be found even in one that can't be read. It also tells a line of ABNF from other text.
 import scan { Scanner }
-import ./draft { Definition, loose_name_bytes, name_bytes }
+import ./definition { Definition }
+import ./syntax { loose_name_bytes, name_bytes }
 
 pub type Token =
   | name(Text)

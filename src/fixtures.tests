@@ -1,0 +1,8 @@
+// Reads the drafts that tests write out.
+import ./draft
+
+// Returns each definition's name and the numbers of its lines.
+pub fn found_in(source: Str) -> Text {
+  found = draft.definitions(source)
+  found.map(each => "{each.name} {each.lines.map(line => line.number)}").join(", ")
+}
