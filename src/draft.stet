@@ -14,9 +14,10 @@ type OpenDefinition {
   ends_in_operator: Bool = false,
   is_in_prose: Bool = false,  // The last line left a < open.
   right_side: Size? = none,   // the column where it begins, once the `=` has been seen
+  // These say what has come since its last line, even if a comment that stands apart came later.
   is_after_blank: Bool = false,
   is_after_page_break: Bool = false,
-  has_looked_for_sentence: Bool = false,  // among its lines that aren't indented
+  has_unindented_name: Bool = false,  // One of its lines that aren't indented begins with a name.
 }
 
 pub fn definitions(draft: Str) -> List<Definition> {
@@ -50,10 +51,8 @@ fn OpenDefinition.offer(edit self, lines: [Line]) -> Bool {
     if not @is_after_blank and indent(line) > indent(@definition.lines[0]) { @add(line) }
   } else if @is_continued_by(lines) {
     @add(line)
-  } else if not @is_after_blank and not @is_after_page_break and @is_abnf(lines) {
-    // All that's wrong with it is its indent. It's kept so that it can be reported.
-    @definition.unindented_line = @definition.unindented_line else line.number
-    @add(line)
+  } else if not @is_after_blank and not @is_after_page_break and @is_unindented_abnf(lines) {
+    @add_unindented(line)
   } else {
     return false
   }
@@ -62,7 +61,7 @@ fn OpenDefinition.offer(edit self, lines: [Line]) -> Bool {
 }
 
 // Whether the first of these lines, which isn't indented, looks like more of the definition.
-fn OpenDefinition.is_abnf(edit self, lines: [Line]) -> Bool {
+fn OpenDefinition.is_unindented_abnf(self, lines: [Line]) -> Bool {
   text = lines[0].text.trim()
   if @is_end_of_code(lines[0]) or is_name_before_equals(lines) { return false }
 
@@ -73,10 +72,10 @@ fn OpenDefinition.is_abnf(edit self, lines: [Line]) -> Bool {
     if not is_reported and not @paragraph_at(lines)[text.size..].has('>') { return false }
   }
 
-  // To read to the end of a paragraph from each of its lines would take quadratic time.
-  if @has_looked_for_sentence or not text[0].is_letter() { return not @is_english(text) }
-  @has_looked_for_sentence = true
-  not @is_english(@paragraph_at(lines))
+  // A name may begin a sentence that ends on a later line. That's only looked for from the first
+  // one, since to read a paragraph from each of its lines would take quadratic time.
+  may_begin_sentence = text[0].is_letter() and not @has_unindented_name
+  not if may_begin_sentence { @is_english(@paragraph_at(lines)) } else { @is_english(text) }
 }
 
 fn OpenDefinition.is_end_of_code(self, line: Line) -> Bool {
@@ -106,7 +105,11 @@ fn OpenDefinition.is_continued_by(self, lines: [Line]) -> Bool {
   }
 
   is_unfinished = @ends_in_operator or @open_brackets > 0
-  if needs_previous or is_unfinished or not (@is_after_blank or line.starts_page) { return true }
+  if needs_previous or is_unfinished { return true }
+
+  // A page break may hide a blank line, but only straight above the page's first line. So this
+  // doesn't ask `is_after_page_break`, which is still true under a comment that starts the page.
+  if not @is_after_blank and not line.starts_page { return true }
 
   is_under_elements = @right_side is some(column) and indent(line) >= column
   may_join = line.is_marked_abnf or is_under_elements or not @is_after_blank
@@ -152,6 +155,13 @@ fn OpenDefinition.add(edit self, line: Line) {
     if byte is ')' | ']' { @open_brackets -= 1 }
     if not byte.is_space() { @ends_in_operator = byte is '/' | '=' }
   })
+}
+
+// All that's wrong with the line is its indent. It's kept so that it can be reported.
+fn OpenDefinition.add_unindented(edit self, line: Line) {
+  @definition.unindented_line = @definition.unindented_line else line.number
+  if line.text.trim()[0].is_letter() { @has_unindented_name = true }
+  @add(line)
 }
 
 // Returns the column after the line's `=` and the space that follows it, if it has them.
