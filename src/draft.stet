@@ -79,7 +79,7 @@ fn OpenDefinition.is_unindented_abnf(self, lines: [Line]) -> Bool {
 }
 
 fn OpenDefinition.is_end_of_code(self, line: Line) -> Bool {
-  is_marker = without_comment(line.text) is "<CODE ENDS>" or line.text == markup.omitted
+  is_marker = without_comment(line.text) is "<CODE ENDS>" or line.text == passage.omitted
   is_marker and indent(line) <= indent(@definition.lines[0])
 }
 

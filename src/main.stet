@@ -12,7 +12,7 @@ import ./catalog { Catalog }
 import ./citation
 import ./document { Document }
 import ./grammar { Grammar }
-import ./markup
+import ./markup/html
 import ./view
 
 // Explores the ABNF grammar in a draft standard.
@@ -81,7 +81,7 @@ fn read_document(path: Path, labels: [Text], is_alone: Bool) -> Document {
   // Older drafts have Latin-1 in their authors' names, which shouldn't keep the rules from being
   // read.
   text = bytes.utf8_lossy()
-  if markup.is_web_page(text) {
+  if html.is_web_page(text) {
     message: LogLine = "{name}this is a web page, so use the draft's text or XML"
     fail Refusal { exit_code: 1, message }
   }

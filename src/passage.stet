@@ -4,6 +4,9 @@ import scan
 // In XML, several lines of code can have the same number.
 pub data Line { number: Int, text: Text, starts_page: Bool = false, is_marked_abnf: Bool = false }
 
+// Stands for what's left out. Unlike a blank line, it always ends a rule.
+pub const omitted = "."
+
 // Tabs and no-break spaces in the indent become spaces, so that indents can be compared.
 pub fn with_plain_indent(text: Str) -> Text {
   var input = scan.new(text)
