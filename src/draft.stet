@@ -3,13 +3,14 @@
 import ./definition { Definition, definition_at }
 import ./markup
 import ./page_breaks { without_page_breaks }
-import ./passage { Line, indent, is_comment, width }
+import ./passage { Line, Passage, indent, is_comment, width }
 import ./syntax { name_bytes, visit_code, without_comment }
 import ./tokens
 
 // A definition that the next line may still belong to.
 type OpenDefinition {
   definition: Definition,
+  is_marked_abnf: Bool,
   open_brackets: Int = 0,
   ends_in_operator: Bool = false,
   is_in_prose: Bool = false,  // The last line left a < open.
@@ -21,12 +22,16 @@ type OpenDefinition {
 }
 
 pub fn definitions(draft: Str) -> List<Definition> {
-  lines = without_page_breaks(markup.lines_of(draft))
+  markup.passages(draft).flat_map(each => definitions_in(each))
+}
+
+fn definitions_in(passage: Passage) -> List<Definition> {
+  lines = without_page_breaks(passage.lines)
   var found = List<Definition>(), open: OpenDefinition? = none
   for at, line in lines {
     if definition_at(lines[at..]) is some(definition) {
       if open.take() is some(previous) { found.push(previous.definition) }
-      var started = OpenDefinition { definition }
+      var started = OpenDefinition { definition, is_marked_abnf: passage.is_marked_abnf }
       started.add(line)
       open = started
     } else if edit open is some(current) and not current.offer(lines[at..]) {
@@ -78,8 +83,9 @@ fn OpenDefinition.is_unindented_abnf(self, lines: [Line]) -> Bool {
   not if may_begin_sentence { @is_english(@paragraph_at(lines)) } else { @is_english(text) }
 }
 
+// Whether the line keeps what's under it out of the paragraph above, as a fence does.
 fn OpenDefinition.is_end_of_code(self, line: Line) -> Bool {
-  is_marker = without_comment(line.text) is "<CODE ENDS>" or line.text == passage.omitted
+  is_marker = without_comment(line.text) is "<CODE ENDS>" or line.text == "."
   is_marker and indent(line) <= indent(@definition.lines[0])
 }
 
@@ -112,7 +118,7 @@ fn OpenDefinition.is_continued_by(self, lines: [Line]) -> Bool {
   if not @is_after_blank and not line.starts_page { return true }
 
   is_under_elements = @right_side is some(column) and indent(line) >= column
-  may_join = line.is_marked_abnf or is_under_elements or not @is_after_blank
+  may_join = @is_marked_abnf or is_under_elements or not @is_after_blank
   may_join and not @is_english(@paragraph_at(lines))
 }
 

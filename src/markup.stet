@@ -2,11 +2,11 @@
 // code that's marked as another language are left out, since lines such as `x = 1` are common
 // there.
 import ./markup/front_matter { without_front_matter }
-import ./markup/markdown { without_other_code }
-import ./markup/xml { code_in_xml, is_xml }
-import ./passage { Line }
+import ./markup/markdown
+import ./markup/xml
+import ./passage { Passage }
 
-pub fn lines_of(draft: Str) -> List<Line> {
+pub fn passages(draft: Str) -> List<Passage> {
   body = without_front_matter(draft)
-  if is_xml(body) { code_in_xml(body) } else { without_other_code(body) }
+  if xml.is_xml(body) { xml.passages(body) } else { markdown.passages(body) }
 }

@@ -2,10 +2,10 @@
 import scan
 
 // In XML, several lines of code can have the same number.
-pub data Line { number: Int, text: Text, starts_page: Bool = false, is_marked_abnf: Bool = false }
+pub data Line { number: Int, text: Text, starts_page: Bool = false }
 
-// Stands for what's left out. Unlike a blank line, it always ends a rule.
-pub const omitted = "."
+// Lines with no fence between them, or those of one XML element. A rule ends with its passage.
+pub data Passage { lines: List<Line> = [], is_marked_abnf: Bool = false }
 
 // Tabs and no-break spaces in the indent become spaces, so that indents can be compared.
 pub fn with_plain_indent(text: Str) -> Text {

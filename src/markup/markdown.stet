@@ -1,7 +1,7 @@
 // Reads Markdown's fences. A plain draft is read the same way, since nothing tells the two apart.
-import ../passage { Line, omitted }
+import ../passage { Line, Passage }
 import ../syntax { name_bytes }
-import ./language { marks_abnf, may_be_abnf }
+import ./language { Language }
 
 // A line of Markdown that opens or closes a block of code. Its language may be empty.
 type Fence { marks: Str, language: Str, starts_item: Bool }
@@ -10,25 +10,31 @@ fn Fence.closes(self, opening: Fence) -> Bool {
   @language.is_empty() and not @starts_item and @marks.starts_with(opening.marks)
 }
 
-pub fn without_other_code(markdown: Str) -> List<Line> {
-  var lines = List<Line>(), other_code: (Size, Fence)? = none, abnf: Fence? = none
+// A block that has a language, and whose closing fence hasn't come yet.
+type OpenBlock { opening: Fence, language: Language, first_passage: Size }
+
+// Each fence begins a passage. Another language's passages are dropped when their block is closed,
+// so that a stray opening doesn't hide the rest of the draft.
+pub fn passages(markdown: Str) -> List<Passage> {
+  var found: List<Passage> = [Passage {}], open: OpenBlock? = none
   for at, text in markdown.lines() {
-    lines.push(Line { number: at + 1, text, is_marked_abnf: abnf is not none })
-    fence = fence_in(text) else continue
-    lines[at].text = omitted
-    if other_code is some((start, opening)) {
-      if not fence.closes(opening) { continue }
-      for inside in start..at { lines[inside].text = omitted }
-      other_code = none
-    } else if not fence.language.is_empty() {
-      abnf = if marks_abnf(fence.language) { fence } else { none }
-      if not may_be_abnf(fence.language) { other_code = (at, fence) }
-    } else if abnf is some(opening) and fence.closes(opening) {
-      abnf = none
+    fence = fence_in(text) else {
+      found[found.size - 1].lines.push(Line { number: at + 1, text })
+      continue
     }
+
+    if open is some(block) and fence.closes(block.opening) {
+      if block.language is :other { found.truncate(block.first_passage) }
+      open = none
+    } else if not fence.language.is_empty() and open?.language != :other {
+      language = Language.named(fence.language)
+      open = OpenBlock { opening: fence, language, first_passage: found.size }
+    }
+
+    found.push(Passage { is_marked_abnf: open?.language == :abnf })
   }
 
-  lines
+  found
 }
 
 fn fence_in(line: Str) -> Fence? {

@@ -1,8 +1,8 @@
 // Picks the code out of a draft's XML source.
 import scan { Scanner }
-import ../passage { Line, omitted }
+import ../passage { Line, Passage }
 import ../syntax { name_bytes }
-import ./language { marks_abnf, may_be_abnf }
+import ./language { Language }
 
 pub fn is_xml(draft: Str) -> Bool {
   var input = scan.new(draft.trim_prefix("\u{feff}"))
@@ -10,14 +10,14 @@ pub fn is_xml(draft: Str) -> Bool {
   ["<?xml", "<?rfc", "<!DOCTYPE rfc", "<rfc"].any(opening => input.eat_token(opening))
 }
 
-// Keeps only what's in the <sourcecode> and <artwork> elements.
-pub fn code_in_xml(xml: Str) -> List<Line> {
-  var input = scan.new(xml), lines = List<Line>(), number = 1, is_in_code = false
+// Returns a passage for each <sourcecode> or <artwork> element that may hold ABNF.
+pub fn passages(xml: Str) -> List<Passage> {
+  var input = scan.new(xml), found = List<Passage>(), number = 1, is_in_code = false
   while not input.is_at_end() {
     start = input.offset()
     if input.eat("<![CDATA[") {
       code = eat_through(edit input, "]]>")
-      if is_in_code { add_code(edit lines, number, code, is_escaped: false) }
+      if is_in_code { add_code(edit found, number, code, is_escaped: false) }
     } else if input.eat("<!--") {
       _ = eat_through(edit input, "-->")
     } else if input.eat("<?") {
@@ -25,33 +25,35 @@ pub fn code_in_xml(xml: Str) -> List<Line> {
     } else if input.eat("<") {
       tag = eat_tag(edit input)
       if tag is not :other {
-        if is_in_code { lines.push(Line { number, text: omitted }) }
         is_in_code = tag is :starts_abnf(_)
         if tag is :starts_abnf(is_marked_abnf) {
-          lines.push(Line { number, text: "", is_marked_abnf })
+          found.push(Passage { lines: [Line { number, text: "" }], is_marked_abnf })
         }
       }
     } else {
       code = input.eat_until('<')
-      if is_in_code { add_code(edit lines, number, code, is_escaped: true) }
+      if is_in_code { add_code(edit found, number, code, is_escaped: true) }
     }
 
     number += input.text_since(start).count("\n")
   }
 
-  for edit line in lines { line.text = line.text.trim_chars("\r") }
-  lines
+  for edit each in found {
+    for edit line in each.lines { line.text = line.text.trim_chars("\r") }
+  }
+
+  found
 }
 
 // Carries on the last line with code that starts on line `number` of the source.
-fn add_code(edit lines: List<Line>, number: Int, code: Str, is_escaped: Bool) {
-  is_marked_abnf = lines[lines.size - 1].is_marked_abnf
+fn add_code(edit found: List<Passage>, number: Int, code: Str, is_escaped: Bool) {
+  edit lines = found[found.size - 1].lines
   for offset, source in code.split('\n').list() {
     text: Text = if is_escaped { unescaped(source) } else { source }
 
     // A character reference can end a line as well.
     for at, part in text.split('\n').list() {
-      if offset > 0 or at > 0 { lines.push(Line { number, text: "", is_marked_abnf }) }
+      if offset > 0 or at > 0 { lines.push(Line { number, text: "" }) }
       edit last = lines[lines.size - 1]
       if last.text.is_blank() { last.number = number + offset }
       last.text.add(part)
@@ -72,7 +74,7 @@ type Tag =
 
 // Reads the rest of a tag.
 fn eat_tag(edit input: Scanner) -> Tag {
-  var language = ""
+  var language = Language.maybe_abnf
   is_closing = input.eat("/")
   is_code = input.eat_while(name_bytes) is "sourcecode" | "artwork"
   while input.skip_to_token() is some(next) and next is not '>' {
@@ -80,13 +82,13 @@ fn eat_tag(edit input: Scanner) -> Tag {
     if not input.eat("=") { break }
     quote = if input.eat_token("'") { "'" } else if input.eat_token("\"") { "\"" } else { break }
     value = eat_through(edit input, quote)
-    if name == "type" { language = value }
+    if name == "type" { language = Language.named(value) }
   }
 
   is_empty = eat_through(edit input, ">").ends_with("/")
   if not is_code { return :other }
-  if is_closing or is_empty or not may_be_abnf(language) { return :ends_abnf }
-  :starts_abnf(marks_abnf(language))
+  if is_closing or is_empty or language is :other { return :ends_abnf }
+  :starts_abnf(language is :abnf)
 }
 
 fn unescaped(text: Str) -> Text {

@@ -1,5 +1,5 @@
 import ../fixtures { rules_in }
-import ../markup { lines_of }
+import ../markup
 
 test "in XML, only code is read" {
   source = """
@@ -57,7 +57,7 @@ test "XML may begin with a comment, and an attribute may hold anything" {
 
 test "any XML keeps the numbers of its lines" (text: Text) {
   source = "<rfc><artwork>{text} -->]]>'\">'\">'\"></artwork><artwork>last"
-  lines = lines_of(source)
+  lines = markup.passages(source).flat_map(each => each.lines)
   expect lines.map(line => line.number).is_sorted() and not lines.any(line => line.text.has('\n'))
   expect lines.last() == Line { number: source.count("\n") + 1, text: "last" }
 }
