@@ -10,15 +10,16 @@ pub fn without_page_breaks(lines: [Line]) -> List<Line> {
   var kept = List<Line>(), is_in_break = false, is_after_footer = false
   for at, line in lines {
     text = plain[at].text
-    if is_footer(text) or line.text.has('\x0c') {
+    ends_page = is_footer(text)
+    if ends_page or line.text.has('\x0c') {
       while kept.last() is some(last) and last.text.is_blank() { _ = kept.pop() }
       is_in_break = true
     }
 
     if is_in_break and text.is_blank() { continue }
     is_in_header_place = is_after_footer and may_be_header(plain[at..])
-    is_after_footer = is_footer(text)
-    if is_in_break and (is_after_footer or is_in_header_place or is_header(text)) { continue }
+    is_after_footer = ends_page
+    if is_in_break and (ends_page or is_in_header_place or is_header(text)) { continue }
     kept.push(Line { ..plain[at], starts_page: is_in_break })
     is_in_break = false
   }
