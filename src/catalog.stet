@@ -211,7 +211,6 @@ pub fn Catalog.first_characters(self, id: RuleId) -> FirstCharacters {
       == (symbol >= 0 and can_begin(@with_optional_gaps.net.nodes, id, symbol))
   }
 
-  // Placeholders are the negative symbols, and one range can hold both kinds.
   symbols = first.characters(@with_placeholders, id)
   FirstCharacters {
     ranges: real_characters(symbols),
@@ -225,9 +224,7 @@ fn real_characters(ranges: [Range]) -> List<Range> {
     covers(result, symbol) == (symbol >= 0 and covers(ranges, symbol))
   }
 
-  ranges
-    .filter(range => range.high >= 0)
-    .map(range => Range { low: max(range.low, 0), high: range.high })
+  ranges.filter_map(range => range.characters())
 }
 
 fn gap_labels(translation: Translation, ranges: [Range]) -> List<Text> {
@@ -244,7 +241,8 @@ fn gap_labels(translation: Translation, ranges: [Range]) -> List<Text> {
       }
     }
 
-    for symbol in range.low..min(range.high + 1, 0) {
+    placeholders = range.placeholders() else continue
+    for symbol in placeholders.low..=placeholders.high {
       invariant every label: Text {
         labels.has(label) == any at, gap in translation.gaps {
           gap.label == label and (covers(ranges[..done], -1 - at) or range.low <= -1 - at < symbol)

@@ -6,10 +6,28 @@ import ./expression { Count }
 
 pub type NodeId = Size
 
-// One character of a text, by its number.
+// One item of a text. It's a character's number, or if it's negative, the placeholder for a gap.
 pub type Symbol = Int
 
+pub fn is_character(symbol: Symbol) -> Bool { symbol >= 0 }
+
+// The first gap's placeholder is -1, the second's is -2, and so on.
+pub fn placeholder(gap: Size) -> Symbol { -1 - gap }
+
+pub fn gap_position(symbol: Symbol) -> Int? {
+  if is_character(symbol) { none } else { -1 - symbol }
+}
+
 pub data Range { low: Symbol, high: Symbol } where low <= high
+
+// One range can hold both kinds of symbol. These two return its part of each kind.
+pub fn Range.characters(self) -> Range? {
+  if is_character(@high) { Range { low: max(@low, 0), high: @high } } else { none }
+}
+
+pub fn Range.placeholders(self) -> Range? {
+  if is_character(@low) { none } else { Range { low: @low, high: min(@high, placeholder(0)) } }
+}
 
 pub type Node =
   | nothing  // No text follows it.

@@ -3,7 +3,9 @@
 import ./expression { Case, Count, Expression, optional }
 import ./grammar { Grammar, Rule }
 import ./meaning { Draft, Sample, follows_expression, follows_rule }
-import ./network { Network, Node, NodeId, Range, Symbol, follows }
+import ./network {
+  Network, Node, NodeId, Range, Symbol, follows, gap_position, is_character, placeholder,
+}
 import ./proofs/labels { are_labeled, are_linked, are_listed, has_term, term_for }
 import ./proofs/terms { Term, list_of, rule_term, term_of, terms_of }
 
@@ -129,10 +131,9 @@ pub fn Translation.network(self, reading: Reading) -> Network {
   Network { nodes }
 }
 
-// Real characters are never negative.
 pub fn read_as(node: Node, reading: Reading) -> Node {
   :one_of(range) = node else return node
-  if range.low >= 0 { return node }
+  if is_character(range.low) { return node }
   match reading {
     :impossible => :nothing
     :placeholder => node
@@ -141,7 +142,9 @@ pub fn read_as(node: Node, reading: Reading) -> Node {
 }
 
 // Returns the gap that a placeholder stands for, or none for a real character.
-pub fn Translation.gap_for(self, symbol: Symbol) -> read Gap? { @gaps.get(-1 - symbol) }
+pub fn Translation.gap_for(self, symbol: Symbol) -> read Gap? {
+  @gaps.get(try gap_position(symbol))
+}
 
 // Nodes were only added, and this one is the term's.
 spec fn Translator.has_added(self, before: Translator, id: NodeId, term: Term) -> Bool {
@@ -291,7 +294,7 @@ fn Translator.gap(edit self, name: Str) -> NodeId {
   }
 
   @terms = proof_only(@terms + [:gap(name)])
-  @nodes.push(:one_of(Range { low: -1 - at, high: -1 - at }))
+  @nodes.push(:one_of(Range { low: placeholder(at), high: placeholder(at) }))
   @nodes.size - 1
 }
 

@@ -5,7 +5,7 @@ import ./document { Problem }
 import ./example { Example, huge }
 import ./expression { hex }
 import ./grammar { Rule, RuleId }
-import ./network { NodeId, Range, Symbol }
+import ./network { NodeId, Range, Symbol, is_character }
 import ./span { Row, Span, words }
 
 // Says in short what was found for a rule or an alternative.
@@ -37,7 +37,7 @@ fn quoted(catalog: Catalog, example: Example) -> Row {
   }
 
   var row = Row()
-  for run in example.start().chunks_by(symbol => symbol < 0) {
+  for run in example.start().chunks_by(symbol => is_character(symbol)) {
     if not row.is_empty() { row.push(Span { text: " " }) }
     gaps = run.filter_map(symbol => catalog.translation.gap_for(symbol)?.label)
     row.append(if gaps.is_empty() { string(run) } else { words(gaps.join(" "), :gap) })
