@@ -1,5 +1,5 @@
-import ./catalog
 import ./draft
+import ./fixtures { catalog_of }
 import ./onscreen { example, fact, problems }
 
 fn parsed(body: Str) -> Expression { parse(draft.definitions("rule = {body}")[0]) }
@@ -66,7 +66,7 @@ test "a mistake is reported with its line" {
 }
 
 test "a misplaced star or number makes its rule unreadable" {
-  found = catalog.read("""
+  found = catalog_of("""
     stmt = ALPHA DIGIT* ";"
     code = "E" 404 "!"
     list = 1# ALPHA
@@ -88,13 +88,13 @@ test "a repeat with nothing to repeat, or with a blank inside it, is misplaced t
 }
 
 test "a misplaced repeat is reported after another mistake, or on a line that isn't indented" {
-  expect problems(catalog.read("a = b | c\n  1* d 2 e\n  3 f")) == ["a 1", "a 2", "a 3"]
-  expect problems(catalog.read("a = 1*\nb")) == ["a 1", "a 2"]
-  expect fact(catalog.read("a = b\n1* c"), "a", "Problem").contains("line 2: a repeat must")
+  expect problems(catalog_of("a = b | c\n  1* d 2 e\n  3 f")) == ["a 1", "a 2", "a 3"]
+  expect problems(catalog_of("a = 1*\nb")) == ["a 1", "a 2"]
+  expect fact(catalog_of("a = b\n1* c"), "a", "Problem").contains("line 2: a repeat must")
 }
 
 test "a mistake is reported before a line that isn't indented, but after one only a repeat is" {
-  found = catalog.read("""
+  found = catalog_of("""
     a = "x"
     "y"
       | 2 "z"

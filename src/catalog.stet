@@ -1,6 +1,5 @@
 // All that's known about a draft's rules. The draft may leave gaps, such as undefined names, so
 // each question is put to the reading of those that makes its answer safe.
-import ./document { Document }
 import ./example { Example, huge }
 import ./expression { Expression }
 import ./first { can_begin, covers }
@@ -35,12 +34,6 @@ pub data FirstCharacters {
   ranges: List<Range>,
   gaps: List<Text>,  // the labels of the gaps that it can begin with
   ranges_if_gaps_are_empty: List<Range>,
-}
-
-pub fn read(draft: Str, cited: [Document] = []) -> Catalog {
-  claim identical(result.grammar, grammar.read(draft, cited))
-
-  of(grammar.read(draft, cited))
 }
 
 pub fn of(take rules: Grammar) -> Catalog {

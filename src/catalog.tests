@@ -1,3 +1,5 @@
+import ./fixtures { catalog_of }
+
 fn Catalog.describe(self, node: NodeId) -> Text {
   match @finding(node) {
     :shortest(found) => @spell(found)
@@ -15,11 +17,11 @@ fn Catalog.spell(self, found: Example) -> Text {
 }
 
 // These go by the draft's first rule.
-fn example_of(draft: Str) -> Text { read(draft).describe(0) }
+fn example_of(draft: Str) -> Text { catalog_of(draft).describe(0) }
 
 fn bounds(ranges: [Range]) -> List<(Int, Int)> { ranges.map(range => (range.low, range.high)) }
 
-fn first_of(draft: Str) -> List<(Int, Int)> { bounds(read(draft).first_characters(0).ranges) }
+fn first_of(draft: Str) -> List<(Int, Int)> { bounds(catalog_of(draft).first_characters(0).ranges) }
 
 test "an example takes the shortest way through" {
   expect example_of(`a = ("DELETE" / "Put" / "POST") SP 2*4DIGIT ["?" a] *ALPHA CRLF`)
@@ -33,7 +35,7 @@ test "a list has commas between its items" {
 }
 
 test "each alternative has its own example, even if it's nested" {
-  catalog = read(`a = "x" / "[" a ("," ("1" / "22") / "end") / b` + "\nb = b")
+  catalog = catalog_of(`a = "x" / "[" a ("," ("1" / "22") / "end") / b` + "\nb = b")
   choices = catalog.translation.choices[0]
   expect choices.top.map(each => catalog.describe(each.node)) == ["x", "[x,1", "endless"]
   expect choices.nested.map(choice => choice.map(each => catalog.describe(each.node)))
@@ -41,7 +43,7 @@ test "each alternative has its own example, even if it's nested" {
 }
 
 test "a rule is endless if it needs itself, or needs a rule that does" {
-  catalog = read("a = \"x\" b\nb = \"(\" b \")\" / 1*b\nc = [b]\nd = d")
+  catalog = catalog_of("a = \"x\" b\nb = \"(\" b \")\" / 1*b\nc = [b]\nd = d")
   expect [0, 1, 2, 3].map(id => catalog.describe(id)) == ["endless", "endless", "", "endless"]
   expect [0, 1, 2, 3].map(id => catalog.is_endless(id)) == [true, true, false, true]
 }
@@ -60,13 +62,13 @@ test "an example says if a gap might allow a shorter one" {
 }
 
 test "a rule keeps its example however much shorter a gap might be, unless that's huge" {
-  expect read(`a = 999999999999999999"x" / missing`).finding(0) is :shortest_known(_)
+  expect catalog_of(`a = 999999999999999999"x" / missing`).finding(0) is :shortest_known(_)
   expect example_of(`a = 1000000000000000000"x" / missing`) == "like <missing>"
 }
 
 test "rules that double have exact sizes, until there are too many" {
   draft = List.filled_by(70, at => "r{at} = r{at + 1} r{at + 1}\n").join("") + "r70 = \"x\""
-  catalog = read(draft)
+  catalog = catalog_of(draft)
   expect catalog.finding(20) is :shortest(found) and found.size == 1 << 50
   expect catalog.describe(0) == "too long" and not catalog.is_endless(0)
 }
@@ -81,11 +83,12 @@ test "a string can begin in either case, unless it's marked %s" {
 }
 
 test "first characters name the gaps that a rule can begin with" {
-  found = read(`a = %x00 / b "1" / "2" <later>`).first_characters(0)
+  found = catalog_of(`a = %x00 / b "1" / "2" <later>`).first_characters(0)
   expect bounds(found.ranges) == [(0, 0), ('2', '2')] and found.gaps == ["<b>"]
   expect bounds(found.ranges_if_gaps_are_empty) == [(0, 0), ('1', '2')]
   expect first_of(`a = %x00 / <prose>`) == [(0, 0)]
-  expect read(`a = <x> / <z> / [<y>] <x> <w>`).first_characters(0).gaps == ["<x>", "<y>", "<z>"]
+  expect catalog_of(`a = <x> / <z> / [<y>] <x> <w>`).first_characters(0).gaps
+    == ["<x>", "<y>", "<z>"]
 }
 
 // The rules for hosts in RFC 3986, whose shortest texts are easy to work out by hand.
@@ -112,7 +115,7 @@ const hosts = """
   """
 
 test "part of a real grammar" {
-  catalog = read(hosts)
+  catalog = catalog_of(hosts)
   examples =
     catalog.translation.choices.map(rule => rule.top.map(each => catalog.describe(each.node)))
   expect examples[0] == ["[::]", "0.0.0.0", ""]

@@ -1,5 +1,7 @@
+import ./fixtures { grammar_of }
+
 fn picture(body: Str, width: Int = 60) -> Text {
-  rows = draw(grammar.read("a = {body}"), 0, width)
+  rows = draw(grammar_of("a = {body}"), 0, width)
   rows.map(row => span.text_of(row)).join("\n")
 }
 
@@ -42,7 +44,7 @@ test "a long label is cut, and nothing of it is lost" {
 
 test "what isn't known, or is never there, is labeled" {
   expect picture("oops,") == "●─ <unreadable> ─●" and picture("0<g>") == "●─ never <g> ─●"
-  expect draw(grammar.read("a = b"), 1, 60)[0].any(span => span.text == "<undefined>")
+  expect draw(grammar_of("a = b"), 1, 60)[0].any(span => span.text == "<undefined>")
 }
 
 type Wrapper = then | or_else | option | repeat | list
@@ -62,7 +64,7 @@ test "a diagram fits the screen, and links every name" (wrappers: Wrappers) {
     if wrapper is :then | :or_else { names += 1 }
   }
 
-  rows = draw(grammar.read("a = {body}"), 0, 80)
+  rows = draw(grammar_of("a = {body}"), 0, 80)
   expect rows.all(row => span.width_of(row) <= 80)
   expect rows.sum(row => row.count(span => span.link is not none)) == names
 }

@@ -1,5 +1,23 @@
 // Reads the drafts that tests write out.
+import ./catalog { Catalog }
+import ./document { Document }
 import ./draft
+import ./grammar { Grammar }
+
+pub fn grammar_of(source: Str, cited: [Document] = []) -> Grammar {
+  grammar.of(document.read(source), cited)
+}
+
+pub fn catalog_of(source: Str, cited: [Document] = []) -> Catalog {
+  catalog.of(grammar_of(source, cited))
+}
+
+// Each cited document is given by its labels and its text.
+pub fn citing(source: Str, cited: [(Str, Str)]) -> Catalog {
+  catalog_of(source, cited.map(((labels, text)) => {
+    document.read(text, labels.split(',').map(label => "{label}"))
+  }))
+}
 
 // Returns each definition's name and the numbers of its lines.
 pub fn found_in(source: Str) -> Text {

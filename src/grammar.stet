@@ -38,8 +38,6 @@ pub type Grammar { pub readonly rules: List<Rule> = [], ids: Map<Text, RuleId> =
       and (every user in rule.used_by { user < @rules.size and @rules[user].uses.has(id) })
   }
 
-pub fn read(text: Str, cited: [Document] = []) -> Grammar { of(document.read(text), cited) }
-
 pub fn of(draft: Document, cited: [Document]) -> Grammar {
   var grammar = Grammar {}, uses = Map<RuleId, List<Text>>()
   for each in take imports.resolve(draft, cited) {

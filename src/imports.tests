@@ -1,7 +1,7 @@
 // Fixed cases of what a name means, judged by what's shown.
-import ./catalog
+import ./fixtures { catalog_of, citing }
 import ./listing { Filter }
-import ./onscreen { citing, example, fact, listed, page_of, problems }
+import ./onscreen { example, fact, listed, page_of, problems }
 import ./page { Page }
 
 const uri = """
@@ -18,7 +18,7 @@ const base = """
   """
 
 test "a draft's own cr doesn't change CRLF" {
-  found = catalog.read("a = cr CRLF\ncr = \"carriage\"")
+  found = catalog_of("a = cr CRLF\ncr = \"carriage\"")
   expect example(found, "a") == `"carriage\r\n"`
   expect listed(found, :rules) == "a cr CRLF CR LF" and fact(found, "cr", "Used by") == "a"
   expect page_of(found, "CRLF").contains("●─ CR ── LF ─●")
@@ -29,7 +29,7 @@ test "a draft's own cr doesn't change CRLF" {
 }
 
 test "a =/ on a core rule still changes the core rules that use it" {
-  found = catalog.read("a = CRLF\ncr =/ \"\"")
+  found = catalog_of("a = CRLF\ncr =/ \"\"")
   expect example(found, "a") == `"\n"` and listed(found, :rules) == "a CR CRLF LF"
 }
 
@@ -214,7 +214,7 @@ test "a =/ on a name that several documents define extends none of them" {
 test "cited and core rules have second examples too" {
   found = citing("port = <port, see [URI]>", [("URI", "port = *DIGIT")])
   expect example(found, each("port", "URI:port")) == `"" (empty), or else "0"`
-  expect example(catalog.read("a = LWSP"), "LWSP") == `"" (empty), or else " "`
+  expect example(catalog_of("a = LWSP"), "LWSP") == `"" (empty), or else " "`
 }
 
 const char_import = "CHAR = <CHAR, see [RFC5234]>"
@@ -223,7 +223,7 @@ test "an imported core rule and a second definition both count, and the later is
   var lines: List<Text> = [char_import, "text = 1*CHAR", `char = "%" 2HEXDIG`]
   if each(false, true) { lines.reverse() }
   name = lines[0].cut(' ').0
-  found = catalog.read(lines.join("\n"))
+  found = catalog_of(lines.join("\n"))
   expect example(found, "text") == `"a"` and problems(found) == ["{name} 3"]
   expect fact(found, "text", "First characters") == `"\x01"-"\x7F"`
   expect fact(found, name, "Problem").starts_with("line 3: it's defined again")
@@ -233,16 +233,16 @@ test "an imported core rule and a second definition both count, and the later is
 }
 
 test "a core rule may be imported twice in any words, and a sample of it is set aside" {
-  twice = catalog.read("{char_import}\ntext = 1*CHAR\nCHAR = <Defined in RFC 5234>")
+  twice = catalog_of("{char_import}\ntext = 1*CHAR\nCHAR = <Defined in RFC 5234>")
   expect example(twice, "text") == `"a"` and problems(twice).is_empty()
 
-  sampled = catalog.read("{char_import}\ntext = 1*CHAR\nchar=\"\"")
+  sampled = catalog_of("{char_import}\ntext = 1*CHAR\nchar=\"\"")
   expect example(sampled, "text") == `"a"` and listed(sampled, :rules) == "CHAR text"
   expect fact(sampled, "CHAR", "Problem").contains("sample")
 }
 
 test "a second definition of an imported core rule leaves the core rule alone" {
-  found = catalog.read("CR = <CR, see [RFC5234]>\ncr = \"zz\"\na = CR CRLF\nb = CRLF")
+  found = catalog_of("CR = <CR, see [RFC5234]>\ncr = \"zz\"\na = CR CRLF\nb = CRLF")
   expect example(found, "a") == `"\r\r\n"`
     and fact(found, "a", "First characters") == `"\r" "Z" "z"`
   expect example(found, "b") == `"\r\n"` and fact(found, "b", "First characters") == `"\r"`
@@ -250,12 +250,12 @@ test "a second definition of an imported core rule leaves the core rule alone" {
 }
 
 test "an import of a core rule counts beside a definition that's circular or can't be read" {
-  found = catalog.read("{char_import}\nchar = {each("CHAR", ",")}")
+  found = catalog_of("{char_import}\nchar = {each("CHAR", ",")}")
   expect example(found, "CHAR").starts_with(`"a"`) and problems(found) == ["CHAR 2"]
 }
 
 test "a core rule that's imported and extended is still core, and other prose imports none" {
-  found = catalog.read("""
+  found = catalog_of("""
     BIT = <see RFC 5234>
     BIT =/ "2"
     SP = <core>
@@ -269,7 +269,7 @@ test "a core rule that's imported and extended is still core, and other prose im
 }
 
 test "a rule that both imports a core rule and spells it out links to the core rule" {
-  found = catalog.read("""
+  found = catalog_of("""
     DIGIT = <DIGIT, see [RFC5234]>
     DIGIT = %x30-39
     pin = 2DIGIT [ HEXDIG ]
@@ -287,10 +287,10 @@ test "a rule that both imports a core rule and spells it out links to the core r
 
 test "a =/ that imports a core rule adds nothing to it, but links a rule of the draft's own to it" {
   extension = "DIGIT =/ <see RFC 5234>"
-  alone = catalog.read(extension)
+  alone = catalog_of(extension)
   expect listed(alone, :rules) == "DIGIT" and fact(alone, "DIGIT", "Uses") == ""
   expect fact(alone, "DIGIT", "First characters") == `"0"-"9"`
 
-  beside = catalog.read("DIGIT = \"dd\"\n{extension}")
+  beside = catalog_of("DIGIT = \"dd\"\n{extension}")
   expect example(beside, "DIGIT") == `"0"` and problems(beside).is_empty()
 }

@@ -4,6 +4,7 @@ import random { Rng }
 import ./catalog { Catalog }
 import ./drawn { pick }
 import ./expression { Expression }
+import ./fixtures { catalog_of }
 import ./listing { Listing }
 import ./page { Page }
 import ./span
@@ -466,7 +467,7 @@ fn check_rules(found: Catalog, written: [Written]) {
 test "rules among prose, comments and page breaks are read back, in every format" (seed: u64) {
   for format in Format.all {
     var writer = Writer { rng: random.new(seed) }
-    found = catalog.read(writer.draft(format))
+    found = catalog_of(writer.draft(format))
     check_rules(found, writer.written)
   }
 }
@@ -478,7 +479,7 @@ test "a broken rule is reported with its line, and the others can still be brows
   var rng = random.new(seed)
   (format, broken) = (pick(edit rng, Format.all), rng.below(3))
   var writer = Writer { rng, broken }
-  found = catalog.read(writer.draft(format))
+  found = catalog_of(writer.draft(format))
   check_rules(found, writer.written)
 
   Written { name, mistake_line: some(line), .. } = writer.written[broken] else panic("it's broken")
@@ -511,7 +512,7 @@ test "however a rule's lines are indented, it's read whole or reported" (seed: u
     }
   }
 
-  grammar = catalog.read((lines + names.map(name => "   {name} = \"x\"")).join("\n")).grammar
+  grammar = catalog_of((lines + names.map(name => "   {name} = \"x\"")).join("\n")).grammar
   top = grammar.rules[0]
   expect top.definitions()[0].lines.map(line => line.text) == lines
   expect top.uses.map(id => grammar.rules[id].name).sorted()
@@ -556,7 +557,7 @@ test "just the repeats that don't touch their items are reported, each with its 
     writer.add(token[repeat.size..])
   }
 
-  top = catalog.read(writer.lines.join("\n")).grammar.rules[0]
+  top = catalog_of(writer.lines.join("\n")).grammar.rules[0]
   reported = top.problems.filter(problem => problem.message.contains("straight before"))
   expect reported.map(problem => problem.line) == apart.keys()
   expect top.is_unreadable == (has_other_mistake or not apart.is_empty())
@@ -598,7 +599,7 @@ test "front matter changes no rule, in any format" (seed: u64) {
   start: Text = pick(edit rng, ["", "\u{feff}"])
   format = pick(edit rng, Format.all)
   var writer = Writer { rng, lines }
-  check_rules(catalog.read(start + writer.draft(format)), writer.written)
+  check_rules(catalog_of(start + writer.draft(format)), writer.written)
 }
 
 // The languages of code that's read, and whether each marks it as ABNF.
@@ -635,7 +636,7 @@ test "a line after a blank one joins its rule just if the code is marked as ABNF
     expected.push(if is_marked and not is_english { "a b" } else { "a" })
   }
 
-  rules = catalog.read(writer.lines.join("\n")).grammar.rules
+  rules = catalog_of(writer.lines.join("\n")).grammar.rules
   expect rules.flat_map(rule => rule.alternatives).map(each => each.notation()) == expected
 }
 
@@ -653,5 +654,5 @@ test "code in another language changes no rule, even straight between two" (seed
     }
   }
 
-  check_rules(catalog.read(writer.lines.join("\n")), writer.written)
+  check_rules(catalog_of(writer.lines.join("\n")), writer.written)
 }

@@ -4,6 +4,7 @@ import random { Rng }
 import ./catalog { Catalog }
 import ./drawn { pick }
 import ./expression { Expression }
+import ./fixtures { catalog_of }
 import ./listing { Listing, Tab }
 import ./page { Page }
 
@@ -51,7 +52,7 @@ test "each page shows just the rule's links, in both directions" (seed: u64) {
   set_time_limit(120s)
   var rng = random.new(seed)
   (draft, defined, uses) = random_draft(edit rng)
-  found = catalog.read(draft)
+  found = catalog_of(draft)
   var unused = List<Text>()
   for id in 0..found.grammar.rules.size {
     name = name_of(found, id)
@@ -84,14 +85,14 @@ test "an unreadable rule uses just the defined names that were written in it" (s
   var tokens = drawn.tokens(edit rng, body)
   tokens.insert(rng.below(tokens.size + 1), pick(edit rng, ["|", ",", "| undefined"]))
   written = tokens.join(pick(edit rng, [" ", " ; my\n  "]))
-  found = catalog.read("bad = {written}\n" + names.map(name => "{name} = \"x\"\n").join(""))
+  found = catalog_of("bad = {written}\n" + names.map(name => "{name} = \"x\"\n").join(""))
   used = names.filter(name => drawn.all_in(body).has(:name(name)))
   expect linked(found, Page(found, 0, 60), "Uses") == used.sorted()
 }
 
 test "a rule with thousands of links shows them all" {
   names = List.filled_by(2000, at => "r{at}")
-  found = catalog.read("hub = {names.join(" ")}\n" + names.map(name => "{name} = hub\n").join(""))
+  found = catalog_of("hub = {names.join(" ")}\n" + names.map(name => "{name} = hub\n").join(""))
   page = Page(found, 0, 80)
   expect linked(found, page, "Used by") == names.sorted()
   expect linked(found, page, "Uses") == names.sorted()

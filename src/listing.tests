@@ -1,5 +1,6 @@
 import random
 import ./drawn { pick }
+import ./fixtures { catalog_of }
 
 const sample = """
   message = verb SP target / loop
@@ -12,7 +13,7 @@ const sample = """
   """
 
 fn names(tab: Tab, kind: FilterKind = :name, text: Str = "") -> Text {
-  rules = catalog.read(sample)
+  rules = catalog_of(sample)
   var listing = Listing(rules)
   listing.set_filter(rules, Filter { kind, text })
   listing.rules_in(tab).map(id => rules.grammar.rules[id].name).join(" ")
@@ -35,7 +36,7 @@ test "a literal filter looks in strings and values, and not in names, prose or c
 }
 
 test "a literal filter finds a value as the draft writes it, and looks in unreadable rules" {
-  rules = catalog.read("end = %d13.10\ntab = %x9\nstate = \"open\" | \"shut\"")
+  rules = catalog_of("end = %d13.10\ntab = %x9\nstate = \"open\" | \"shut\"")
   (text, name) = each(("%d13", "end"), ("%x0d", "end"), ("%x9", "tab"), ("SHU", "state"))
   var listing = Listing(rules)
   listing.set_filter(rules, Filter { kind: :literal, text })
@@ -68,7 +69,7 @@ test "a literal, typed as it's written, finds just the rules that have it" (seed
     draft.add("r{id} = {tokens.join(" ")} ; {written}\n")
   }
 
-  rules = catalog.read(draft)
+  rules = catalog_of(draft)
   var listing = Listing(rules)
   text: Text = if wanted is :string(string, _) { string } else { written }
   listing.set_filter(rules, Filter { kind: :literal, text })
@@ -76,7 +77,7 @@ test "a literal, typed as it's written, finds just the rules that have it" (seed
 }
 
 test "a whole name is selected, and stays so when the filter is cleared" {
-  rules = catalog.read(sample)
+  rules = catalog_of(sample)
   var listing = Listing(rules)
   listing.set_filter(rules, Filter { text: "sp" })
   expect listing.selected_rule() == rules.grammar.find("SP")

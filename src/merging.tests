@@ -5,8 +5,9 @@ import ./catalog { Catalog }
 import ./document
 import ./drawn { pick }
 import ./expression { Expression }
+import ./fixtures { catalog_of, citing }
 import ./listing { Listing, Tab }
-import ./onscreen { citing, fact }
+import ./onscreen { fact }
 
 // The documents. In the merged draft, P's `a` is `p-a`, and CR is `core-cr`.
 type Place = core | draft | p | q | r
@@ -156,7 +157,7 @@ fn Model.read_apart(self, edit rng: Rng, order: [Place]) -> Catalog {
     document.read(@text_of(edit rng, place), [place.name.upper_ascii(), "RFC{Int(place)}"])
   })
 
-  catalog.read(@text_of(edit rng, :draft), documents)
+  catalog_of(@text_of(edit rng, :draft), documents)
 }
 
 // Returns the name that one of the program's rules has in the merged draft.
@@ -205,7 +206,7 @@ test "documents in any order mean just what they would if they were merged by ha
   var rng = random.new(seed), order = copy cited
   model = random_model(edit rng)
   merged = model.merged()
-  expected = catalog.read(merged.map(each => each.written(edit rng, each.name.merged())).join(""))
+  expected = catalog_of(merged.map(each => each.written(edit rng, each.name.merged())).join(""))
   unused = listed(expected, :unused).filter(name => name.cut('-').0 is "draft" | "core")
   ambiguous = listed(expected, :undefined)
     .filter(name => { model.candidates(name.split('-').list()[1]).size > 1 })

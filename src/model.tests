@@ -5,6 +5,7 @@ import random { Rng }
 import ./catalog { Catalog, Finding }
 import ./drawn
 import ./expression { Expression }
+import ./fixtures { catalog_of }
 import ./listing { Listing }
 import ./network { Range }
 import ./translation { Alternative }
@@ -250,7 +251,7 @@ fn random_draft(edit rng: Rng, has_gaps: Bool) -> (Text, List<Rule>) {
 fn check_random_draft(seed: u64, has_gaps: Bool) {
   var rng = random.new(seed)
   (draft, rules) = random_draft(edit rng, has_gaps)
-  found = catalog.read(draft)
+  found = catalog_of(draft)
   models = Gaps.all.map(gaps => Model(rules, gaps))
   for at, rule in rules {
     id = found.grammar.find("r{at}") else panic("the top rule uses it")
@@ -286,7 +287,7 @@ test "a rule is held up by just the endless rules that it can't get past" (seed:
   leaves = List.filled_by(rule_count, at => Expression.name("r{at}")) + [:prose("Y")]
   body = drawn.body(edit rng, leaves, 3)
   others = "r0 = r0\nr1 = SP r1\nr2 = r0 / r1\nr3 = \"\""
-  found = catalog.read("top = {drawn.tokens(edit rng, body).join(" ")}\n{others}")
+  found = catalog_of("top = {drawn.tokens(edit rng, body).join(" ")}\n{others}")
   model = Model { gaps: :empty, rules: [Texts(), Texts(), Texts(), texts([""])] }
   blamed = found.endless_parts(0).map(id => found.grammar.rules[id].name)
   expect blamed.sorted() == Set.of(model.holdups(body)).keys().sorted()

@@ -1,16 +1,8 @@
 // Reads what the lists and pages show, for tests that judge by that.
 import ./catalog { Catalog }
-import ./document
 import ./listing { Filter, Listing, Tab }
 import ./page { Page }
 import ./span
-
-// Each cited document is given by its labels and its text.
-pub fn citing(draft: Str, cited: [(Str, Str)]) -> Catalog {
-  catalog.read(draft, cited.map(((labels, text)) => {
-    document.read(text, labels.split(',').map(label => "{label}"))
-  }))
-}
 
 pub fn listed(found: Catalog, tab: Tab, filter: Filter = Filter {}) -> Text {
   var listing = Listing(found)

@@ -1,5 +1,7 @@
+import ./fixtures { catalog_of, grammar_of }
+
 fn page_for(draft: Str, id: RuleId = 0, width: Int = 70) -> Text {
-  Page(catalog.read(draft), id, width).rows.map(row => copy span.text_of(row).trim_end()).join("\n")
+  Page(catalog_of(draft), id, width).rows.map(row => copy span.text_of(row).trim_end()).join("\n")
 }
 
 test "a page has the facts, the diagram, each alternative and the draft's own words" {
@@ -80,7 +82,7 @@ test "an unreadable rule shows its problem and its text" {
 }
 
 test "each link is at a name of its target" {
-  rules = catalog.read("a = b *(c / a)\nb = c\nc = SP a")
+  rules = catalog_of("a = b *(c / a)\nb = c\nc = SP a")
   page = Page(rules, each(0..4), each(40, 80))
   expect not page.links.is_empty()
   for link in page.links {
@@ -102,7 +104,7 @@ test "a line that wrongly isn't indented makes its rule unreadable, and is shown
   expect not page.contains("Shortest example")
   expect page_for(draft, 3).contains("Used by           request\n")
 
-  rules = grammar.read(draft)
+  rules = grammar_of(draft)
   expect rules.rules.map(rule => rule.problems.size) == [1, 0, 0, 0]
   expect [0, 1, 2, 3].map(id => rules.is_unused(id)) == [true, false, false, false]
 }

@@ -1,9 +1,11 @@
+import ./fixtures { catalog_of }
+
 const sample = "a = b / c / \"x\" / \"y\" / d\nb = c a\nc = \"z\"\nlone = \"z\""
 
 type Step = scroll(i8) | next_link | previous_link | follow | back | resize(u8, u8) | sideways(i8)
 
 test "the selected link is always in sight, and the page fills the screen" (steps: List<Step>) {
-  rules = catalog.read(sample)
+  rules = catalog_of(sample)
   var reader = Reader(rules, 0)
   for step in steps {
     match step {
@@ -27,7 +29,7 @@ test "the selected link is always in sight, and the page fills the screen" (step
 }
 
 test "going back returns to the same place" {
-  rules = catalog.read(sample)
+  rules = catalog_of(sample)
   var reader = Reader(rules, 0)
   reader.resize(rules, 60, 4)
   reader.step_link(-1)
@@ -39,7 +41,7 @@ test "going back returns to the same place" {
 }
 
 test "a page may have no links" {
-  rules = catalog.read(sample)
+  rules = catalog_of(sample)
   var reader = Reader(rules, 3)
   reader.step_link(1)
   reader.follow(rules)

@@ -3,6 +3,7 @@ import random { Rng }
 import ./catalog { Catalog }
 import ./drawn { pick }
 import ./expression { Expression }
+import ./fixtures { catalog_of }
 import ./listing { Filter, Listing, Tab }
 import ./page { Page }
 import ./span
@@ -80,7 +81,7 @@ test "a sample between rules is reported, and changes nothing else about any rul
     without.add("{definition}\n")
   }
 
-  (found, expected) = (catalog.read(with_samples), catalog.read(without))
+  (found, expected) = (catalog_of(with_samples), catalog_of(without))
   expect found.grammar.rules.map(rule => rule.name) == expected.grammar.rules.map(rule => rule.name)
   for id, rule in expected.grammar.rules {
     expect facts(found, id) == facts(expected, id)

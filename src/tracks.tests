@@ -4,7 +4,7 @@ import random
 import ./diagram
 import ./drawn { pick }
 import ./expression { Count, Expression }
-import ./grammar
+import ./fixtures { grammar_of }
 import ./span
 
 // What a track passes, in order.
@@ -186,7 +186,7 @@ test "a diagram's tracks say what its rule says, at any width" (seed: u64) {
   body = drawn.body(edit rng, leaves, 1 + rng.below(4))
   (head, gap) =
     pick(edit rng, [("a =", ""), ("a =/", "<undefined>"), ("a = ,\na =/", "<unreadable>")])
-  rules = grammar.read("{head} {drawn.tokens(edit rng, body).join(" ")}")
+  rules = grammar_of("{head} {drawn.tokens(edit rng, body).join(" ")}")
   expected = if gap.is_empty() { route_for(body) } else { fork([route_for(body), [:label(gap)]]) }
   for width in [20, 40 + rng.below(60), 1000] {
     expect route_in(diagram.draw(rules, 0, width).map(row => span.text_of(row))) == expected

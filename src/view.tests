@@ -1,6 +1,6 @@
 // A Session runs the view with no terminal.
-import ./catalog
 import ./document { Document }
+import ./fixtures { catalog_of }
 
 const sample = """
   request = verb SP target CRLF
@@ -22,7 +22,7 @@ fn screen_after(
   size: (Int, Int) = (72, 24),
   cited: [Document] = [],
 ) -> Screen {
-  rules = catalog.read(draft, cited)
+  rules = catalog_of(draft, cited)
   var state = State(rules), session = ui.Session.new(size)
   session.send_keys(keys, uses_alt: false)
   frame =
@@ -109,7 +109,7 @@ test "a diagram that can't be wrapped scrolls sideways" {
 }
 
 test "any keys can be pressed on a screen of any size" (choices: List<u8>, columns: u8, rows: u8) {
-  rules = catalog.read(sample)
+  rules = catalog_of(sample)
   var state = State(rules), session = ui.Session.new((columns % 100, rows % 30))
   for choice in choices {
     _ = session.render((edit provider) => with ui.View = edit provider { show(rules, edit state) })

@@ -1,8 +1,9 @@
 import random
 import ./drawn
 import ./expression { Expression }
+import ./fixtures { catalog_of }
 
-fn example_of(body: Str) -> Text { span.text_of(findings(catalog.read("a = {body}"), 0)) }
+fn example_of(body: Str) -> Text { span.text_of(findings(catalog_of("a = {body}"), 0)) }
 
 test "an example is quoted, and what can't be seen is escaped" {
   expect example_of(`"a b" HTAB CRLF DQUOTE "\"`) == `"a b\t\r\n\"\\"`
@@ -66,7 +67,7 @@ test "a long example says how much is left out" {
 }
 
 test "first characters are written as ranges" {
-  found = catalog.read(`a = DIGIT / "-" / "." / HTAB`).first_characters(0)
+  found = catalog_of(`a = DIGIT / "-" / "." / HTAB`).first_characters(0)
   expect span.text_of(ranges(found.ranges)) == `"\t" "-" "." "0"-"9"`
 }
 

@@ -1,6 +1,5 @@
-import ../catalog
-import ../fixtures { rules_in }
-import ../onscreen { citing, example, fact, listed, page_of, problems }
+import ../fixtures { catalog_of, citing, rules_in }
+import ../onscreen { example, fact, listed, page_of, problems }
 
 test "front matter holds no rules, and its lines are counted" {
   mark = each("%%%", "+++")
@@ -31,7 +30,7 @@ test "front matter has to come first, and to be closed by the same mark alone" {
     " %%%\na = \"x\"\n%%%",
     "%%% title\na = \"x\"\n%%% title",
   )
-  expect example(catalog.read(source), "a") == `"x"`
+  expect example(catalog_of(source), "a") == `"x"`
 }
 
 test "a cited document's front matter may follow a byte order mark, and have CR LF" {

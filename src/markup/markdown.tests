@@ -1,5 +1,5 @@
 import ../catalog { Catalog }
-import ../fixtures { rules_in }
+import ../fixtures { catalog_of, rules_in }
 import ../onscreen { example, fact, listed, problems }
 
 test "Markdown's blocks in other languages are left out" {
@@ -41,7 +41,7 @@ test "a rule ends at its fence, even if that's indented further" {
 }
 
 fn message_between(opening: Str, closing: Str, rest: Str = "body") -> Catalog {
-  catalog.read("""
+  catalog_of("""
     {opening}
     message = "S" CRLF
 
@@ -79,7 +79,7 @@ test "code is marked as ABNF until its own fence, the next language or the end o
 
 fn request_beside(opening: Str, indent: Int, closing: Str) -> Catalog {
   margin = " ".repeat(indent)
-  catalog.read("""
+  catalog_of("""
     ```abnf
     req = method SP "/"
     ```
@@ -120,7 +120,7 @@ test "a picture's tildes open no block, and nor does a fence after other text" {
 }
 
 test "code is read if it's marked as plain text, or by a type that's ABNF" {
-  found = catalog.read("""
+  found = catalog_of("""
     ```text/plain
     a = "1" b c d e
     ```
@@ -144,7 +144,7 @@ test "code is read if it's marked as plain text, or by a type that's ABNF" {
 }
 
 test "an unfinished rule doesn't go on into the next block" {
-  found = catalog.read("""
+  found = catalog_of("""
     ```abnf
     a = "x" /
     ```
