@@ -1,7 +1,6 @@
 import ./expression { Count }
+import ./fixtures { only }
 import ./network { Network }
-
-fn only(char: Char) -> Node { :one_of(Range { low: Int(char), high: Int(char) }) }
 
 fn first_of(take nodes: List<Node>) -> List<(Int, Int)> {
   characters(shortest.solve(Network { nodes }), 0).map(range => (range.low, range.high))

@@ -1,8 +1,9 @@
-// Reads the drafts that tests write out.
+// Builds what tests start from, mostly out of drafts that they write, and looks things up in it.
 import ./catalog { Catalog }
 import ./document { Document }
 import ./draft
-import ./grammar { Grammar }
+import ./grammar { Grammar, RuleId }
+import ./network { Node, Range }
 
 pub fn grammar_of(source: Str, cited: [Document] = []) -> Grammar {
   grammar.of(document.read(source), cited)
@@ -19,6 +20,12 @@ pub fn citing(source: Str, cited: [(Str, Str)]) -> Catalog {
   }))
 }
 
+pub fn id_of(found: Grammar, name: Str) -> RuleId { found.find(name) else panic("no rule {name}") }
+
+pub fn names_of(found: Grammar, ids: [RuleId]) -> Text {
+  ids.map(id => found.rules[id].name).join(" ")
+}
+
 // Returns each definition's name and the numbers of its lines.
 pub fn found_in(source: Str) -> Text {
   found = draft.definitions(source)
@@ -29,3 +36,6 @@ pub fn found_in(source: Str) -> Text {
 pub fn rules_in(source: Str) -> List<Text> {
   draft.definitions(source).flat_map(found => found.lines.map(line => "{line.number} {line.text}"))
 }
+
+// The node that allows just this character.
+pub fn only(char: Char) -> Node { :one_of(Range { low: Int(char), high: Int(char) }) }

@@ -5,9 +5,7 @@ import ./catalog { Catalog }
 import ./drawn { pick }
 import ./expression { Expression }
 import ./fixtures { catalog_of }
-import ./listing { Listing }
-import ./page { Page }
-import ./span
+import ./onscreen { listed, page_text }
 
 // All of these are chosen to be mistaken for something else.
 const names: List<Text> = ["a", "rfc", "draft-name", "Page", "Internet-Draft", "x-1"]
@@ -483,10 +481,9 @@ test "a broken rule is reported with its line, and the others can still be brows
   check_rules(found, writer.written)
 
   Written { name, mistake_line: some(line), .. } = writer.written[broken] else panic("it's broken")
-  faulty = Listing(found).rules_in(:problems).map(id => found.grammar.rules[id].name)
-  expect faulty == [name]
+  expect listed(found, :problems) == name
   for id, rule in found.grammar.rules {
-    page = Page(found, id, 80).rows.map(row => span.text_of(row)).join("\n")
+    page = page_text(found, id, 80)
     expect page.contains("Problem           line {line}: ") == (rule.name == name)
 
     // The draft's own words are all there, however their lines were indented or are wrapped.

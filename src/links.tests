@@ -5,7 +5,7 @@ import ./catalog { Catalog }
 import ./drawn { pick }
 import ./expression { Expression }
 import ./fixtures { catalog_of }
-import ./listing { Listing, Tab }
+import ./onscreen { listed_ids }
 import ./page { Page }
 
 // Returns the names that a page links to beside a label, which may take several rows.
@@ -13,16 +13,14 @@ fn linked(found: Catalog, page: Page, label: Str) -> List<Text> {
   start = page.rows.find_where(row => row.first()?.text.trim() == label) else return []
   var end = start + 1
   while page.rows[end].first() is some(lead) and lead.text.is_blank() { end += 1 }
-  page.links
-    .filter(link => start <= link.row < end)
-    .map(link => name_of(found, link.target))
-    .sorted()
+  links = page.links.filter(link => start <= link.row < end)
+  sorted_names(found, links.map(link => link.target))
 }
 
 fn name_of(found: Catalog, id: Size) -> Text { found.grammar.rules[id].name.lower_ascii() }
 
-fn listed(found: Catalog, tab: Tab) -> List<Text> {
-  Listing(found).rules_in(tab).map(id => name_of(found, id)).sorted()
+fn sorted_names(found: Catalog, ids: [Size]) -> List<Text> {
+  ids.map(id => name_of(found, id)).sorted()
 }
 
 // Returns a draft, the names that it defines, and each pair of a rule and a name that's in it.
@@ -65,8 +63,9 @@ test "each page shows just the rule's links, in both directions" (seed: u64) {
   }
 
   names = Set.of(uses.map(pair => pair.1) + draft.lines().map(line => "{line.cut(' ').0}"))
-  expect listed(found, :undefined) == names.difference(defined).keys().sorted()
-  expect listed(found, :unused) == unused.sorted()
+  expect sorted_names(found, listed_ids(found, :undefined))
+    == names.difference(defined).keys().sorted()
+  expect sorted_names(found, listed_ids(found, :unused)) == unused.sorted()
 }
 
 test "an unreadable rule uses just the defined names that were written in it" (seed: u64) {

@@ -1,6 +1,7 @@
 import random
 import ./drawn { pick }
 import ./fixtures { catalog_of }
+import ./onscreen { by_literal, listed, listed_ids }
 
 const sample = """
   message = verb SP target / loop
@@ -12,35 +13,29 @@ const sample = """
   extra   =/ "%"
   """
 
-fn names(tab: Tab, kind: FilterKind = :name, text: Str = "") -> Text {
-  rules = catalog_of(sample)
-  var listing = Listing(rules)
-  listing.set_filter(rules, Filter { kind, text })
-  listing.rules_in(tab).map(id => rules.grammar.rules[id].name).join(" ")
-}
-
 test "each list has its own rules" {
-  expect names(:rules) == "message verb target loop spare broken extra SP DIGIT"
-  expect names(:undefined) == "extra host" and names(:unused) == "message spare broken extra"
-  expect names(:endless) == "loop" and names(:problems) == "broken"
+  found = catalog_of(sample)
+  expect listed(found, :rules) == "message verb target loop spare broken extra SP DIGIT"
+  expect listed(found, :undefined) == "extra host"
+  expect listed(found, :unused) == "message spare broken extra"
+  expect listed(found, :endless) == "loop" and listed(found, :problems) == "broken"
 }
 
 test "a name filter finds any part of a name, in every list" {
-  expect names(:rules, :name, "sP") == "spare SP" and names(:unused, :name, "sP") == "spare"
+  (found, filter) = (catalog_of(sample), Filter { kind: :name, text: "sP" })
+  expect listed(found, :rules, filter) == "spare SP" and listed(found, :unused, filter) == "spare"
 }
 
 test "a literal filter looks in strings and values, and not in names, prose or comments" {
-  expect names(:rules, :literal, "get") == "verb" and names(:rules, :literal, "ut") == "verb"
-  expect names(:rules, :literal, " ") == "SP" and names(:rules, :literal, "%") == "extra"
-  expect names(:rules, :literal, "%x30") == "spare DIGIT"
+  (text, names) =
+    each(("get", "verb"), ("ut", "verb"), (" ", "SP"), ("%", "extra"), ("%x30", "spare DIGIT"))
+  expect listed(catalog_of(sample), :rules, by_literal(text)) == names
 }
 
 test "a literal filter finds a value as the draft writes it, and looks in unreadable rules" {
   rules = catalog_of("end = %d13.10\ntab = %x9\nstate = \"open\" | \"shut\"")
   (text, name) = each(("%d13", "end"), ("%x0d", "end"), ("%x9", "tab"), ("SHU", "state"))
-  var listing = Listing(rules)
-  listing.set_filter(rules, Filter { kind: :literal, text })
-  expect listing.shown().map(id => rules.grammar.rules[id].name) == [name]
+  expect listed(rules, :rules, by_literal(text)) == name
 }
 
 test "a literal, typed as it's written, finds just the rules that have it" (seed: u64) {
@@ -69,11 +64,8 @@ test "a literal, typed as it's written, finds just the rules that have it" (seed
     draft.add("r{id} = {tokens.join(" ")} ; {written}\n")
   }
 
-  rules = catalog_of(draft)
-  var listing = Listing(rules)
   text: Text = if wanted is :string(string, _) { string } else { written }
-  listing.set_filter(rules, Filter { kind: :literal, text })
-  expect listing.shown() == expected
+  expect listed_ids(catalog_of(draft), :rules, by_literal(text)) == expected
 }
 
 test "a whole name is selected, and stays so when the filter is cleared" {

@@ -6,8 +6,8 @@ import ./document
 import ./drawn { pick }
 import ./expression { Expression }
 import ./fixtures { catalog_of, citing }
-import ./listing { Listing, Tab }
-import ./onscreen { fact }
+import ./listing { Tab }
+import ./onscreen { fact, listed_ids }
 
 // The documents. In the merged draft, P's `a` is `p-a`, and CR is `core-cr`.
 type Place = core | draft | p | q | r
@@ -191,12 +191,8 @@ fn facts(found: Catalog) -> List<Text> {
   lines.sorted()
 }
 
-fn listed(found: Catalog, tab: Tab) -> List<Text> {
-  merged_names(found, Listing(found).rules_in(tab))
-}
-
 fn with_problem(found: Catalog, words: Str) -> List<Text> {
-  merged_names(found, Listing(found).rules_in(:problems).filter(id => {
+  merged_names(found, listed_ids(found, :problems).filter(id => {
     found.grammar.rules[id].problems.any(problem => problem.message.contains(words))
   }))
 }
@@ -207,8 +203,9 @@ test "documents in any order mean just what they would if they were merged by ha
   model = random_model(edit rng)
   merged = model.merged()
   expected = catalog_of(merged.map(each => each.written(edit rng, each.name.merged())).join(""))
-  unused = listed(expected, :unused).filter(name => name.cut('-').0 is "draft" | "core")
-  ambiguous = listed(expected, :undefined)
+  unused = merged_names(expected, listed_ids(expected, :unused))
+    .filter(name => name.cut('-').0 is "draft" | "core")
+  ambiguous = merged_names(expected, listed_ids(expected, :undefined))
     .filter(name => { model.candidates(name.split('-').list()[1]).size > 1 })
   broken = merged.filter(each => each.imports is some(target) and not model.has_equals(target))
 
@@ -217,10 +214,11 @@ test "documents in any order mean just what they would if they were merged by ha
     found = model.read_apart(edit rng, given)
     expect facts(found) == facts(expected)
     for tab in [Tab.rules, :undefined, :endless] {
-      expect listed(found, tab) == listed(expected, tab)
+      expect merged_names(found, listed_ids(found, tab))
+        == merged_names(expected, listed_ids(expected, tab))
     }
 
-    expect listed(found, :unused) == unused
+    expect merged_names(found, listed_ids(found, :unused)) == unused
     expect with_problem(found, "each define it") == ambiguous
     expect Set.of(with_problem(found, " has no ")) == Set.of(broken.map(each => each.name.merged()))
   }

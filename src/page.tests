@@ -1,7 +1,8 @@
 import ./fixtures { catalog_of, grammar_of }
+import ./onscreen { page_text }
 
 fn page_for(draft: Str, id: RuleId = 0, width: Int = 70) -> Text {
-  Page(catalog_of(draft), id, width).rows.map(row => copy span.text_of(row).trim_end()).join("\n")
+  page_text(catalog_of(draft), id, width)
 }
 
 test "a page has the facts, the diagram, each alternative and the draft's own words" {

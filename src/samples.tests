@@ -4,9 +4,8 @@ import ./catalog { Catalog }
 import ./drawn { pick }
 import ./expression { Expression }
 import ./fixtures { catalog_of }
-import ./listing { Filter, Listing, Tab }
-import ./page { Page }
-import ./span
+import ./listing { Tab }
+import ./onscreen { by_literal, listed_ids, page_lines }
 
 const names: List<Text> = ["realm", "charset", "q", "DIGIT"]
 
@@ -51,14 +50,8 @@ fn random_definitions(edit rng: Rng) -> (List<Text>, List<Text>) {
 
 // Returns the rule's page, without its problems and the draft's own words.
 fn facts(found: Catalog, id: Size) -> List<Text> {
-  rows = Page(found, id, 200).rows.map(row => span.text_of(row))
+  rows = page_lines(found, id, 200)
   rows[..(rows.find("In the draft") else rows.size)].filter(row => not row.starts_with("Problem"))
-}
-
-fn listed(found: Catalog, tab: Tab, literal: Str) -> List<Size> {
-  var listing = Listing(found)
-  listing.set_filter(found, Filter { kind: :literal, text: literal })
-  listing.rules_in(tab)
 }
 
 test "a sample between rules is reported, and changes nothing else about any rule" (seed: u64) {
@@ -94,8 +87,8 @@ test "a sample between rules is reported, and changes nothing else about any rul
   }
 
   for tab in Tab.all.filter(tab => tab is not :problems) {
-    for literal in ["", "z", "%x7A"] {
-      expect listed(found, tab, literal) == listed(expected, tab, literal)
+    for filter in ["", "z", "%x7A"].map(text => by_literal(text)) {
+      expect listed_ids(found, tab, filter) == listed_ids(expected, tab, filter)
     }
   }
 }

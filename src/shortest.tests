@@ -1,7 +1,6 @@
 import ./expression { Count, optional }
+import ./fixtures { only }
 import ./network { Range }
-
-fn only(char: Char) -> Node { :one_of(Range { low: Int(char), high: Int(char) }) }
 
 fn spelled(found: Example?) -> Text {
   example = found else return "-"
