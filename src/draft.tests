@@ -1,4 +1,6 @@
-import ./fixtures { found_in }
+import ./fixtures {
+  found_in, grammar_of, names_of, notation_of, problem_lines, read_rule, rule_named,
+}
 
 test "rules are found among prose" {
   draft = """
@@ -89,4 +91,61 @@ test "tabs, CR LF and a byte order mark are allowed" {
 
 test "any text can be searched" (draft: Text) {
   for found in definitions(draft) { expect found.lines[0].text.trim().starts_with(found.name) }
+}
+
+test "a line of ABNF straight under a rule is reported, unless it begins with a slash" {
+  line = each(`"y"`, "b", "1*( b / %x30-39 ) 2#[ %s\"y\" ] ; note.", "<see: it.>", "<see\n  it>")
+  rule = read_rule("a = \"x\"\n{line}", "a")
+  expect problem_lines(rule) == [2] and rule.is_unreadable and rule.alternatives.is_empty()
+  expect problem_lines(read_rule("a = \"x\"\n; a note\n{line}", "a")) == [3]
+
+  joined = read_rule("a = \"x\"\n/ \"y\"", "a")
+  expect notation_of(joined) == `"x" / "y"` and joined.problems.is_empty()
+}
+
+test "other text straight under a rule just ends it, as does ABNF that's set apart" {
+  rest = each(
+    "The rule above is simple.",
+    "The rule above\nis simple.",
+    "Figure 1",
+    "<CODE ENDS>",
+    `b := "y"`,
+    "; a note",
+    "\"open",
+    "<open",
+    "100%",
+    "\n\"y\"",
+    "\n; a note\n\"y\"",
+    "\x0c\"y\"",
+    "\x0c; a note\n\"y\"",
+    "b\n \n  = c",
+  )
+  rule = read_rule("a = \"x\"\n{rest}", "a")
+  expect notation_of(rule) == `"x"` and rule.problems.is_empty()
+}
+
+test "further lines that aren't indented belong to the rule too, until English begins" {
+  grammar = grammar_of("a = \"x\"\n\"y\"\n  b\n[ c ]\nThe rule d\nis next.\nb = SP\nc = SP\nd = SP")
+  expect problem_lines(rule_named(grammar, "a")) == [2]
+    and names_of(grammar, rule_named(grammar, "a").uses) == "b c"
+}
+
+test "a line that isn't indented is no part of a sentence beyond the end of its code" {
+  expect problem_lines(read_rule("a = b\nc d\n{each("```", "<CODE ENDS>")}\nThat is all.", "a"))
+    == [2]
+}
+
+test "a line that's just a full stop keeps a sentence apart from the line above it" {
+  rule = read_rule("a = \"x\"\nb c\n.\nThat is all.", "a")
+  expect rule.is_unreadable and problem_lines(rule) == [2]
+  expect rule.problems[0].message.contains("isn't indented")
+
+  ended = read_rule("a = \"x\"\nb c\nThat is all.", "a")
+  expect notation_of(ended) == `"x"` and ended.problems.is_empty()
+}
+
+test "a line that isn't indented is blamed for what it leaves unfinished, but hides no mistake" {
+  expect problem_lines(read_rule(each("a = b /\nc", "a = ( b\nc )", "a = <see\nRFC 1.>"), "a"))
+    == [2]
+  expect problem_lines(read_rule("a = b | c\nd", "a")) == [1, 2]
 }

@@ -2,7 +2,7 @@
 import ./catalog { Catalog }
 import ./document { Document }
 import ./draft
-import ./grammar { Grammar, RuleId }
+import ./grammar { Grammar, Rule, RuleId }
 import ./network { Node, Range }
 
 pub fn grammar_of(source: Str, cited: [Document] = []) -> Grammar {
@@ -21,6 +21,16 @@ pub fn citing(source: Str, cited: [(Str, Str)]) -> Catalog {
 }
 
 pub fn id_of(found: Grammar, name: Str) -> RuleId { found.find(name) else panic("no rule {name}") }
+
+pub fn rule_named(found: Grammar, name: Str) -> Rule { found.rules[id_of(found, name)] }
+
+pub fn read_rule(source: Str, name: Str) -> Rule { rule_named(grammar_of(source), name) }
+
+pub fn notation_of(rule: Rule) -> Text {
+  rule.alternatives.map(each => each.notation()).join(" / ")
+}
+
+pub fn problem_lines(rule: Rule) -> List<Int> { rule.problems.map(problem => problem.line) }
 
 pub fn names_of(found: Grammar, ids: [RuleId]) -> Text {
   ids.map(id => found.rules[id].name).join(" ")
