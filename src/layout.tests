@@ -104,7 +104,7 @@ test "just the repeats that don't touch their items are reported, each with its 
   body = drawn.body(edit writer.rng, leaves, 3)
   var tokens = drawn.tokens(edit writer.rng, body)
   has_other_mistake = writer.one_in(3)
-  if has_other_mistake { _ = writer.add_mistake(edit tokens) }
+  if has_other_mistake { _ = writer.add_bad_token(edit tokens) }
 
   writer.add_line(0, "top = a")
   for token in tokens {
@@ -170,7 +170,7 @@ test "code in another language changes no rule, even straight between two" (seed
       language = pick(edit writer.rng, formats.other_languages)
       writer.add("<sourcecode type='{language}'>a = 1</sourcecode>")
     } else {
-      _ = writer.rules(pick(edit writer.rng, [0, 3]))
+      writer.rules(pick(edit writer.rng, [0, 3]))
       formats.add_other_code(edit writer)
     }
   }

@@ -101,7 +101,11 @@ pub fn draft(edit writer: Writer, format: Format) -> Text {
 
 fn add_plain_section(edit writer: Writer) {
   indent = pick(edit writer.rng, [0, 3, 6])
-  var deepest = writer.rules(indent)
+  writer.rules(indent)
+
+  // A sentence that's indented as far as the last rule's right side could be more of that rule.
+  columns = writer.written[writer.written.size - 1].columns
+  var deepest = min(columns.equals + 1, columns.right_side - 1)
 
   // English straight under a line that isn't indented would be one paragraph with it.
   if writer.broken != writer.written.size - 1 and writer.one_in(3) {
@@ -138,13 +142,13 @@ fn add_markdown_section(edit writer: Writer) {
   fence = pick(edit writer.rng, ["```", "~~~", "~~~~"])
   indent = pick(edit writer.rng, [0, 0, 2])
   if writer.one_in(4) {
-    _ = writer.rules(indent + 4)
+    writer.rules(indent + 4)
   } else {
     language =
       pick(edit writer.rng, ["", "abnf", " abnf", " ABNF9110", "text", "plaintext", "\{.abnf}"])
     writer.lines.push(" ".repeat(writer.rng.below(4)) + fence + language)
     writer.is_in_abnf = language.lower_ascii().contains("abnf")
-    _ = writer.rules(indent)
+    writer.rules(indent)
     writer.is_in_abnf = false
     writer.lines.push(" ".repeat(writer.rng.below(4)) + fence)
   }
@@ -199,7 +203,7 @@ pub fn add_xml_section(edit writer: Writer) {
   if before.is_empty() { writer.add(opening) }
   first = writer.lines.size
   writer.is_in_abnf = attributes.contains("abnf")
-  _ = writer.rules(pick(edit writer.rng, [0, 3]))
+  writer.rules(pick(edit writer.rng, [0, 3]))
   if not is_cdata {
     for at in first..writer.lines.size {
       writer.lines[at] = escaped(edit writer.rng, writer.lines[at])

@@ -34,8 +34,23 @@ const bad_endings: List<Text> = [")", "]", "\"open", "<open", "( a ]", "%x"]
 // A name and what follows it, where one of them is a mistake.
 const bad_heads: List<(Text, Text)> = [("my_rule", ""), ("_a", ""), ("a_", ""), ("lone", "\u{a0}")]
 
+// The last two have a position among the rule's tokens.
+type Mistake = bad_head | bad_token(Int) | unindented_token(Int)
+
+// A rule that's yet to be laid out.
+type DrawnRule {
+  name: Text,
+  after_name: Text = "",
+  body: Expression,
+  tokens: List<Text>,
+  mistake: Mistake? = none,
+}
+
+// Where a definition's `=` is, and where its right side begins.
+pub data Columns { equals: Int, right_side: Int }
+
 // A definition that was written, the number of its first line, and that of any mistake in it.
-pub data Written { name: Text, body: Expression, line: Int, mistake_line: Int? = none }
+pub data Written { name: Text, body: Expression, line: Int, mistake_line: Int?, columns: Columns }
 
 pub data Writer {
   rng: Rng,
@@ -139,21 +154,64 @@ pub fn Writer.separate(edit self) {
   }
 }
 
-// Returns how far the prose after it can be indented.
-fn Writer.definition(edit self, indent: Int) -> Int {
-  is_broken = @broken == @written.size
-  is_head_broken = is_broken and @one_in(4)
-  (name, after_name) = if is_head_broken {
-    pick(edit @rng, bad_heads)
-  } else {
-    (pick(edit @rng, names), "")
+pub fn Writer.rules(edit self, indent: Int) {
+  for _ in 0..=@rng.below(3) {
+    if @one_in(3) { @lines.push("") }
+    if @one_in(5) { @add_line(indent, pick(edit @rng, comments)) }
+    if @one_in(5) { @page_break() }
+    var rule = @draw_rule()
+    if @broken == @written.size { @plant_mistake(edit rule) }
+    @add_definition(rule, indent)
   }
+}
 
+fn Writer.draw_rule(edit self) -> DrawnRule {
   body = drawn.body(edit @rng, leaves, 2)
-  operator = if @written.any(earlier => earlier.name == name) { "=/" } else { "=" }
-  @add_line(indent, name + after_name)
-  mistake_line: Int? = if is_head_broken { @lines.size } else { none }
-  @written.push(Written { name, body, line: @lines.size, mistake_line })
+  DrawnRule { name: pick(edit @rng, names), tokens: drawn.tokens(edit @rng, body), body }
+}
+
+fn Writer.plant_mistake(edit self, edit rule: DrawnRule) {
+  if @one_in(4) {
+    (rule.name, rule.after_name) = pick(edit @rng, bad_heads)
+    rule.mistake = :bad_head
+  } else if @one_in(3) {
+    rule.mistake = :unindented_token(@add_item(edit rule.tokens))
+  } else {
+    rule.mistake = :bad_token(@add_bad_token(edit rule.tokens))
+  }
+}
+
+// Returns where the mistake is among the tokens.
+pub fn Writer.add_bad_token(edit self, edit tokens: List<Text>) -> Int {
+  is_at_end = @one_in(2)
+  at = if is_at_end { tokens.size } else { @rng.below(tokens.size) }
+  tokens.insert(at, pick(edit @rng, if is_at_end { bad_endings } else { stray_tokens }))
+  at
+}
+
+// Puts in something that isn't a slash or a closing bracket, and returns where.
+fn Writer.add_item(edit self, edit tokens: List<Text>) -> Int {
+  at = 1 + @rng.below(tokens.size)
+  tokens.insert(at, pick(edit @rng, names + ["\"y\"", "2*3a", "%x41.42", "<see: it. Ends>"]))
+  at
+}
+
+fn Writer.add_definition(edit self, rule: DrawnRule, indent: Int) {
+  @add_line(indent, rule.name + rule.after_name)
+  line = @lines.size
+  is_extension = @written.any(earlier => earlier.name == rule.name)
+  columns = @add_operator(if is_extension { "=/" } else { "=" }, indent)
+  token_lines = @add_body(rule, indent, columns.right_side)
+  mistake_line = rule.mistake.map(mistake => match mistake {
+    :bad_head => line
+    :bad_token(at) | :unindented_token(at) => token_lines[at]
+  })
+
+  @written.push(Written { name: rule.name, body: rule.body, line, mistake_line, columns })
+}
+
+// It may go on a later line than the name.
+fn Writer.add_operator(edit self, operator: Str, indent: Int) -> Columns {
   if @one_in(6) {
     @maybe_comment()
     for _ in 0..@rng.below(3) { @add_line(@rng.below(12), pick(edit @rng, comments)) }
@@ -167,18 +225,14 @@ fn Writer.definition(edit self, indent: Int) -> Int {
 
   equals = @column()
   @add(operator + pick(edit @rng, ["", " ", "  "]))
-  right_side = @column()
-  var tokens = drawn.tokens(edit @rng, body), open_brackets = 0, previous = "/"
-  is_body_broken = is_broken and not is_head_broken
-  unindented_at: Int? = if is_body_broken and @one_in(3) { @add_item(edit tokens) } else { none }
-  mistake_at: Int? = if is_body_broken {
-    unindented_at else @add_mistake(edit tokens)
-  } else {
-    none
-  }
+  Columns { equals, right_side: @column() }
+}
 
-  for at, token in tokens {
-    if unindented_at == at {
+// Returns the number of the line that each token begins on.
+fn Writer.add_body(edit self, rule: DrawnRule, indent: Int, right_side: Int) -> List<Int> {
+  var token_lines = List<Int>(), open_brackets = 0, previous = "/"
+  for at, token in rule.tokens {
+    if rule.mistake == :unindented_token(at) {
       @maybe_comment()
       if @one_in(5) { @add_line(@rng.below(12), pick(edit @rng, comments)) }
       @start_line(@rng.below(indent + 1))
@@ -194,7 +248,7 @@ fn Writer.definition(edit self, indent: Int) -> Int {
       @add(" ")
     }
 
-    if mistake_at == at { @written[@written.size - 1].mistake_line = @lines.size }
+    token_lines.push(@lines.size)
     @add_token(token, right_side)
     if token.ends_with("(") or token == "[" { open_brackets += 1 }
     if token is ")" | "]" { open_brackets -= 1 }
@@ -202,22 +256,7 @@ fn Writer.definition(edit self, indent: Int) -> Int {
   }
 
   if previous != "\"open" { @maybe_comment() }
-  min(equals + 1, right_side - 1)
-}
-
-// Returns where the mistake is among the tokens.
-pub fn Writer.add_mistake(edit self, edit tokens: List<Text>) -> Int {
-  is_at_end = @one_in(2)
-  at = if is_at_end { tokens.size } else { @rng.below(tokens.size) }
-  tokens.insert(at, pick(edit @rng, if is_at_end { bad_endings } else { stray_tokens }))
-  at
-}
-
-// Puts in something that isn't a slash or a closing bracket, and returns where.
-fn Writer.add_item(edit self, edit tokens: List<Text>) -> Int {
-  at = 1 + @rng.below(tokens.size)
-  tokens.insert(at, pick(edit @rng, names + ["\"y\"", "2*3a", "%x41.42", "<see: it. Ends>"]))
-  at
+  token_lines
 }
 
 // Prose may be wrapped between its words.
@@ -231,17 +270,4 @@ fn Writer.add_token(edit self, token: Str, right_side: Int) {
 
     @add(word)
   }
-}
-
-// Writes some rules, and returns what the last one does.
-pub fn Writer.rules(edit self, indent: Int) -> Int {
-  var deepest = 0
-  for _ in 0..=@rng.below(3) {
-    if @one_in(3) { @lines.push("") }
-    if @one_in(5) { @add_line(indent, pick(edit @rng, comments)) }
-    if @one_in(5) { @page_break() }
-    deepest = @definition(indent)
-  }
-
-  deepest
 }
