@@ -64,25 +64,57 @@ that does. Otherwise each keeps its own names, so `quoted` and `RFC5322:quoted` 
 Only the cited rules that the draft extends or reaches are shown.
 
 ## Limits of reading
-A draft doesn't mark which of its lines are grammar, so they're told by their shape. NOTES.md has the
-exact rules.
-- A line such as `realm="x"` is taken for a sample only if it has no blank beside its `=`, and another
-  definition of that name does. Any other sample of a rule's shape is read as a rule.
-- In plain text, a picture's `x = 1` is read as a rule, and an indented picture can be read as part of
-  the rule above it. In XML, `<artwork type="ascii-art">` isn't read, even if it holds ABNF.
-- Unless its code is marked as `abnf`, a blank line can cut a finished rule short with no warning, since
-  what follows could be a sample. The rule goes on if that begins with `/`, or is indented past its `=`.
-- An unindented line with a sentence straight under it is taken for English, even if it's ABNF such as
-  `SP version CRLF`. It ends the rule above with no warning.
-- An import is a `=` definition that's just one prose. Only its first word and its first citation are
-  read, so its other words, such as a section number or an exception, are ignored.
-- A web page is refused, so use the draft's text or XML. One that doesn't begin with `<!DOCTYPE html`
-  or `<html` isn't known for one.
-- `~~~ word` opens a block of Markdown even in plain text, and hides any rules up to a later `~~~`.
-- Tildes with several words after them open a block only if those have a `=` or a `{`. So a picture's
-  `~~~ radio link` hides nothing, but the code under `~~~ python linenos` is read as rules.
-- Code that's marked `ebnf` is left out as another language, even if it holds ABNF.
-- Code in another language is left out only if its fence is closed.
+A draft seldom marks which of its lines are grammar, so the program tells them by their shape, and it
+can be wrong. **Each limit in these four groups can give a wrong example with no warning,** including
+the three that are marked as known bugs. A rule's page ends with the lines that were read for it, so
+compare those with the draft. NOTES.md has the exact rules.
+
+### A rule is missed
+- **Known bug:** a fence that's shown inside another Markdown block, such as ```` ```json ```` between two
+  lines of `~~~`, can hide the next block.
+- Fences count in plain text too, so a picture's `~~~ cloud` hides any rules up to a later `~~~`.
+- ABNF is left out if it's marked as something else, such as `ebnf`, `ascii-art` or `application/abnf`.
+- Rules aren't found in a Markdown quote, or in a file that XML includes by `src="x.abnf"`.
+- A definition is lost after a byte order mark in the middle of a file, as where two files were joined.
+
+### A rule is cut short
+- **Known bug:** a later line of a rule is lost if its comment ends in two spaces and `[page 4]`, since it's
+  taken for a page's footer.
+- Unless its code is marked as `abnf`, a blank line can end a rule, since what follows could be a sample.
+  The rule goes on if it's unfinished, or if the next line begins with `/` or is indented past the `=`.
+- An unindented line is usually reported. But it just ends the rule if a sentence is straight under it,
+  or if it has a second slip, such as a `|`, curly quotes or a `=/` with no name.
+- A page's header with no date can end a rule, if it follows a form feed with no footer.
+- A line isn't seen to be indented by em spaces, ideographic spaces or Latin-1's no-break spaces.
+
+### Other text is read as a rule
+- **Known bug:** an XML draft's own entities aren't expanded, so `"&ver;"` is read as those five characters.
+- Prose, pictures and pseudocode such as `x = 1` are read as rules, in cited documents too. So are rules
+  in Markdown's `<!-- -->` comments.
+- A line such as `realm="x"` is set aside as a sample only if it has no blank beside its `=`, and another
+  definition of that name in its document does. A cookie's `Path=/docs` is read as a `=/`.
+- An indented picture can join the rule above it. After a page break, so can an indented sample, or a
+  line that begins with a path such as `/docs`.
+- Code in another language is read if its fence is never closed, and then so is all the code after it.
+- The code under `~~~ python linenos` is read, since those tildes look like a picture's `~~~ radio link`.
+- A web page is refused only if it begins with `<!DOCTYPE html` or `<html`. Any other is read with its
+  markup, so use the draft's text or XML.
+
+### A name means the wrong rule
+- A name whose rule was missed can mean a core or a cited rule, so that `char` becomes the core CHAR.
+- A sample can replace a core or a cited rule, as `sp=reject` replaces SP.
+- A core rule wins over a cited one of the same name, such as JSON's `char`.
+- Only an import's first word and its first citation are read. So a section number or an exception is
+  ignored, and `addr-spec = <from [RFC5322]>` imports that document's rule `from`.
+- Any prose with `5234` in it makes a core name the core rule, so `char = <DIGIT, see [RFC5234]>` is CHAR.
+- If the draft imports a rule by prose and extends it with `=/`, the cited document's own rules don't
+  get the extension.
+
+## Other limits
+- A `#` list can have empty items, which a sender mustn't write. So `#["foo"]` has the second example `","`.
+- An unreadable rule isn't linked to the core rules that it names, unless its document defines or
+  extends them.
+- A draft can't be piped in, since the keys come from standard input.
 
 ## What's proved
 The proofs are about the rules as the program read them. Finding and parsing them is only tested, as is
