@@ -1,9 +1,13 @@
 # Protocol Grammar Browser
 
-Explores the ABNF rules in a draft standard, in the terminal. It reads a draft as plain text, XML or
-Markdown, or a file of bare ABNF. Each rule has a track diagram, a shortest example for it and for
-each alternative, its possible first characters, and links to the rules that it uses and that use it.
-Undefined, unused, endless and faulty rules have lists of their own.
+This program helps a reviewer check the grammar in a draft standard. It finds the draft's ABNF rules, and
+lets you browse them in the terminal. The draft can be plain text, XML, Markdown or a file of bare ABNF.
+
+Each rule has a page with a track diagram, a shortest example for it and for each alternative, its
+possible first characters, and links to the rules that it uses and that use it. Undefined, unused,
+endless and faulty rules have lists of their own. RFC 5234's *core rules*, such as DIGIT, are built in.
+
+To try it, build it and open the draft in examples/:
 
     stet build
     tmp/main examples/draft-parcel-locker.txt
@@ -30,6 +34,11 @@ An empty example is followed by a second, the shortest that isn't empty, if ther
      Shortest example  "" (empty), or else "GET"
      Its length        0 characters
 
+A rule that can't avoid an undefined name or some prose gets an *outline* in place of an example, such as
+`"GET " <uri>`.
+
+These are the keys:
+
 | Key | In the lists | On a rule's page |
 |-|-|-|
 | ↑ ↓ PgUp PgDn Home End | Select a rule | Scroll |
@@ -48,8 +57,8 @@ that it's cited by, as in `URI=rfc3986.txt`, or `URI,RFC3986=rfc3986.txt` if it 
 
     tmp/main examples/draft-parcel-locker.txt RFC5322=examples/mail-addresses.txt
 
-The draft's `mailbox = <addr-spec, see [RFC5322], Section 3.4.1>` is no longer a gap. Type `/mailbox`
-and press Enter:
+The draft's `mailbox = <addr-spec, see [RFC5322], Section 3.4.1>` now *imports* that document's rule.
+Type `/mailbox` and press Enter:
 
      Shortest example  "0@0"
      Its length        3 characters
@@ -151,6 +160,9 @@ The main claims are in src/catalog.stet and src/grammar.stet, and src/meaning.st
 for a text to follow a rule.
 
 ## What's only tested
+These jobs have tests and no proofs. `stet test --scripts` runs the tests, and `stet prove` checks the
+proofs above.
+
 | What | How, beside fixed cases | In src/ |
 |-|-|-|
 | Finding and parsing the rules | Random rules are laid out among prose, captions, comments and page breaks with any header, as plain text, Markdown and XML, and have to be read back the same | layout.tests |
@@ -187,9 +199,14 @@ test/large.stet opens drafts of 50,000 rules. These were measured by hand:
 ## The code
 | In src/ | Job |
 |-|-|
-| markup, draft, abnf, tokens, expression, document | From one document's text to its definitions, by name |
+| markup, markup/, passage | From one document's text to the passages that may hold rules |
+| page_breaks, syntax, definition, draft | From passages to the lines of each definition |
+| abnf, tokens, expression, document | From definitions to what the document says of each name |
 | citation, imports, grammar | From all the documents to linked rules |
 | meaning | What those rules mean, for claims |
 | translation, network, example, shortest, first, catalog | From rules to examples and first characters, with lemmas in proofs/ |
 | span, wording, canvas, diagram, page | From those to rows of text |
 | listing, reader, view, main | The lists, the open rule, the keys and the terminal |
+
+The tests share a few helpers. fixtures.tests reads a draft, onscreen.tests reads the lists and pages,
+drawn.tests draws random rules, and layout/ writes whole drafts of them.

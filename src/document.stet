@@ -10,7 +10,8 @@ const core_source: Str = embed "core.abnf"
 
 pub const core: Document = read_core()
 
-// How a name is defined. In one document, that goes by its definitions with `=`.
+// How a name is defined. In one document, that goes by its definitions with `=`, so a name that's
+// undefined there may still mean a core or a cited rule.
 pub type Origin =
   | defined    // The document has a rule of its own.
   | core       // It's the core rule, since each `=` imports that, as in DIGIT = <see RFC 5234>.
